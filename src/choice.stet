@@ -1,0 +1,66 @@
+// Chooses among the figures for one measure in one area. They describe the same people, so they
+// are never added up.
+import ./figures { Figure }
+
+// `conflicts` has the other figures that still stand and give a different count.
+pub data Choice { chosen: Figure, conflicts: List<Figure> }
+
+pub spec fn is_replaced(figure: Figure, figures: [Figure]) -> Bool {
+  any other in figures {
+    other.source_key == figure.source_key and other.as_of > figure.as_of
+  }
+}
+
+// The newest figure is the best, and of several equally new ones, the highest.
+pub spec fn is_best(figure: Figure, figures: [Figure]) -> Bool {
+  figures.has(figure) and every other in figures {
+    other.as_of < figure.as_of or (other.as_of == figure.as_of and other.count <= figure.count)
+  }
+}
+
+// Drops each figure that its own source has replaced with a newer one.
+fn standing(figures: [Figure]) -> List<Figure> {
+  claim every figure in result { figures.has(figure) and not is_replaced(figure, figures) }
+  claim every figure in figures { is_replaced(figure, figures) or result.has(figure) }
+
+  var newest = Map<Text, Moment>()
+  for at, figure in figures {
+    invariant every done in figures[..at] {
+      newest.get(done.source_key) is some(time) and time >= done.as_of
+    }
+
+    invariant every source, time in newest {
+      any done in figures { done.source_key == source and done.as_of == time }
+    }
+
+    if newest.get(figure.source_key) is some(seen) and seen >= figure.as_of { continue }
+    newest[figure.source_key] = figure.as_of
+  }
+
+  figures.filter(figure => newest.get(figure.source_key) == figure.as_of)
+}
+
+pub fn choose(figures: [Figure]) -> Choice? {
+  claim (result is none) == figures.is_empty()
+  claim if result is some(choice) { is_best(choice.chosen, figures) }
+
+  // A figure that was replaced is neither chosen nor held against its source as a conflict.
+  claim if result is some(choice) { not is_replaced(choice.chosen, figures) }
+  claim if result is some(choice) {
+    every other in choice.conflicts {
+      figures.has(other) and not is_replaced(other, figures) and other.count != choice.chosen.count
+    }
+  }
+
+  // No disagreement is hidden.
+  claim if result is some(choice) {
+    every other in figures {
+      other.count == choice.chosen.count
+        or is_replaced(other, figures)
+        or choice.conflicts.has(other)
+    }
+  }
+
+  chosen = try figures.max_by(figure => (figure.as_of, figure.count))
+  Choice { chosen, conflicts: standing(figures).filter(other => other.count != chosen.count) }
+}
