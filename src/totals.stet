@@ -1,0 +1,93 @@
+// Works out a district's total, from either its own figure or its divisions' figures.
+import ./choice { Choice }
+import ./figures { Figure }
+
+pub data Total {
+  count: i128,
+  counted: List<Figure>,  // The district's own figure, or else one for each division that has one.
+  conflicts: List<Figure>,  // Figures for the whole district that give a different count.
+  conflicting_sum: i128?,  // What the divisions add up to, if that's at odds with `count`.
+}
+
+pub spec fn sum_of(figures: [Figure]) -> Int { figures.sum(figure => figure.count) }
+
+fn add_up(figures: [Figure]) -> i128 {
+  claim result == sum_of(figures)
+
+  figures.sum(figure => i128(figure.count))
+}
+
+// A district's own figure covers the divisions that haven't reported, so it stands until its
+// divisions show that it's too low, or until all of them have overtaken it.
+fn divisions_win(own: Figure, parts: [Figure], is_complete: Bool) -> Bool {
+  is_too_low = add_up(parts.filter(part => part.as_of >= own.as_of)) > own.count
+  is_outdated = is_complete
+    and parts.all(part => part.as_of >= own.as_of)
+    and parts.any(part => part.as_of > own.as_of)
+  is_too_low or is_outdated
+}
+
+// A source may go from counting the whole district to counting its divisions.
+fn is_replaced_by(parts: [Figure], whole: Figure) -> Bool {
+  parts.all(part => part.source_key == whole.source_key and part.as_of > whole.as_of)
+}
+
+fn from_own_figure(own: Choice, parts: [Figure], is_complete: Bool) -> Total {
+  count = i128(own.chosen.count)
+  sum = add_up(parts)
+
+  // It's no conflict if only some of the divisions add up to less than the whole.
+  is_at_odds = sum > count or (is_complete and sum < count)
+  Total {
+    count,
+    counted: [own.chosen],
+    conflicts: own.conflicts,
+    conflicting_sum: if is_at_odds { sum } else { none },
+  }
+}
+
+fn from_divisions(parts: [Figure], overruled: [Figure]) -> Total {
+  count = add_up(parts)
+  conflicts = overruled.filter(whole => whole.count != count and not is_replaced_by(parts, whole))
+  Total { count, counted: parts, conflicts, conflicting_sum: none }
+}
+
+// `parts` has the chosen figure of each division that has one, out of `division_count`.
+pub fn district_total(own: Choice?, parts: [Figure], division_count: Size) -> Total? {
+  claim (result is none) == (own is none and parts.is_empty())
+  claim if result is some(total) { total.count == sum_of(total.counted) }
+  claim if result is some(total) {
+    (total.counted == parts and not parts.is_empty())
+      or (own is some(whole) and total.counted == [whole.chosen])
+  }
+
+  // Divisions that haven't reported can't make a district's total shrink.
+  claim if result is some(total) and own is some(whole) and parts.size < division_count {
+    total.count >= whole.chosen.count
+  }
+
+  // An old figure for the district can't hide what its divisions have reported since.
+  claim if result is some(total) and own is some(whole) {
+    total.count >= sum_of(parts.filter(part => part.as_of >= whole.chosen.as_of))
+  }
+
+  // Nor can old figures for the divisions hide a newer one for the district.
+  claim if result is some(total) and own is some(whole) {
+    if parts.all(part => part.as_of < whole.chosen.as_of) { total.count == whole.chosen.count }
+  }
+
+  // Once every division has reported since, the district's own figure no longer counts.
+  claim if result is some(total) and own is some(whole) and parts.size == division_count {
+    if not parts.is_empty() and parts.all(part => part.as_of > whole.chosen.as_of) {
+      total.counted == parts
+    }
+  }
+
+  whole = own else return if parts.is_empty() { none } else { from_divisions(parts, []) }
+  is_complete = not parts.is_empty() and parts.size == division_count
+  if divisions_win(whole.chosen, parts, is_complete) {
+    from_divisions(parts, [whole.chosen] + whole.conflicts)
+  } else {
+    from_own_figure(whole, parts, is_complete)
+  }
+}
