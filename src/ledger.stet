@@ -1,0 +1,90 @@
+// Holds the figures from all the reports, and answers for one area and one measure at a time.
+import ./choice { Choice, choose, is_best }
+import ./figures { Area, Figure, Measure }
+import ./totals { Total, district_total, sum_of }
+
+pub type Ledger {
+  pub readonly figures: ProofOnly<List<Figure>>,
+  groups: Map<(Area, Measure), List<Figure>>,
+}
+  claim every figure in @figures { @groups.has((figure.area, figure.measure)) }
+  claim every key, group in @groups {
+    identical(group, @figures.filter(figure => (figure.area, figure.measure) == key))
+  }
+
+pub fn Ledger.new(figures: [Figure]) -> Ledger {
+  claim result.figures == figures
+
+  groups = figures.group_by(figure => (figure.area, figure.measure))
+  Ledger { figures: proof_only(figures), groups }
+}
+
+pub spec fn Ledger.about(self, area: Area, measure: Measure) -> [Figure] {
+  @figures.filter(figure => (figure.area, figure.measure) == (area, measure))
+}
+
+pub fn Ledger.choice(self, area: Area, measure: Measure) -> Choice? {
+  claim (result is none) == @about(area, measure).is_empty()
+  claim if result is some(choice) { is_best(choice.chosen, @about(area, measure)) }
+  claim if result is some(choice) {
+    choice.chosen.area == area and choice.chosen.measure == measure
+  }
+
+  choose(try @groups.get((area, measure)))
+}
+
+spec fn overlap(a: Area, b: Area) -> Bool {
+  a.district == b.district
+    and (a.division is none or b.division is none or a.division == b.division)
+}
+
+pub fn Ledger.total(self, district: Size, division_count: Size, measure: Measure) -> Total? {
+  claim if result is some(total) { total.count == sum_of(total.counted) }
+
+  // Nobody is counted twice.
+  claim if result is some(total) {
+    every later in 0..total.counted.size {
+      every earlier in 0..later {
+        not overlap(total.counted[earlier].area, total.counted[later].area)
+      }
+    }
+  }
+
+  // Families are never added to people, nor is anything counted that was replaced or is elsewhere.
+  claim if result is some(total) {
+    every figure in total.counted {
+      figure.measure == measure
+        and figure.area.district == district
+        and is_best(figure, @about(figure.area, measure))
+    }
+  }
+
+  // No total, not even a zero, is made out of nothing.
+  claim if result is some(total) { not total.counted.is_empty() }
+
+  // A total is the district's own figure, or else it leaves out no division that has reported.
+  claim if result is none { @about(Area { district }, measure).is_empty() }
+  claim every division in 0..division_count {
+    @about(Area { district, division }, measure).is_empty()
+      or (result is some(total) and any figure in total.counted {
+        figure.area.division is none or figure.area.division == division
+      })
+  }
+
+  var parts = List<Figure>()
+  for division in 0..division_count {
+    invariant every part in parts { part.area.division is some(at) and at < division }
+    invariant every later in 0..parts.size {
+      every earlier in 0..later { parts[earlier].area.division != parts[later].area.division }
+    }
+
+    invariant every done in 0..division {
+      @about(Area { district, division: done }, measure).is_empty()
+        or any part in parts { part.area.division == done }
+    }
+
+    if @choice(Area { district, division }, measure) is some(choice) { parts.push(choice.chosen) }
+  }
+
+  district_total(@choice(Area { district }, measure), parts, division_count)
+}
