@@ -1,0 +1,118 @@
+// Reads a CSV file whose columns are labeled by a row of hashtags, as in the Humanitarian Exchange
+// Language (HXL). The titles and headings above that row are ignored.
+import csv
+import unicode
+
+// A tag such as "#affected +HH" has the hashtag "affected" and the attribute "hh".
+pub data Column { position: Size, hashtag: Text, attributes: List<Text> }
+
+// `number` is the one that a spreadsheet shows beside the row.
+pub data Row { number: Int, cells: List<Text> }
+
+pub data Sheet { columns: List<Column>, width: Size, rows: List<Row> }
+
+// The whole file is of no use.
+pub data Unusable { reason: Text }
+
+pub const district_hashtag = "adm2"
+pub const division_hashtag = "adm3"
+
+pub fn Column.tag(self) -> Text { "#" + ([@hashtag] + @attributes).join("+") }
+
+pub fn Column.has_any(self, attributes: [Str]) -> Bool {
+  attributes.any(attribute => @attributes.has(attribute))
+}
+
+// A row may leave off its last cells, which are then blank.
+pub fn Row.cell(self, column: Column) -> Str { unicode.trim(@cells.get(column.position) else "") }
+
+pub fn Sheet.tagged(self, hashtag: Str) -> List<Column> {
+  @columns.filter(column => column.hashtag == hashtag)
+}
+
+// An unquoted 1,200 makes two cells and shifts the rest, so such a row can't be trusted.
+pub fn Sheet.is_too_wide(self, row: Row) -> Bool { row.cells.size > @width }
+
+fn is_word(text: Str) -> Bool {
+  text.bytes.first() is some(first)
+    and first.is_letter()
+    and text.bytes.all(byte => byte.is_letter() or byte.is_digit() or byte == '_')
+}
+
+fn parse_tag(position: Size, cell: Str) -> Column? {
+  tag = try unicode.trim(cell).strip_prefix("#")
+  words = tag.split('+').map(word => unicode.trim(word).lower_ascii())
+  if not words.all(word => is_word(word)) { return none }
+  Column { position, hashtag: words[0], attributes: words[1..] }
+}
+
+fn is_hashtag_row(cells: [Text]) -> Bool {
+  cells.any(cell => {
+    parse_tag(0, cell) is some(column)
+      and (column.hashtag == district_hashtag or column.hashtag == division_hashtag)
+  })
+}
+
+fn parse_columns(row: Row) -> List<Column> {
+  var columns = List<Column>()
+  for position, cell in row.cells {
+    if unicode.trim(cell).is_empty() { continue }
+    column = parse_tag(position, cell)
+      else fail Unusable { reason: "\"{cell}\" in row {row.number} isn't a hashtag" }
+    columns.push(column)
+  }
+
+  columns
+}
+
+const line_ends = ascii_set("\r\n")
+
+// Goes by the hashtag row, since titles and figures have commas of their own.
+fn separator_of(text: Str) -> csv.Separator {
+  line = text.split_in(line_ends).first_where(line => line.lower_ascii().contains("#adm")) else ""
+  if line.has(',') {
+    ','
+  } else if line.has(';') {
+    ';'
+  } else if line.has('\t') {
+    '\t'
+  } else {
+    ','
+  }
+}
+
+fn parse_rows(text: Str) -> List<Row> {
+  separator = separator_of(text)
+  leniency = csv.Leniency { quotes: :allow_bare, trim_around_quotes: true, allow_lone_cr: true }
+  repaired = csv.repair(text, separator, leniency)
+  var reader = csv.reader(repaired, separator), rows = List<Row>()
+  while reader.next() {
+    rows.push(Row { number: reader.row_number, cells: reader.row })
+  }
+
+  rows
+}
+
+pub fn read(bytes: [u8]) -> Sheet {
+  text = bytes.utf8() else fail Unusable { reason: "it isn't UTF-8, so save it as CSV UTF-8" }
+  var above = parse_rows(text) catch e { fail Unusable { reason: "{e}" } }
+  at = above.find_where(row => is_hashtag_row(row.cells))
+    else fail Unusable { reason: "it has no row of hashtags with #adm2 or #adm3" }
+  below = above.split_off(at + 1)
+  columns = parse_columns(above[at])
+
+  // The hashtags may stop short of the headings, if the last columns have none.
+  width = max(above[at].cells.size, if at > 0 { above[at - 1].cells.size } else { 0 })
+
+  var rows = List<Row>()
+  for row in take below {
+    if is_hashtag_row(row.cells) {
+      if parse_columns(row) == columns { continue }
+      fail Unusable { reason: "row {row.number} starts a second table with other hashtags" }
+    }
+
+    if row.cells.any(cell => not unicode.trim(cell).is_empty()) { rows.push(row) }
+  }
+
+  Sheet { columns, width, rows }
+}

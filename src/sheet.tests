@@ -1,0 +1,37 @@
+test "the hashtag row is found under titles and headings, however it's spaced or cased" {
+  sheet =
+    read("\u{feff}Floods; 2025\n\n#,District,Families\n, #ADM2 +Name,#affected+hh\n1,Mannar\n")
+  expect sheet.columns.map(column => column.tag()) == ["#adm2+name", "#affected+hh"]
+  expect sheet.rows.map(row => row.number) == [5]
+  expect sheet.rows[0].cell(sheet.columns[0]) == "Mannar"
+  expect sheet.rows[0].cell(sheet.columns[1]) == ""
+}
+
+test "cells are separated by commas, semicolons or tabs" {
+  by = each(",", ";", "\t")
+  end = each("\n", "\r\n", "\r")
+  sheet = read("#adm2{by}#affected+hh{end}Mannar{by}\"1,200\"{end}")
+  expect sheet.rows == [Row { number: 2, cells: ["Mannar", "1,200"] }]
+}
+
+test "empty rows and repeats of the hashtag row are skipped" {
+  expect read("#adm2,#org\n, \n#adm2,#org\nMannar,DMC").rows.map(row => row.number) == [4]
+}
+
+test "a row is too wide if it has more cells than both the headings and the hashtags" {
+  sheet = read("District,Families,Remarks\n#adm2,#affected+hh\nMannar,1,ok\nMannar,1,200,\n")
+  expect sheet.rows.map(row => sheet.is_too_wide(row)) == [false, true]
+}
+
+fn refusal(bytes: [u8]) -> Text {
+  _ = read(bytes) catch e { return e.reason }
+  "accepted"
+}
+
+test "a file that can't be understood is refused, with the reason" {
+  expect refusal(each("", "District\nMannar")) == "it has no row of hashtags with #adm2 or #adm3"
+  expect refusal([0xff, 0xfe]) == "it isn't UTF-8, so save it as CSV UTF-8"
+  expect refusal("#adm2,affected+hh") == `"affected+hh" in row 1 isn't a hashtag`
+  expect refusal("#adm2,#org\n#org,#adm2") == "row 2 starts a second table with other hashtags"
+  expect refusal("#adm2\n\"Mannar") == "a quote isn't closed, on line 2"
+}
