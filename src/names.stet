@@ -1,0 +1,31 @@
+// Decides when two ways of typing a name are the same name.
+import unicode
+
+fn is_part_of_spelling(char: Char) -> Bool {
+  not (char.is_space()
+    or unicode.is_punctuation_or_symbol(char)
+    or unicode.is_default_ignorable(char))
+}
+
+// Ignores case, spaces, punctuation, the invisible joiners of Sinhala, and whether a vowel sign was
+// typed in one piece or two. The vowel signs themselves count, since they tell names apart.
+pub fn name_key(name: Str) -> Text {
+  var kept = ""
+  for char in unicode.nfkc(name).chars {
+    if is_part_of_spelling(char) { kept.push_char(char) }
+  }
+
+  unicode.name_key(kept)
+}
+
+test "how a name was typed doesn't matter" {
+  expect name_key(" Nuwara-ELIYA\u{a0}") == name_key("Nuwara Eliya")
+  expect name_key("ත්\u{200d}රිකුණාමලය") == name_key("ත්රිකුණාමලය")
+  expect name_key("க\u{bc6}\u{bbe}ழும்பு") == name_key("க\u{bca}ழும்பு")
+}
+
+test "letters and vowel signs do" {
+  expect name_key("Matale") != name_key("Matara")
+  expect name_key("මඩු") != name_key("මඩ")
+  expect name_key("மடு") != name_key("மட")
+}

@@ -1,0 +1,56 @@
+import ./samples { place_list }
+
+fn found(district: [Text], division: [Text] = []) -> Text {
+  places = read(sheet.read(place_list))
+  area = places.resolve(district, division) catch e { return e.reason }
+  places.place(area).code
+}
+
+test "a place is found by its code or any of its spellings" {
+  expect found([each("m", "MANNAR", "Manar", "මන්නාරම", "மன்னார்")]) == "M"
+  expect found([], [each("M2", "Madhu", "Madu", "மடு")]) == "M2"
+}
+
+test "the column tells a district from a division of the same name" {
+  expect found(["Mannar"]) == "M" and found([], ["Mannar"]) == "M3"
+}
+
+test "a name that two divisions share needs a district or a code" {
+  expect found([], ["Town"]) == `"Town" could be M1 or V1`
+  expect found(["වවුනියාව"], ["Town"]) == "V1"
+  expect found([], ["Town", "M1"]) == "M1"
+}
+
+test "a code vouches for a spelling that the list lacks" {
+  expect found([], ["Madhoo", "M2"]) == "M2"
+}
+
+test "nothing is guessed" {
+  expect found([]) == "it names no place"
+  expect found(["Mannaar"]) == `unknown district "Mannaar"`
+  expect found(["Mannar"], ["?"]) == `unknown division "?"`
+  expect found(["Jaffna"], ["Madhu"]) == `unknown district "Jaffna"`
+  expect found(["Vavuniya"], ["Madhu"]) == `"Madhu" isn't a division of "Vavuniya"`
+  expect found(["Mannar", "V"]) == `"Mannar" / "V" are different districts`
+}
+
+test "a place is shown in the language asked for, or else as well as it can be" {
+  places = read(sheet.read(place_list))
+  expect places.districts.map(district => district.divisions.size) == [3, 1]
+  madhu = places.place(Area { district: 0, division: 1 })
+  expect madhu.name(:ta) == "மடு" and madhu.name(:en) == "Madhu" and madhu.name(:si) == "Madhu"
+  expect read(sheet.read("#adm2+code\nM")).districts[0].place.name(:en) == "M"
+}
+
+fn refusal(rows: Str) -> Text {
+  _ = read(sheet.read("#adm2+code,#adm3+code,#adm3+name\n{rows}")) catch e { return e.reason }
+  "accepted"
+}
+
+test "a list that could misplace a figure is refused" {
+  expect refusal("") == "it lists no places"
+  expect refusal(",M1,Town") == "row 2 has no #adm2+code"
+  expect refusal("M,,Town") == "row 2 has no #adm3+code"
+  expect refusal("M,M1,Town,Mannar") == "row 2 has more cells than there are columns"
+  expect refusal("M,M1,Town\nV,m1,Town") == "row 3 puts the division m1 in a second district"
+}
