@@ -1,0 +1,61 @@
+// Reads and writes the cells that hold a number of families or people.
+import ./figures { Count }
+
+pub type Reading = count(Count) | blank | unreadable
+
+// Ways of writing "no figure". "Nil" isn't among them, since some mean zero by it.
+const blank_marks: [Str] = ["", "-", "--", "–", "—", "n/a", "na", "unknown", "pending"]
+
+// Commas have to group thousands (1,234,567) or lakhs (12,34,567), so that 1,5 isn't read as 15.
+fn is_well_grouped(number: Str) -> Bool {
+  groups = number.split(',').list()
+  last = groups.size - 1
+  if last < 1 { return true }
+  1 <= groups[0].size <= 3
+    and groups[last].size == 3
+    and groups[1..last].all(group => 2 <= group.size <= 3)
+}
+
+// Programs write 12 as 12.0 or 12.00. But 12.000 may mean twelve thousand.
+fn without_zero_decimals(cell: Str) -> Str {
+  cell.strip_suffix(".0") else cell.strip_suffix(".00") else cell
+}
+
+pub fn read(cell: Str) -> Reading {
+  claim if cell.is_empty() { result is :blank }
+
+  // No number, not even zero, comes from a cell without a digit.
+  claim if result is :count(_) { cell.bytes.any(byte => byte.is_digit()) }
+
+  if cell.is_empty() or blank_marks.has(cell.lower_ascii()) { return :blank }
+  number = without_zero_decimals(cell)
+  if not is_well_grouped(number) { return :unreadable }
+  digits = number.bytes.filter(byte => byte != ',')
+  :count(digits.parse_digits(10) else return :unreadable)
+}
+
+pub fn write(count: i128?) -> Text {
+  claim result.is_empty() == (count is none)
+
+  if count is some(number) { "{number}" } else { "" }
+}
+
+test "zero is a figure, and a blank isn't" {
+  expect read("0") == :count(0) and write(0) == "0"
+  expect read(each("", "-", "N/A", "Pending")) == :blank and write(none) == ""
+}
+
+test "a count may have grouping commas or zero decimals" {
+  expect read(each("1234567", "1,234,567", "12,34,567", "1234567.0", "1,234,567.00"))
+    == :count(1234567)
+}
+
+test "anything else is refused" {
+  expect read(each("1,5", ",", ",100", "1.200", "1.000", ".0", "2.5", "-5", "+5", "10-20", "1 2"))
+    == :unreadable
+  expect read(each("nil", "about 200", "1.2E+05", "9223372036854775808")) == :unreadable
+}
+
+test "any count reads back, with or without commas" (count: Count) {
+  expect read(write(count)) == :count(count) and read(count.with_commas()) == :count(count)
+}

@@ -1,0 +1,66 @@
+// Reads and writes the time that a figure was true at, on Sri Lanka's clock.
+import time
+import zone
+
+const sri_lanka_offset = 5h + 30m
+
+// 03/04/2025 isn't here, since a spreadsheet may put either the day or the month first.
+const date_patterns: [Str] = [
+  "%Y-%m-%d", "%Y/%m/%d", "%Y.%m.%d", "%d %b %Y", "%d %B %Y", "%d-%b-%Y",
+]
+
+const time_patterns: [Str] = ["", " %H:%M", " %H:%M:%S", " %I:%M %p"]
+
+fn parse(cell: Str) -> zone.ParsedTime? {
+  // ISO 8601 also has forms of digits alone, which could be any number.
+  if cell.has('-') and zone.parse_iso8601(cell) is some(parsed) { return parsed }
+  for date_pattern in date_patterns {
+    for time_pattern in time_patterns {
+      if zone.parse(date_pattern + time_pattern, cell) is some(parsed) { return parsed }
+    }
+  }
+
+  none
+}
+
+// A date without a time is the start of that day.
+pub fn read(cell: Str) -> Moment? {
+  parsed = try parse(cell)
+  if parsed.offset is not none { return parsed.moment() }
+  local = parsed.local_time()
+  local.date.at(local.time) - sri_lanka_offset
+}
+
+pub fn write(moment: Moment) -> Text {
+  local = moment + sri_lanka_offset
+  clock = time.time_of_day(local)
+  pattern = if clock.second != 0 {
+    "%FT%T"
+  } else if clock.hour != 0 or clock.minute != 0 {
+    "%FT%H:%M"
+  } else {
+    "%F"
+  }
+
+  zone.format(pattern, local)
+}
+
+fn rewritten(cell: Str) -> Text? { write(try read(cell)) }
+
+test "a date is read if it can mean only one day" {
+  expect rewritten(each("2025-11-28", "2025/11/28", "2025.11.28", "28 Nov 2025", "28-Nov-2025"))
+    == "2025-11-28"
+  expect rewritten(each("2025-12-3", "3 December 2025")) == "2025-12-03"
+  expect read(each("", "03/04/2025", "28-11-25", "2025-02-30", "45989", "2025123", "today")) is none
+}
+
+test "a time is Sri Lanka's unless it has an offset" {
+  expect read("2025-11-28 18:00") == time.parse("2025-11-28T12:30:00Z")
+  expect rewritten(each("2025-11-28T18:00", "2025/11/28 6:00 PM", "2025-11-28T12:30:00Z"))
+    == "2025-11-28T18:00"
+  expect rewritten("2025-11-28 06:00:05") == "2025-11-28T06:00:05"
+}
+
+test "the ends of the calendar don't cause a crash" {
+  expect rewritten("0000-01-01") == "0000-01-01" and rewritten("9999-12-31") == "9999-12-31"
+}
