@@ -1,0 +1,127 @@
+// Works out from a report's hashtags which column says what.
+import ./figures { Unit }
+import ./names { name_key }
+import ./sheet { Column, Sheet, Unusable }
+
+// `unit` is none if each row gives its own.
+pub data CountColumn { column: Column, topic: Text, unit: Unit? }
+
+pub data Layout {
+  district: List<Column>,
+  division: List<Column>,
+  smaller_place: List<Column>,
+  date: Column,
+  source: Column?,
+  unit: Column?,
+  counts: List<CountColumn>,
+  left_out: List<Text>,  // Why each of the other columns of counts can't be used.
+}
+
+const count_hashtags: [Str] = ["affected", "inneed", "targeted", "reached"]
+const smaller_place_hashtags: [Str] = ["adm4", "adm5", "loc"]
+const filler_attributes: [Str] = ["total", "num", "count", "cumulative", "all"]
+const non_total_attributes: [Str] = ["new", "daily", "change", "pct", "percent", "rate", "avg"]
+
+const people_only_attributes: [Str] = [
+  "killed", "dead", "deaths", "injured", "missing",
+  "f", "m", "infants", "children", "adolescents", "adults", "elderly",
+]
+
+// Reads an attribute, or a cell in a column of units.
+pub fn unit_named(word: Str) -> Unit? {
+  match name_key(word)[..] {
+    "hh" | "household" | "households" | "family" | "families" => :families
+    "පවුල්" | "குடும்பங்கள்" => :families
+    "ind" | "individuals" | "people" | "person" | "persons" => :people
+    "පුද්ගලයින්" | "පුද්ගලයන්" | "நபர்கள்" => :people
+    else => none
+  }
+}
+
+fn is_unit_column(column: Column) -> Bool {
+  column.hashtag == "unit" or (column.has_any(["unit"]) and column.hashtag != "item")
+}
+
+// Naming a unit is enough, so that a misspelled hashtag shows up in the table and isn't lost.
+fn is_count_column(column: Column) -> Bool {
+  not is_unit_column(column)
+    and (count_hashtags.has(column.hashtag)
+      or column.attributes.any(attribute => unit_named(attribute) is not none))
+}
+
+// The same topic comes out whatever order the attributes are in.
+fn topic_of(column: Column) -> Text {
+  var words = column.attributes.filter(word => {
+    unit_named(word) is none and not filler_attributes.has(word)
+  })
+
+  words.sort()
+  words.dedup()
+  ([column.hashtag] + words).join("+")
+}
+
+data Uncountable { reason: Text }
+
+fn count_column(column: Column, rows_give_units: Bool) -> CountColumn {
+  if column.has_any(non_total_attributes) { fail Uncountable { reason: "isn't a running total" } }
+  units = column.attributes.filter_map(attribute => unit_named(attribute))
+  if units.has(:families) and units.has(:people) {
+    fail Uncountable { reason: "says both families and people" }
+  }
+
+  var unit = units.first()
+  if unit is none and column.has_any(people_only_attributes) { unit = :people }
+  if unit is none and not rows_give_units {
+    fail Uncountable { reason: "needs +hh for families or +ind for people" }
+  }
+
+  CountColumn { column, topic: topic_of(column), unit }
+}
+
+fn date_column(report: Sheet) -> Column {
+  // When the flood began says nothing about how new a figure is.
+  dates = report.tagged("date").filter(column => not column.has_any(["start", "occurred", "event"]))
+  if dates.is_empty() {
+    fail Unusable { reason: "it has no #date column to say how new its figures are" }
+  }
+
+  if dates is [only] { return only }
+  [reported] = dates.filter(column => column.has_any(["reported"]))
+    else fail Unusable { reason: "it has several #date columns, so tag one as #date+reported" }
+  reported
+}
+
+fn source_column(report: Sheet) -> Column? {
+  named = report.columns.first_where(column => {
+    (column.hashtag == "meta" or column.hashtag == "org") and column.has_any(["source"])
+  })
+
+  if named is some(column) { return column }
+  report.tagged("org").first_where(column => not column.has_any(["type", "funder"]))
+}
+
+pub fn read(report: Sheet) -> Layout {
+  unit = report.columns.first_where(column => is_unit_column(column))
+  var counts = List<CountColumn>(), left_out = List<Text>()
+  for column in report.columns.filter(each => is_count_column(each)) {
+    counts.push(count_column(column, rows_give_units: unit is not none) catch e {
+      left_out.push("the column {column.tag()} {e.reason}")
+      continue
+    })
+  }
+
+  if counts.is_empty() and left_out.is_empty() {
+    fail Unusable { reason: "it has no column of counts, such as #affected+hh" }
+  }
+
+  Layout {
+    district: report.tagged(sheet.district_hashtag),
+    division: report.tagged(sheet.division_hashtag),
+    smaller_place: report.columns.filter(column => smaller_place_hashtags.has(column.hashtag)),
+    date: date_column(report),
+    source: source_column(report),
+    unit,
+    counts,
+    left_out,
+  }
+}
