@@ -1,0 +1,75 @@
+import ./samples { place_list }
+
+// Returns a line for each figure in the report, and then one for each problem.
+fn lines_from(report: Str) -> List<Text> {
+  known = places.read(sheet.read(place_list))
+  now = dates.read("2025-11-30 12:00") else panic("that's a date")
+  var findings = Findings {}
+  findings.add_report("r.csv", report, known, now)
+  findings.figures.map(each => {
+    "{known.place(each.area).code} {each.count} {each.measure.unit.name} {each.origin.source}"
+  }) + findings.problems.map(problem => problem.describe())
+}
+
+fn lines_from_row(row: Str) -> List<Text> {
+  lines_from("#date,#org,#adm2,#adm3,#affected+hh,#affected+ind\n{row}")
+}
+
+test "each filled cell is a figure, and a blank is nothing" {
+  expect lines_from_row("2025-11-28,DMC,Mannar,Madhu,0,7")
+    == ["M2 0 families DMC", "M2 7 people DMC"]
+  expect lines_from_row("2025-11-28,DMC,Mannar,Madhu,,7") == ["M2 7 people DMC"]
+  expect lines_from_row("Signed by the director,,,,-").is_empty()
+}
+
+test "a row without a division is the district's, and a grand total is skipped" {
+  division = each("", "-", "Sub Total", "එකතුව", "மொத்தம்")
+  expect lines_from_row("2025-11-28,DMC,Mannar,{division},5") == ["M 5 families DMC"]
+  expect lines_from_row(",,Grand total,{division},5").is_empty()
+}
+
+test "the file stands in for a source that isn't named" {
+  expect lines_from_row("2025-11-28,,Mannar,,5") == ["M 5 families r.csv"]
+}
+
+test "a bad cell is left out, and the rest of its row is kept" {
+  expect lines_from_row("2025-11-28,DMC,Mannar,,many,7")
+    == ["M 7 people DMC", `r.csv row 2: "many" isn't a count for #affected+hh`]
+}
+
+test "a row with a bad place, date or shape is left out" {
+  expect lines_from_row("2025-11-28,DMC,Mannar,Madhoo,5")
+    == [`r.csv row 2: unknown division "Madhoo"`]
+  expect lines_from_row("2025-11-28,DMC,,Total,5") == ["r.csv row 2: it names no place"]
+  expect lines_from_row(",DMC,Mannar,,5") == [`r.csv row 2: "" isn't a date like 2025-11-28`]
+  expect lines_from_row("2025-11-28,DMC,Mannar,,1,200,")
+    == ["r.csv row 2: it has more cells than there are columns"]
+}
+
+test "a date may be up to a day ahead" {
+  expect lines_from_row("2025-12-01 12:00,DMC,Mannar,,5") == ["M 5 families DMC"]
+  expect lines_from_row("2025-12-01 12:01,DMC,Mannar,,5")
+    == ["r.csv row 2: 2025-12-01 12:01 is in the future"]
+}
+
+test "a figure for a village or a camp isn't taken for its whole division" {
+  tags = "#date,#adm3,{each("#adm4", "#loc+name")},#affected+hh"
+  expect lines_from("{tags}\n2025-11-28,Madhu,Palampiddy,5\n2025-11-28,Madhu,Total,9") == [
+    "M2 9 families r.csv",
+    `r.csv row 2: it counts only "Palampiddy", and not a whole district or division`,
+  ]
+}
+
+test "a row may give its own unit, but not against its column's" {
+  report = "#date,#adm2,#unit,#affected,#affected+killed\n2025-11-28,M"
+  expect lines_from("{report},Families,5,1") == ["M 5 families r.csv", "M 1 people r.csv"]
+  expect lines_from("{report},houses,5") == [`r.csv row 2: "houses" isn't families or people`]
+  expect lines_from("#date,#adm2,#unit,#affected+ind\n2025-11-28,M,Families,5")
+    == ["r.csv row 2: the row says families, but its column is #affected+ind"]
+}
+
+test "a file or a column that can't be used is a problem too" {
+  expect lines_from("Dear sir") == ["r.csv: it has no row of hashtags with #adm2 or #adm3"]
+  expect lines_from("#date,#adm2,#affected\n2025-11-28,M,5")
+    == ["r.csv: the column #affected needs +hh for families or +ind for people"]
+}
