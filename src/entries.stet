@@ -1,0 +1,73 @@
+// Words what the table says about one measure in one area.
+import ./choice { Choice }
+import ./counts
+import ./dates
+import ./figures { Figure }
+import ./totals { Total }
+
+pub data Entry {
+  count: i128? = none,
+  basis: Text = "not reported",
+  source: Text = "",
+  as_of: Text = "",
+  conflicts: List<Text> = [],
+}
+
+fn citation(figure: Figure) -> Text {
+  "{figure.origin.source} ({figure.origin.file} row {figure.origin.row})"
+}
+
+fn describe_conflict(figure: Figure) -> Text {
+  "{counts.write(figure.count)} on {dates.write(figure.as_of)} from {citation(figure)}"
+}
+
+fn reported(figure: Figure, conflicts: [Figure]) -> Entry {
+  Entry {
+    count: figure.count,
+    basis: "reported",
+    source: citation(figure),
+    as_of: dates.write(figure.as_of),
+    conflicts: conflicts.map(other => describe_conflict(other)),
+  }
+}
+
+// The time of the oldest figure, and after a slash that of the newest, as in ISO 8601.
+fn period(parts: [Figure]) -> Text {
+  times = parts.map(part => part.as_of)
+  (some(first), some(last)) = (times.min(), times.max()) else panic("a sum has parts")
+  if first == last { dates.write(first) } else { "{dates.write(first)}/{dates.write(last)}" }
+}
+
+fn summed(total: Total, division_count: Size) -> Entry {
+  kind = if total.counted.size == division_count { "sum" } else { "partial sum" }
+  by_source = total.counted.group_by(part => copy part.source_key)
+  Entry {
+    count: total.count,
+    basis: "{kind}: {total.counted.size} of {division_count} divisions",
+    source: by_source.map((_, parts) => copy parts[0].origin.source).join("; "),
+    as_of: period(total.counted),
+    conflicts: total.conflicts.map(other => describe_conflict(other)),
+  }
+}
+
+pub fn for_division(choice: Choice?) -> Entry {
+  claim (result.count is none) == (choice is none)
+  claim if choice is some(made) { result.count == i128(made.chosen.count) }
+
+  made = choice else return Entry {}
+  reported(made.chosen, made.conflicts)
+}
+
+pub fn for_district(total: Total?, division_count: Size) -> Entry {
+  claim result.count == total?.count
+
+  made = total else return Entry {}
+  var entry = if made.counted is [own] and own.area.division is none {
+    Entry { ..reported(own, made.conflicts), count: made.count }
+  } else {
+    summed(made, division_count)
+  }
+
+  if made.conflicting_sum is some(sum) { entry.conflicts.push("its divisions add up to {sum}") }
+  entry
+}
