@@ -101,7 +101,7 @@ fn source_column(report: Sheet) -> Column? {
 }
 
 pub fn read(report: Sheet) -> Layout {
-  unit = report.columns.first_where(column => is_unit_column(column))
+  unit = copy report.columns.first_where(column => is_unit_column(column))
   var counts = List<CountColumn>(), left_out = List<Text>()
   for column in report.columns.filter(each => is_count_column(each)) {
     counts.push(count_column(column, rows_give_units: unit is not none) catch e {
