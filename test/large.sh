@@ -1,0 +1,26 @@
+#!/bin/sh
+# Runs a month of daily reports from 10 agencies, each covering all 25 districts and 350 divisions
+# in families and people, which is 225,000 figures.
+set -e
+awk 'BEGIN {
+  print "#adm2+code,#adm2+name,#adm3+code,#adm3+name" > "places"
+  for (d = 1; d <= 25; d++) for (v = 1; v <= 14; v++)
+    print "D" d ",District " d ",D" d "V" v ",Division " v > "places"
+
+  for (agency = 1; agency <= 10; agency++) for (day = 1; day <= 30; day++) {
+    file = "agency" agency "-day" day ".csv"
+    print "#org,#date,#adm2,#adm3,#affected+hh,#affected+ind" > file
+    for (d = 1; d <= 25; d++) {
+      start = sprintf("Agency %d,2025-11-%02d,District %d,", agency, day, d)
+      print start "Total," 14 * day "," 14 * 4 * day > file
+      for (v = 1; v <= 14; v++) print start "Division " v "," day "," 4 * day > file
+    }
+    close(file)
+  }
+}'
+"$PROGRAM" --places places ./*.csv > table
+
+# Whether it's added up by district or by division, the country has the last day's figures once.
+sums=$(awk -F, 'NR > 2 { a += $6; b += $7; c += $8; d += $9 } END { print a, b, c, d }' table)
+[ "$sums" = "10500 10500 42000 42000" ] || { echo "wrong sums: $sums"; exit 1; }
+[ "$(grep -c ',conflict,' table)" = 0 ] || { echo "replaced figures show as conflicts"; exit 1; }
