@@ -18,3 +18,26 @@
 4. A blank never becomes zero, and a place that hasn't reported is shown as such.
 5. A figure never goes to a place that was only guessed.
 6. No figure is lost in silence: a disagreement, or a row that couldn't be used, is in the table.
+
+## Other rules that a user would notice
+- Names of places and sources match whatever their case, spaces, punctuation or invisible joiners.
+  Nothing else is forgiven, so "DMC" and "Disaster Management Centre" are two sources.
+- If a row gives a place several names or codes, those that the list knows have to agree, and the
+  others are passed over. A name that fits several places is left out.
+- A district named "Total" or "Grand total" is skipped without a word, and so is a row with no counts.
+- A row with an `#adm4`, `#adm5` or `#loc` counts only part of its area, so it's left out.
+- Two rows from one source for the same place and time are a tie, and aren't added up, even if
+  another column, such as the cause, tells them apart.
+- A time is Sri Lanka's unless it has an offset, and a date alone is the start of its day.
+- A date such as 03/04/2025 could be either of two days, so that form is left out. So is a date more
+  than 24 hours ahead of the computer's clock, which would otherwise outrank every later report.
+- Of several `#date` columns, `+start`, `+occurred` and `+event` are ignored, and `+reported` wins.
+- "-", "n/a", "unknown" and "pending" are blanks. "nil", "about 200", "1.200" and "1,5" are left out.
+- `+killed`, `+injured`, `+missing`, and the attributes for sex and age mean people unless the tag
+  says `+hh`. A column such as `+new`, `+daily` or `+pct` isn't a running total, so it's left out.
+- A row with more cells than there are columns is left out, since an unquoted comma may have shifted
+  them. A file with broken quotes, or a second table with other hashtags, is left out whole.
+- A district's own figure isn't a conflict once its source has sent all of the newer figures in the
+  sum. Nor is it one when only some of the divisions add up to less.
+- The table starts with a byte-order mark, for Excel, and a cell that could run as a formula gets a '.
+- `--out` refuses to name an input. The order of the reports on the command line doesn't matter.
