@@ -58,14 +58,13 @@ These are proved, for any figures that have been read from the reports:
   own figure, or else takes in every division that has one.
 - Those figures are all of that district, and of the same kind and unit, so families are never added
   to people.
-- An area's figure is its newest, and in a tie the highest. Among one area's figures, one that its
-  source has replaced is neither chosen nor a conflict, and every other that differs is a conflict.
-- Divisions that haven't reported can't shrink a district's total below its own figure, and an old
-  figure for the district can't hide a higher sum that its divisions have reported since.
+- Of the figures reported for one area, the one chosen is the newest, and in a tie the highest. One
+  that its source has replaced is never chosen or a conflict, and every other that differs is one.
+- Divisions that haven't reported can't take a district's total below its own figure.
 - An area with no figures gets no count, a missing count is written as an empty cell, and no count
   is read from a cell without a digit.
 
-The rest is only tested: reading CSV, hashtags, units, numbers and dates, matching names, the close
-cases of rule 3 and its conflicts, putting each figure in the right cell, and saving the table whole
-or not at all. One test compares the table's figures with a plain model's, on generated reports.
+The rest is only tested: reading CSV, hashtags, units, numbers and dates, matching names, the rest of
+rule 3 and its conflicts, putting each figure in the right cell, and saving the table whole or not
+at all. One test compares the table's figures with a plain model's, on generated reports.
 Another runs 225,000 figures in 300 files, which takes under a second and about 125 MB.

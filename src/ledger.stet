@@ -1,5 +1,5 @@
 // Holds the figures from all the reports, and answers for one area and one measure at a time.
-import ./choice { Choice, choose, is_best }
+import ./choice { Choice, choose, is_best, is_replaced }
 import ./figures { Area, Figure, Measure }
 import ./totals { Total, district_total, sum_of }
 
@@ -28,6 +28,14 @@ pub fn Ledger.choice(self, area: Area, measure: Measure) -> Choice? {
   claim if result is some(choice) { is_best(choice.chosen, @about(area, measure)) }
   claim if result is some(choice) {
     choice.chosen.area == area and choice.chosen.measure == measure
+  }
+
+  // The conflicts are exactly the area's figures that differ and haven't been replaced.
+  claim if result is some(choice) {
+    every other in @about(area, measure) {
+      choice.conflicts.has(other)
+        == (other.count != choice.chosen.count and not is_replaced(other, @about(area, measure)))
+    }
   }
 
   choose(try @groups.get((area, measure)))
@@ -71,9 +79,18 @@ pub fn Ledger.total(self, district: Size, division_count: Size, measure: Measure
       })
   }
 
+  // Divisions that haven't reported can't take the total below the district's own figure.
+  claim if result is some(total) and @choice(Area { district }, measure) is some(own) {
+    every division in 0..division_count {
+      not @about(Area { district, division }, measure).is_empty() or total.count >= own.chosen.count
+    }
+  }
+
   var parts = List<Figure>()
   for division in 0..division_count {
     invariant every part in parts { part.area.division is some(at) and at < division }
+
+    // No division is in the list twice, which is why the parts don't overlap.
     invariant every later in 0..parts.size {
       every earlier in 0..later { parts[earlier].area.division != parts[later].area.division }
     }
@@ -81,6 +98,11 @@ pub fn Ledger.total(self, district: Size, division_count: Size, measure: Measure
     invariant every done in 0..division {
       @about(Area { district, division: done }, measure).is_empty()
         or any part in parts { part.area.division == done }
+    }
+
+    invariant parts.size <= division
+    invariant every done in 0..division {
+      not @about(Area { district, division: done }, measure).is_empty() or parts.size < division
     }
 
     if @choice(Area { district, division }, measure) is some(choice) { parts.push(choice.chosen) }
