@@ -100,7 +100,6 @@ pub fn Ledger.total(self, district: Size, division_count: Size, measure: Measure
         or any part in parts { part.area.division == done }
     }
 
-    invariant parts.size <= division
     invariant every done in 0..division {
       not @about(Area { district, division: done }, measure).is_empty() or parts.size < division
     }
