@@ -46,6 +46,10 @@ spec fn overlap(a: Area, b: Area) -> Bool {
     and (a.division is none or b.division is none or a.division == b.division)
 }
 
+spec fn Ledger.is_overtaken(self, figure: Figure, district: Size, measure: Measure) -> Bool {
+  any whole in @about(Area { district }, measure) { whole.as_of > figure.as_of }
+}
+
 pub fn Ledger.total(self, district: Size, division_count: Size, measure: Measure) -> Total? {
   claim if result is some(total) { total.count == sum_of(total.counted) }
 
@@ -70,13 +74,21 @@ pub fn Ledger.total(self, district: Size, division_count: Size, measure: Measure
   // No total, not even a zero, is made out of nothing.
   claim if result is some(total) { not total.counted.is_empty() }
 
-  // A total is the district's own figure, or else it leaves out no division that has reported.
+  // Nothing is counted that's older than a figure for the whole district, whoever sent either.
+  claim if result is some(total) {
+    every figure in total.counted { not @is_overtaken(figure, district, measure) }
+  }
+
+  // A total is the district's own figure, or else it leaves out no other division that has
+  // reported.
   claim if result is none { @about(Area { district }, measure).is_empty() }
   claim every division in 0..division_count {
-    @about(Area { district, division }, measure).is_empty()
-      or (result is some(total) and any figure in total.counted {
-        figure.area.division is none or figure.area.division == division
-      })
+    every reported in @about(Area { district, division }, measure) {
+      @is_overtaken(reported, district, measure)
+        or (result is some(total) and any figure in total.counted {
+          figure.area.division is none or figure.area.division == division
+        })
+    }
   }
 
   // Divisions that haven't reported can't take the total below the district's own figure.

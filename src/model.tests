@@ -44,34 +44,94 @@ fn report_from(agency: Agency, all: [Said]) -> Text {
   text
 }
 
-// The day and the count of the newest figure, and of equally new ones the highest.
-fn best(all: [Said], spot: Spot) -> (Int, Int)? {
-  all
+// What was said with a count, which leaves out the blanks.
+data Heard { agency: Agency, day: Int, count: Int }
+
+// The figures for a place that their agencies haven't replaced, in the order that they're read.
+fn standing(all: [Said], spot: Spot) -> List<Heard> {
+  heard = all
     .filter(said => said.spot == spot)
-    .filter_map(said => (Int(said.day), Int(try said.count)))
-    .sorted()
-    .last()
+    .sorted_by(said => Int(said.agency))
+    .filter_map(said => Heard { agency: said.agency, day: said.day, count: try said.count })
+  heard.filter(one => not heard.any(other => other.agency == one.agency and other.day > one.day))
 }
 
-fn expected_total(all: [Said], whole: Spot) -> Int? {
+// The newest figure, and of equally new ones the highest.
+fn best(all: [Said], spot: Spot) -> Heard? {
+  standing(all, spot).sorted_by(heard => (-heard.day, -heard.count)).first()
+}
+
+fn conflicts_for(all: [Said], spot: Spot) -> List<Heard> {
+  chosen = best(all, spot) else return []
+  standing(all, spot).filter(heard => heard.count != chosen.count)
+}
+
+// The cells of one row for one unit. Sources and conflicts are given without their files and rows.
+data Cells {
+  count: Text = "",
+  basis: Text = "not reported",
+  source: Text = "",
+  date: Text = "",
+  conflicts: List<Text> = [],
+}
+
+fn date(day: Int) -> Text { "2025-11-0{day}" }
+
+fn conflict(heard: Heard) -> Text {
+  "{heard.count} on {date(heard.day)} from {heard.agency.name}"
+}
+
+fn expected_figure(all: [Said], spot: Spot) -> Cells {
+  chosen = best(all, spot) else return Cells {}
+  Cells {
+    count: cell(chosen.count),
+    basis: "reported",
+    source: chosen.agency.name,
+    date: date(chosen.day),
+    conflicts: conflicts_for(all, spot).map(heard => conflict(heard)),
+  }
+}
+
+fn expected_sum(parts: [Heard], division_count: Int) -> Cells {
+  days = parts.map(part => part.day).sorted()
+  (some(first), some(last)) = (days.first(), days.last()) else return Cells {}
+  kind = if parts.size == division_count { "sum" } else { "partial sum" }
+  Cells {
+    count: cell(parts.sum(part => part.count)),
+    basis: "{kind}: {parts.size} of {division_count} divisions",
+    source: Set.of(parts.map(part => copy part.agency.name)).keys().join("; "),
+    date: if first == last { date(first) } else { "{date(first)}/{date(last)}" },
+  }
+}
+
+fn expected_total(all: [Said], whole: Spot) -> Cells {
   divisions = Spot.all.filter(spot => spot.district == whole.district and not spot.is_whole)
   parts = divisions.filter_map(spot => best(all, spot))
-  sum = parts.sum(part => part.1)
-  some((day, count)) = best(all, whole) else return if parts.is_empty() { none } else { sum }
-  fresh = parts.filter(part => part.0 >= day)
-  if fresh.sum(part => part.1) > count { return sum }
-  if fresh.size == divisions.size and fresh.any(part => part.0 > day) { return sum }
-  count
+  own = best(all, whole) else return expected_sum(parts, divisions.size)
+  fresh = parts.filter(part => part.day >= own.day)
+  sum = fresh.sum(part => part.count)
+  sum_of_all = parts.sum(part => part.count)
+  note = "its divisions add up to {sum_of_all}"
+  if sum > own.count or (fresh.size == divisions.size and fresh.any(part => part.day > own.day)) {
+    var cells = expected_sum(fresh, divisions.size)
+    for heard in [own] + conflicts_for(all, whole) {
+      is_replaced = fresh.all(part => part.agency == heard.agency and part.day > heard.day)
+      if heard.count != sum and not is_replaced { cells.conflicts.push(conflict(heard)) }
+    }
+
+    if sum_of_all > sum { cells.conflicts.push(note) }
+    return cells
+  }
+
+  var cells = expected_figure(all, whole)
+  if sum_of_all > own.count or (parts.size == divisions.size and sum_of_all < own.count) {
+    cells.conflicts.push(note)
+  }
+
+  cells
 }
 
-fn has_conflict(all: [Said], spot: Spot) -> Bool {
-  some((_, count)) = best(all, spot) else return false
-  figures = all.filter(said => said.spot == spot and said.count is not none)
-  figures.any(said => {
-    said.count != count
-      and not figures.any(other => other.agency == said.agency and other.day > said.day)
-  })
-}
+fn without_citation(text: Str) -> Text { text.cut_text(" (").0 }
 
 fn table_from(files: [List<u8>]) -> List<List<Text>> {
   known = places.read(sheet.read(place_list))
@@ -83,27 +143,58 @@ fn table_from(files: [List<u8>]) -> List<List<Text>> {
   csv.rows(combined.to_csv(findings, known, :en), ',')
 }
 
-test "the table's figures agree with the model" (all: List<Said>) {
+fn check_against_model(all: [Said]) {
   rows = table_from(Agency.all.map(agency => report_from(agency, all).into_bytes()))
   expect rows.size == 2 + Spot.all.size
   for unit in ["hh", "ind"] {
     in_unit = all.filter(said => said.is_families == (unit == "hh"))
-    [totals, figures, conflicts] = [
+    [totals, figures, basis, source, as_of, conflicts] = [
       "#affected+{unit}+district",
       "#affected+{unit}+division",
+      "#status+affected+{unit}",
+      "#meta+source+affected+{unit}",
+      "#date+affected+{unit}",
       "#meta+conflicts+affected+{unit}",
-    ].map(tag => rows[1].find(tag) else panic("no {tag}")) else panic("there are three")
+    ].map(tag => rows[1].find(tag) else panic("no {tag}")) else panic("there are six")
 
     for spot in Spot.all {
       row = rows[2 + Int(spot)]
+      listed = row[conflicts].split_text("; ").filter(text => text != "")
+      shown = Cells {
+        count: row[if spot.is_whole { totals } else { figures }],
+        basis: row[basis],
+        source: without_citation(row[source]),
+        date: row[as_of],
+        conflicts: listed.map(text => without_citation(text)),
+      }
+
       if spot.is_whole {
-        expect row[totals] == cell(expected_total(in_unit, spot)) and row[figures] == ""
+        expect shown == expected_total(in_unit, spot) and row[figures] == ""
       } else {
-        expect row[figures] == cell(best(in_unit, spot).map(found => found.1)) and row[totals] == ""
-        expect (row[conflicts] != "") == has_conflict(in_unit, spot)
+        expect shown == expected_figure(in_unit, spot) and row[totals] == ""
       }
     }
   }
+}
+
+test "the table agrees with the model" (all: List<Said>) { check_against_model(all) }
+
+// Figures drawn for any place and unit seldom crowd into one district, so this draws just one's.
+test "it agrees when a district and its divisions all report" (
+  for_district: [(Agency, Day, Small); 2],
+  for_divisions: [(Agency, Day, Small?); 3],
+) {
+  var all = List<Said>()
+  for (agency, day, count) in for_district {
+    all.push(Said { agency, day, spot: :mannar, is_families: true, count })
+  }
+
+  divisions: [Spot] = [:mannar_town, :madhu, :mannar_division]
+  for at, (agency, day, count) in for_divisions {
+    all.push(Said { agency, day, spot: divisions[at], is_families: true, count })
+  }
+
+  check_against_model(all)
 }
 
 test "a damaged report still gives a whole table" (edits: List<(u8, u8?)>) {

@@ -56,9 +56,18 @@ fn from_divisions(parts: [Figure], overruled: [Figure]) -> Total {
 pub fn district_total(own: Choice?, parts: [Figure], division_count: Size) -> Total? {
   claim (result is none) == (own is none and parts.is_empty())
   claim if result is some(total) { total.count == sum_of(total.counted) }
-  claim if result is some(total) {
-    (total.counted == parts and not parts.is_empty())
-      or (own is some(whole) and total.counted == [whole.chosen])
+  claim if result is some(total) { not total.counted.is_empty() }
+
+  // A sum has just the divisions that are at least as new as the district's own figure, if any.
+  claim if result is some(total) and own is none { total.counted == parts }
+  claim if result is some(total) and own is some(whole) {
+    total.counted == [whole.chosen]
+      or total.counted == parts.filter(part => part.as_of >= whole.chosen.as_of)
+  }
+
+  // Whenever all the divisions, old and new, add up to more than the total, it says so.
+  claim if result is some(total) and sum_of(parts) > total.count {
+    total.conflicting_sum is some(sum) and sum == sum_of(parts)
   }
 
   // Divisions that haven't reported can't make a district's total shrink.
