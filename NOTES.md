@@ -1,14 +1,7 @@
 # Notes
 
 ## Open questions about the spec
-- **Which figure is "best"?** We take the newest, whoever sent it, and the higher one in a tie, since
-  too little relief does more harm than too much. No agency outranks another. Should one?
-- **When do divisions beat their district's own figure?** Only when they show it to be out of date
-  or too low (README.md has the rule). The sum then takes in every division's figure, even one
-  that's older than the district's, since a district's figure doesn't say which division changed.
-- **Are two levels enough?** We know districts (`#adm2`) and their divisions (`#adm3`). A row for a
-  province, a Grama Niladhari division or a camp is left out, and the table says so.
-- **Does a figure expire?** Not here. The last one stands, with its date, until another replaces it.
+None.
 
 ## Rules that must always hold
 1. Nobody is counted twice: a district's figure is never added to figures for its own divisions,
@@ -18,6 +11,8 @@
 4. A blank never becomes zero, and a place that hasn't reported is shown as such.
 5. A figure never goes to a place that was only guessed.
 6. No figure is lost in silence: a disagreement, or a row that couldn't be used, is in the table.
+7. A district's total never includes a division's figure that's older than the district's own.
+8. A sum leaves out no other division that has a figure.
 
 ## Other rules that a user would notice
 - Names of places and sources match whatever their case, spaces, punctuation or invisible joiners.
@@ -25,7 +20,8 @@
 - If a row gives a place several names or codes, those that the list knows have to agree, and the
   others are passed over. A name that fits several places is left out.
 - A district named "Total" or "Grand total" is skipped without a word, and so is a row with no counts.
-- A row with an `#adm4`, `#adm5` or `#loc` counts only part of its area, so it's left out.
+- There are two levels, districts and their divisions. A row for a province is left out, and so is
+  one with an `#adm4`, `#adm5` or `#loc`, which counts only part of its area.
 - Two rows from one source for the same place and time are a tie, and aren't added up, even if
   another column, such as the cause, tells them apart.
 - A time is Sri Lanka's unless it has an offset, and a date alone is the start of its day.
@@ -37,7 +33,7 @@
   says `+hh`. A column such as `+new`, `+daily` or `+pct` isn't a running total, so it's left out.
 - A row with more cells than there are columns is left out, since an unquoted comma may have shifted
   them. A file with broken quotes, or a second table with other hashtags, is left out whole.
-- A district's own figure isn't a conflict once its source has sent all of the newer figures in the
-  sum. Nor is it one when only some of the divisions add up to less.
+- A district's own figure isn't a conflict if every figure in the sum is a newer one from the same
+  source. Nor is it one when only some of the divisions add up to less.
 - The table starts with a byte-order mark, for Excel, and a cell that could run as a formula gets a '.
 - `--out` refuses to name an input. The order of the reports on the command line doesn't matter.

@@ -38,24 +38,33 @@ Files are UTF-8, with commas, semicolons or tabs. Anything above the hashtags is
 Each kind of count is chosen separately, and families are never converted to people.
 1. A source's newer figure for a place replaces its older one. A blank replaces nothing.
 2. Of those that remain, the newest is chosen, and in a tie the highest. Any that differ from it are
-   listed as conflicts.
-3. A district's total is its own figure, or the sum of its divisions' figures if it has none. The
-   sum also takes over if the divisions whose figures are at least as new already add up to more,
-   or if every division has a figure at least as new and one is newer.
+   listed as conflicts. No agency outranks another, and figures don't expire.
+3. A district's total is its own figure, or the sum of its divisions' figures if it has none.
+4. If it has one, a sum takes in only the divisions whose figures are at least as new, whoever sent
+   them. That sum takes over if it's higher, or if it has every division and one of them is newer.
+5. If all the divisions' figures, older ones included, add up to more than the total, the district's
+   conflicts end with that number, as in `its divisions add up to 5101`.
+
+**A total can be too low while floods rise.** The reports can't settle what a division holds now if
+it hasn't been heard from since the district's own figure, so a sum counts nothing for it. Its last
+figure is still in its own row.
 
 ## The table
 Each district has a row, followed by one for each of its divisions, as in
 [example/combined.csv](example/combined.csv). Districts' totals and divisions' figures are in
 separate columns, so adding up a column counts nobody twice. For a national figure, add up the
-districts' column. "Basis" says whether a total was reported, or is a full or a partial sum.
+districts' column. "Basis" says whether a total was reported, or is a full or a partial sum. A sum's
+basis, source and date describe only the divisions in it, as in `partial sum: 1 of 3 divisions`.
 
 "Status" is `reported`, `conflict`, `not reported`, or `left out` if all that came for the place was
 unusable. The last column gives the file, row and reason for whatever was left out.
 
 ## What's proved, and what's tested
 These are proved, for any figures that have been read from the reports:
-- A district's total is the exact sum of figures for areas that don't overlap. It's the district's
-  own figure, or else takes in every division that has one.
+- A district's total is the exact sum of figures for areas that don't overlap, so its own figure is
+  never added to its divisions'.
+- It never includes a division's figure that's older than the district's own, and a sum leaves out
+  no other division that has a figure.
 - Those figures are all of that district, and of the same kind and unit, so families are never added
   to people.
 - Of the figures reported for one area, the one chosen is the newest, and in a tie the highest. One
@@ -64,7 +73,7 @@ These are proved, for any figures that have been read from the reports:
 - An area with no figures gets no count, a missing count is written as an empty cell, and no count
   is read from a cell without a digit.
 
-The rest is only tested: reading CSV, hashtags, units, numbers and dates, matching names, the rest of
-rule 3 and its conflicts, putting each figure in the right cell, and saving the table whole or not
-at all. One test compares the table's figures with a plain model's, on generated reports.
+The rest is only tested: reading CSV, hashtags, units, numbers and dates, matching names, just when a
+sum takes over, a district's conflicts, putting each figure in the right cell, and saving the table
+whole or not at all. Two tests compare the table with a plain model's, on generated reports.
 Another runs 225,000 figures in 300 files, which takes under a second and about 125 MB.

@@ -4,9 +4,9 @@ import ./figures { Figure }
 
 pub data Total {
   count: i128,
-  counted: List<Figure>,  // The district's own figure, or else one for each division that has one.
+  counted: List<Figure>,    // The district's own figure, or else one for each division in the sum.
   conflicts: List<Figure>,  // Figures for the whole district that give a different count.
-  conflicting_sum: i128?,  // What the divisions add up to, if that's at odds with `count`.
+  conflicting_sum: i128?,   // What all the divisions add up to, if that's at odds with `count`.
 }
 
 pub spec fn sum_of(figures: [Figure]) -> Int { figures.sum(figure => figure.count) }
@@ -19,11 +19,9 @@ fn add_up(figures: [Figure]) -> i128 {
 
 // A district's own figure covers the divisions that haven't reported, so it stands until its
 // divisions show that it's too low, or until all of them have overtaken it.
-fn divisions_win(own: Figure, parts: [Figure], is_complete: Bool) -> Bool {
-  is_too_low = add_up(parts.filter(part => part.as_of >= own.as_of)) > own.count
-  is_outdated = is_complete
-    and parts.all(part => part.as_of >= own.as_of)
-    and parts.any(part => part.as_of > own.as_of)
+fn divisions_win(own: Figure, current: [Figure], division_count: Size) -> Bool {
+  is_too_low = add_up(current) > own.count
+  is_outdated = current.size == division_count and current.any(part => part.as_of > own.as_of)
   is_too_low or is_outdated
 }
 
@@ -32,9 +30,10 @@ fn is_replaced_by(parts: [Figure], whole: Figure) -> Bool {
   parts.all(part => part.source_key == whole.source_key and part.as_of > whole.as_of)
 }
 
-fn from_own_figure(own: Choice, parts: [Figure], is_complete: Bool) -> Total {
+fn from_own_figure(own: Choice, parts: [Figure], division_count: Size) -> Total {
   count = i128(own.chosen.count)
   sum = add_up(parts)
+  is_complete = not parts.is_empty() and parts.size == division_count
 
   // It's no conflict if only some of the divisions add up to less than the whole.
   is_at_odds = sum > count or (is_complete and sum < count)
@@ -46,10 +45,12 @@ fn from_own_figure(own: Choice, parts: [Figure], is_complete: Bool) -> Total {
   }
 }
 
-fn from_divisions(parts: [Figure], overruled: [Figure]) -> Total {
-  count = add_up(parts)
-  conflicts = overruled.filter(whole => whole.count != count and not is_replaced_by(parts, whole))
-  Total { count, counted: parts, conflicts, conflicting_sum: none }
+// Adds up `counted`, which is some or all of `parts`.
+fn from_divisions(counted: [Figure], parts: [Figure], overruled: [Figure]) -> Total {
+  count = add_up(counted)
+  sum = add_up(parts)
+  conflicts = overruled.filter(whole => whole.count != count and not is_replaced_by(counted, whole))
+  Total { count, counted, conflicts, conflicting_sum: if sum > count { sum } else { none } }
 }
 
 // `parts` has the chosen figure of each division that has one, out of `division_count`.
@@ -92,11 +93,13 @@ pub fn district_total(own: Choice?, parts: [Figure], division_count: Size) -> To
     }
   }
 
-  whole = own else return if parts.is_empty() { none } else { from_divisions(parts, []) }
-  is_complete = not parts.is_empty() and parts.size == division_count
-  if divisions_win(whole.chosen, parts, is_complete) {
-    from_divisions(parts, [whole.chosen] + whole.conflicts)
+  whole = own else return if parts.is_empty() { none } else { from_divisions(parts, parts, []) }
+
+  // The district's own figure has overtaken the older ones, whose divisions may have emptied since.
+  current = parts.filter(part => part.as_of >= whole.chosen.as_of)
+  if divisions_win(whole.chosen, current, division_count) {
+    from_divisions(current, parts, [whole.chosen] + whole.conflicts)
   } else {
-    from_own_figure(whole, parts, is_complete)
+    from_own_figure(whole, parts, division_count)
   }
 }
