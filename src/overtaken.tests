@@ -98,3 +98,14 @@ test "a division has to be as new as the district's chosen figure, not just an e
       + "2025-11-30/2025-12-01,200 on 2025-11-29 from Red Cross (r.csv row 4); "
       + "900 on 2025-11-27 from DMC (r.csv row 2); its divisions add up to 1050,not reported,,,,"
 }
+
+test "a source that agreed with a replaced district figure is still a conflict" {
+  report = """
+    Red Cross,2025-11-28,Mannar,,100
+    DMC,2025-11-29,Mannar,,100
+    DMC,2025-11-30,Mannar,Musali,150
+    """
+  expect rows_from([("r.csv", report + each("", "\nRed Cross,2025-11-28,Mannar,Madhu,0"))])[0]
+    == "Mannar,MAN,,,conflict,150,,,,partial sum: 1 of 3 divisions,DMC,2025-11-30,"
+      + "100 on 2025-11-28 from Red Cross (r.csv row 2),not reported,,,,"
+}
