@@ -98,6 +98,18 @@ pub fn Ledger.total(self, district: Size, division_count: Size, measure: Measure
     }
   }
 
+  // No count for the whole district is hidden, unless its own source has replaced it.
+  claim if result is some(total) {
+    every whole in @about(Area { district }, measure) {
+      whole.count == total.count
+        or total.conflicts.any(listed => listed.count == whole.count)
+        or is_replaced(whole, @about(Area { district }, measure))
+        or every figure in total.counted {
+          figure.source_key == whole.source_key and figure.as_of > whole.as_of
+        }
+    }
+  }
+
   var parts = List<Figure>()
   for division in 0..division_count {
     invariant every part in parts { part.area.division is some(at) and at < division }

@@ -114,11 +114,16 @@ fn expected_total(all: [Said], whole: Spot) -> Cells {
   note = "its divisions add up to {sum_of_all}"
   if sum > own.count or (fresh.size == divisions.size and fresh.any(part => part.day > own.day)) {
     var cells = expected_sum(fresh, divisions.size)
-    for heard in [own] + conflicts_for(all, whole) {
-      is_replaced = fresh.all(part => part.agency == heard.agency and part.day > heard.day)
-      if heard.count != sum and not is_replaced { cells.conflicts.push(conflict(heard)) }
-    }
+    disputing = standing(all, whole).filter(heard => {
+      heard.count != sum
+        and not fresh.all(part => part.agency == heard.agency and part.day > heard.day)
+    })
 
+    // The count that the sum took over from comes first, and once, however many gave it.
+    same = disputing.filter(heard => heard.count == own.count)
+    listed = if same.has(own) { [own] } else { copy same.first_items(1) }
+    others = disputing.filter(heard => heard.count != own.count)
+    cells.conflicts = (listed + others).map(heard => conflict(heard))
     if sum_of_all > sum { cells.conflicts.push(note) }
     return cells
   }
