@@ -35,5 +35,7 @@ None.
   them. A file with broken quotes, or a second table with other hashtags, is left out whole.
 - A district's own figure isn't a conflict if every figure in the sum is a newer one from the same
   source. Nor is it one when only some of the divisions add up to less.
+- If a sum takes over from a count that several sources agreed on, the conflicts list that count
+  once, from a source that hasn't replaced it.
 - The table starts with a byte-order mark, for Excel, and a cell that could run as a formula gets a '.
 - `--out` refuses to name an input. The order of the reports on the command line doesn't matter.

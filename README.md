@@ -69,11 +69,13 @@ These are proved, for any figures that have been read from the reports:
   to people.
 - Of the figures reported for one area, the one chosen is the newest, and in a tie the highest. One
   that its source has replaced is never chosen or a conflict, and every other that differs is one.
+- Any count for a whole district that differs from its total is among its conflicts, unless the
+  source has replaced it, with a newer one or by sending a newer figure for each division in the sum.
 - Divisions that haven't reported can't take a district's total below its own figure.
 - An area with no figures gets no count, a missing count is written as an empty cell, and no count
   is read from a cell without a digit.
 
 The rest is only tested: reading CSV, hashtags, units, numbers and dates, matching names, just when a
-sum takes over, a district's conflicts, putting each figure in the right cell, and saving the table
-whole or not at all. Two tests compare the table with a plain model's, on generated reports.
-Another runs 225,000 figures in 300 files, which takes under a second and about 125 MB.
+sum takes over, the rest of a district's conflicts, putting each figure in the right cell, and saving
+the table whole or not at all. Two tests compare the table with a plain model's, on generated
+reports. Another runs 225,000 figures in 300 files, which takes under a second and about 125 MB.

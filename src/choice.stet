@@ -2,8 +2,8 @@
 // are never added up.
 import ./figures { Figure }
 
-// `conflicts` has the other figures that still stand and give a different count.
-pub data Choice { chosen: Figure, conflicts: List<Figure> }
+// The other figures that still stand are `conflicts` if their counts differ, or else `agreeing`.
+pub data Choice { chosen: Figure, conflicts: List<Figure>, agreeing: List<Figure> = [] }
 
 pub spec fn is_replaced(figure: Figure, figures: [Figure]) -> Bool {
   any other in figures {
@@ -61,6 +61,24 @@ pub fn choose(figures: [Figure]) -> Choice? {
     }
   }
 
+  // Nor is a source lost because it agrees.
+  claim if result is some(choice) {
+    every other in figures {
+      if other.count == choice.chosen.count and not is_replaced(other, figures) {
+        other == choice.chosen or choice.agreeing.has(other)
+      }
+    }
+  }
+
+  claim if result is some(choice) {
+    every other in choice.agreeing { other.count == choice.chosen.count }
+  }
+
   chosen = try figures.max_by(figure => (figure.as_of, figure.count))
-  Choice { chosen, conflicts: standing(figures).filter(other => other.count != chosen.count) }
+  rest = standing(figures)
+  Choice {
+    chosen,
+    conflicts: rest.filter(other => other.count != chosen.count),
+    agreeing: rest.filter(other => other.count == chosen.count and other != chosen),
+  }
 }

@@ -24,6 +24,6 @@ test "a tie goes to the higher figure, and is a conflict even within one source"
 
 test "sources that agree aren't in conflict" {
   newest = figure("dmc", day: 2, count: 10)
-  expect choose([figure("ngo", day: 1, count: 10), newest])
-    == Choice { chosen: newest, conflicts: [] }
+  older = figure("ngo", day: 1, count: 10)
+  expect choose([older, newest]) == Choice { chosen: newest, conflicts: [], agreeing: [older] }
 }

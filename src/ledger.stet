@@ -131,5 +131,18 @@ pub fn Ledger.total(self, district: Size, division_count: Size, measure: Measure
     if @choice(Area { district, division }, measure) is some(choice) { parts.push(choice.chosen) }
   }
 
-  district_total(@choice(Area { district }, measure), parts, division_count)
+  // The district's choice holds all of its figures that stand, and the total answers for each.
+  own = @choice(Area { district }, measure)
+  prove if own is some(choice) {
+    every whole in @about(Area { district }, measure) {
+      is_replaced(whole, @about(Area { district }, measure))
+        or ([choice.chosen] + choice.agreeing + choice.conflicts).has(whole)
+    }
+  }
+
+  prove if own is some(choice) {
+    choice.agreeing.all(other => other.count == choice.chosen.count)
+  }
+
+  district_total(own, parts, division_count)
 }

@@ -53,6 +53,14 @@ fn from_divisions(counted: [Figure], parts: [Figure], overruled: [Figure]) -> To
   Total { count, counted, conflicts, conflicting_sum: if sum > count { sum } else { none } }
 }
 
+// The district's figures that a sum takes over from. The chosen one speaks for those that agree
+// with it, but if its source has replaced it, then one that still stands has to.
+fn overruled_by(counted: [Figure], own: Choice) -> List<Figure> {
+  same = [own.chosen] + own.agreeing
+  speaker = same.first_where(whole => not is_replaced_by(counted, whole)) else return own.conflicts
+  [speaker] + own.conflicts
+}
+
 // `parts` has the chosen figure of each division that has one, out of `division_count`.
 pub fn district_total(own: Choice?, parts: [Figure], division_count: Size) -> Total? {
   claim (result is none) == (own is none and parts.is_empty())
@@ -93,12 +101,24 @@ pub fn district_total(own: Choice?, parts: [Figure], division_count: Size) -> To
     }
   }
 
+  // Each count for the district that differs is listed, unless the total's figures have replaced
+  // it.
+  claim if result is some(total) and own is some(whole) {
+    if whole.agreeing.all(other => other.count == whole.chosen.count) {
+      every other in [whole.chosen] + whole.agreeing + whole.conflicts {
+        other.count == total.count
+          or total.conflicts.any(listed => listed.count == other.count)
+          or is_replaced_by(total.counted, other)
+      }
+    }
+  }
+
   whole = own else return if parts.is_empty() { none } else { from_divisions(parts, parts, []) }
 
   // The district's own figure has overtaken the older ones, whose divisions may have emptied since.
   current = parts.filter(part => part.as_of >= whole.chosen.as_of)
   if divisions_win(whole.chosen, current, division_count) {
-    from_divisions(current, parts, [whole.chosen] + whole.conflicts)
+    from_divisions(current, parts, overruled_by(current, whole))
   } else {
     from_own_figure(whole, parts, division_count)
   }
