@@ -63,19 +63,20 @@ unusable. The last column gives the file, row and reason for whatever was left o
 These are proved, for any figures that have been read from the reports:
 - A district's total is the exact sum of figures for areas that don't overlap, so its own figure is
   never added to its divisions'.
-- It never includes a division's figure that's older than the district's own, and a sum leaves out
-  no other division that has a figure.
 - Those figures are all of that district, and of the same kind and unit, so families are never added
   to people.
+- A total never includes a division's figure that's older than the district's own, and a sum leaves
+  out no other division that has a figure.
 - Of the figures reported for one area, the one chosen is the newest, and in a tie the highest. One
   that its source has replaced is never chosen or a conflict, and every other that differs is one.
 - Any count for a whole district that differs from its total is among its conflicts, unless the
-  source has replaced it, with a newer one or by sending a newer figure for each division in the sum.
+  source has replaced it, with a newer one or with a newer figure for each division in the sum.
 - Divisions that haven't reported can't take a district's total below its own figure.
 - An area with no figures gets no count, a missing count is written as an empty cell, and no count
   is read from a cell without a digit.
 
-The rest is only tested: reading CSV, hashtags, units, numbers and dates, matching names, just when a
-sum takes over, the rest of a district's conflicts, putting each figure in the right cell, and saving
-the table whole or not at all. Two tests compare the table with a plain model's, on generated
-reports. Another runs 225,000 figures in 300 files, which takes under a second and about 125 MB.
+The rest is only tested: reading CSV, hashtags, units, numbers and dates, matching names, exactly
+when a sum takes over, the rest of a district's conflicts, wording each figure and putting it in the
+right cell, and saving the table whole or not at all. Two tests compare the table with a plain
+model's, on generated reports. Another runs 225,000 figures in 300 files, which takes under a second
+and about 125 MB.
