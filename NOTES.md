@@ -31,6 +31,8 @@ None.
 - "-", "n/a", "unknown" and "pending" are blanks. "nil", "about 200", "1.200" and "1,5" are left out.
 - `+killed`, `+injured`, `+missing`, and the attributes for sex and age mean people unless the tag
   says `+hh`. A column such as `+new`, `+daily` or `+pct` isn't a running total, so it's left out.
+- If a row has several columns of units, those that are filled in have to agree. Otherwise a count
+  whose own tag gives no unit is left out.
 - A row with more cells than there are columns is left out, since an unquoted comma may have shifted
   them. A file with broken quotes, or a second table with other hashtags, is left out whole.
 - A district's own figure isn't a conflict if every figure in the sum is a newer one from the same

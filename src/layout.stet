@@ -12,7 +12,7 @@ pub data Layout {
   smaller_place: List<Column>,
   date: Column,
   source: Column?,
-  unit: Column?,
+  units: List<Column>,
   counts: List<CountColumn>,
   left_out: List<Text>,  // Why each of the other columns of counts can't be used.
 }
@@ -101,10 +101,10 @@ fn source_column(report: Sheet) -> Column? {
 }
 
 pub fn read(report: Sheet) -> Layout {
-  unit = copy report.columns.first_where(column => is_unit_column(column))
+  units = report.columns.filter(column => is_unit_column(column))
   var counts = List<CountColumn>(), left_out = List<Text>()
   for column in report.columns.filter(each => is_count_column(each)) {
-    counts.push(count_column(column, rows_give_units: unit is not none) catch e {
+    counts.push(count_column(column, rows_give_units: not units.is_empty()) catch e {
       left_out.push("the column {column.tag()} {e.reason}")
       continue
     })
@@ -120,7 +120,7 @@ pub fn read(report: Sheet) -> Layout {
     smaller_place: report.columns.filter(column => smaller_place_hashtags.has(column.hashtag)),
     date: date_column(report),
     source: source_column(report),
-    unit,
+    units,
     counts,
     left_out,
   }

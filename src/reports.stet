@@ -58,11 +58,22 @@ fn source_of(row: Row, columns: Layout, file: Str) -> Text {
   file
 }
 
+// Nothing says which of several columns of units a count goes with, so they have to agree.
+fn agreed_unit(words: [Text]) -> Unit? {
+  unit = try unit_named(try words.first())
+  if words[1..].all(word => unit_named(word) == unit) { unit } else { none }
+}
+
+fn why_no_unit(words: [Text]) -> Text {
+  said = "\"{words.join(" / ")}\""
+  if words.size > 1 { return "{said} don't all mean families, or all mean people" }
+  "{said} isn't families or people"
+}
+
 fn unit_of(row: Row, columns: Layout, counted: CountColumn) -> Unit {
-  cell = if columns.unit is some(column) { row.cell(column) } else { "" }
-  row_unit = unit_named(cell)
-  column_unit = counted.unit
-    else return row_unit else fail Rejected { reason: "\"{cell}\" isn't families or people" }
+  words = names_in(row, columns.units)
+  row_unit = agreed_unit(words)
+  column_unit = counted.unit else return row_unit else fail Rejected { reason: why_no_unit(words) }
 
   // If every column has a unit of its own, the row's unit has no other column to be about.
   if row_unit is some(unit) and unit != column_unit {
