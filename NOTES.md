@@ -34,7 +34,8 @@ None.
 - If a row has several columns of units, those that are filled in have to agree. Otherwise a count
   whose own tag gives no unit is left out.
 - A row with more cells than there are columns is left out, since an unquoted comma may have shifted
-  them. A file with broken quotes, or a second table with other hashtags, is left out whole.
+  them. A file with broken quotes, or a second table with other hashtags, is left out whole. A row
+  starts a second table if it has `#adm2` or `#adm3`, or is mostly hashtags and has at least two.
 - A district's own figure isn't a conflict if every figure in the sum is a newer one from the same
   source. Nor is it one when only some of the divisions add up to less.
 - If a sum takes over from a count that several sources agreed on, the conflicts list that count

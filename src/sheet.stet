@@ -53,6 +53,14 @@ fn is_hashtag_row(cells: [Text]) -> Bool {
   })
 }
 
+// A second table needn't name districts or divisions, but a remark such as #urgent isn't one.
+fn starts_table(cells: [Text]) -> Bool {
+  tags = cells.count(cell => parse_tag(0, cell) is not none)
+  if tags == 0 { return false }
+  filled = cells.count(cell => not unicode.trim(cell).is_empty())
+  is_hashtag_row(cells) or (tags >= 2 and tags > filled - tags)
+}
+
 fn parse_columns(row: Row) -> List<Column> {
   var columns = List<Column>()
   for position, cell in row.cells {
@@ -106,7 +114,7 @@ pub fn read(bytes: [u8]) -> Sheet {
 
   var rows = List<Row>()
   for row in take below {
-    if is_hashtag_row(row.cells) {
+    if starts_table(row.cells) {
       if parse_columns(row) == columns { continue }
       fail Unusable { reason: "row {row.number} starts a second table with other hashtags" }
     }

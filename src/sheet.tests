@@ -23,6 +23,11 @@ test "a row is too wide if it has more cells than both the headings and the hash
   expect sheet.rows.map(row => sheet.is_too_wide(row)) == [false, true]
 }
 
+test "a remark that looks like a hashtag doesn't start a second table" {
+  rows = "#flood\nMannar,5,#flood,#urgent"
+  expect read("#adm2,#affected+hh,#meta,#meta\n{rows}").rows.map(row => row.number) == [2, 3]
+}
+
 fn refusal(bytes: [u8]) -> Text {
   _ = read(bytes) catch e { return e.reason }
   "accepted"
@@ -34,4 +39,9 @@ test "a file that can't be understood is refused, with the reason" {
   expect refusal("#adm2,affected+hh") == `"affected+hh" in row 1 isn't a hashtag`
   expect refusal("#adm2,#org\n#org,#adm2") == "row 2 starts a second table with other hashtags"
   expect refusal("#adm2\n\"Mannar") == "a quote isn't closed, on line 2"
+}
+
+test "a second table isn't read under the first one's hashtags, even if it has no #adm2 or #adm3" {
+  expect refusal("#adm2,#affected+hh\nVavuniya,5\n#loc,#affected+ind\nMannar,900")
+    == "row 3 starts a second table with other hashtags"
 }
