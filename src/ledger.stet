@@ -1,7 +1,7 @@
 // Holds the figures from all the reports, and answers for one area and one measure at a time.
 import ./choice { Choice, choose, is_best, is_replaced }
 import ./figures { Area, Figure, Measure }
-import ./totals { Total, district_total, sum_of }
+import ./totals { Total, district_total, sum_of, takes_over }
 
 pub type Ledger {
   pub readonly figures: ProofOnly<List<Figure>>,
@@ -50,8 +50,30 @@ spec fn Ledger.is_overtaken(self, figure: Figure, district: Size, measure: Measu
   any whole in @about(Area { district }, measure) { whole.as_of > figure.as_of }
 }
 
+// The chosen figure of each of the district's first `count` divisions that has one.
+spec fn Ledger.parts(self, district: Size, count: Size, measure: Measure) -> [Figure] {
+  if count == 0 { return [] }
+  before = @parts(district, count - 1, measure)
+  last = @choice(Area { district, division: count - 1 }, measure) else return before
+  before + [last.chosen]
+}
+
 pub fn Ledger.total(self, district: Size, division_count: Size, measure: Measure) -> Total? {
   claim if result is some(total) { total.count == sum_of(total.counted) }
+
+  // Exactly which figures are counted, which says when a sum takes over.
+  claim if result is some(total) {
+    parts = @parts(district, division_count, measure)
+    if @choice(Area { district }, measure) is some(own) {
+      if takes_over(parts, own.chosen, division_count) {
+        total.counted == parts.filter(part => part.as_of >= own.chosen.as_of)
+      } else {
+        total.counted == [own.chosen]
+      }
+    } else {
+      total.counted == parts
+    }
+  }
 
   // Nobody is counted twice.
   claim if result is some(total) {
@@ -112,6 +134,7 @@ pub fn Ledger.total(self, district: Size, division_count: Size, measure: Measure
 
   var parts = List<Figure>()
   for division in 0..division_count {
+    invariant parts == @parts(district, division, measure)
     invariant every part in parts { part.area.division is some(at) and at < division }
 
     // No division is in the list twice, which is why the parts don't overlap.

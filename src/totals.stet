@@ -61,6 +61,13 @@ fn overruled_by(counted: [Figure], own: Choice) -> List<Figure> {
   [speaker] + own.conflicts
 }
 
+// README.md's rule for when a sum takes over from the district's own figure.
+pub spec fn takes_over(parts: [Figure], own: Figure, division_count: Int) -> Bool {
+  fresh = parts.filter(part => part.as_of >= own.as_of)
+  sum_of(fresh) > own.count
+    or (fresh.size == division_count and any part in fresh { part.as_of > own.as_of })
+}
+
 // `parts` has the chosen figure of each division that has one, out of `division_count`.
 pub fn district_total(own: Choice?, parts: [Figure], division_count: Size) -> Total? {
   claim (result is none) == (own is none and parts.is_empty())
@@ -70,8 +77,11 @@ pub fn district_total(own: Choice?, parts: [Figure], division_count: Size) -> To
   // A sum has just the divisions that are at least as new as the district's own figure, if any.
   claim if result is some(total) and own is none { total.counted == parts }
   claim if result is some(total) and own is some(whole) {
-    total.counted == [whole.chosen]
-      or total.counted == parts.filter(part => part.as_of >= whole.chosen.as_of)
+    if takes_over(parts, whole.chosen, division_count) {
+      total.counted == parts.filter(part => part.as_of >= whole.chosen.as_of)
+    } else {
+      total.counted == [whole.chosen]
+    }
   }
 
   // Whenever all the divisions, old and new, add up to more than the total, it says so.
