@@ -71,7 +71,9 @@ pub fn choose(figures: [Figure]) -> Choice? {
   }
 
   claim if result is some(choice) {
-    every other in choice.agreeing { other.count == choice.chosen.count }
+    every other in choice.agreeing {
+      figures.has(other) and not is_replaced(other, figures) and other.count == choice.chosen.count
+    }
   }
 
   chosen = try figures.max_by(figure => (figure.as_of, figure.count))

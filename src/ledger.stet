@@ -38,6 +38,12 @@ pub fn Ledger.choice(self, area: Area, measure: Measure) -> Choice? {
     }
   }
 
+  claim if result is some(choice) {
+    every other in choice.conflicts + choice.agreeing {
+      @about(area, measure).has(other) and not is_replaced(other, @about(area, measure))
+    }
+  }
+
   choose(try @groups.get((area, measure)))
 }
 
@@ -132,6 +138,26 @@ pub fn Ledger.total(self, district: Size, division_count: Size, measure: Measure
     }
   }
 
+  // Nor is a conflict made up, or held against a source that has a newer figure for the district.
+  claim if result is some(total) {
+    every other in total.conflicts {
+      @about(Area { district }, measure).has(other)
+        and not is_replaced(other, @about(Area { district }, measure))
+        and other.count != total.count
+    }
+  }
+
+  // The sum of all the divisions is given just when it's higher, or is complete and lower.
+  claim if result is some(total) {
+    parts = @parts(district, division_count, measure)
+    is_complete = not parts.is_empty() and parts.size == division_count
+    if sum_of(parts) > total.count or (is_complete and sum_of(parts) < total.count) {
+      total.conflicting_sum is some(sum) and sum == sum_of(parts)
+    } else {
+      total.conflicting_sum is none
+    }
+  }
+
   var parts = List<Figure>()
   for division in 0..division_count {
     invariant parts == @parts(district, division, measure)
@@ -165,6 +191,17 @@ pub fn Ledger.total(self, district: Size, division_count: Size, measure: Measure
 
   prove if own is some(choice) {
     choice.agreeing.all(other => other.count == choice.chosen.count)
+  }
+
+  prove if own is some(choice) {
+    choice.conflicts.all(other => other.count != choice.chosen.count)
+  }
+
+  prove if own is some(choice) {
+    every other in [choice.chosen] + choice.agreeing + choice.conflicts {
+      @about(Area { district }, measure).has(other)
+        and not is_replaced(other, @about(Area { district }, measure))
+    }
   }
 
   district_total(own, parts, division_count)

@@ -89,6 +89,15 @@ pub fn district_total(own: Choice?, parts: [Figure], division_count: Size) -> To
     total.conflicting_sum is some(sum) and sum == sum_of(parts)
   }
 
+  // Otherwise it gives their sum only if all have reported, and they add up to less.
+  claim if result is some(total) and sum_of(parts) <= total.count {
+    if not parts.is_empty() and parts.size == division_count and sum_of(parts) < total.count {
+      total.conflicting_sum is some(sum) and sum == sum_of(parts)
+    } else {
+      total.conflicting_sum is none
+    }
+  }
+
   // Divisions that haven't reported can't make a district's total shrink.
   claim if result is some(total) and own is some(whole) and parts.size < division_count {
     total.count >= whole.chosen.count
@@ -119,6 +128,17 @@ pub fn district_total(own: Choice?, parts: [Figure], division_count: Size) -> To
         other.count == total.count
           or total.conflicts.any(listed => listed.count == other.count)
           or is_replaced_by(total.counted, other)
+      }
+    }
+  }
+
+  // No conflict is made up.
+  claim if result is some(total) and own is none { total.conflicts.is_empty() }
+  claim if result is some(total) and own is some(whole) {
+    if whole.conflicts.all(other => other.count != whole.chosen.count) {
+      every other in total.conflicts {
+        other.count != total.count
+          and ([whole.chosen] + whole.agreeing + whole.conflicts).has(other)
       }
     }
   }
