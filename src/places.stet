@@ -15,6 +15,21 @@ pub type Places {
   districts_by_key: Map<Text, List<Area>> = Map(),
   divisions_by_key: Map<Text, List<Area>> = Map(),
 }
+  claim every _, areas in @districts_by_key {
+    every area in areas { area.division is none and is_listed(area, @districts) }
+  }
+
+  claim every _, areas in @districts_by_key { areas.all_distinct(area => area) }
+  claim every _, areas in @divisions_by_key { areas.all_distinct(area => area) }
+  claim every _, areas in @divisions_by_key {
+    every area in areas { area.division is not none and is_listed(area, @districts) }
+  }
+
+// The table has a row for just these areas.
+pub spec fn is_listed(area: Area, districts: [District]) -> Bool {
+  area.district < districts.size
+    and if area.division is some(at) { at < districts[area.district].divisions.size }
+}
 
 pub data Unresolved { reason: Text }
 
@@ -102,12 +117,50 @@ pub fn Places.place(self, area: Area) -> read Place {
 
 fn quoted(names: [Text]) -> Text { names.map(name => "\"{name}\"").join(" / ") }
 
+// The list knows one of these names, and each one that it knows is a name of `area`.
+spec fn fits(by_key: Map<Text, List<Area>>, names: [Text], area: Area) -> Bool {
+  (any name in names { by_key.has(name_key(name)) }) and every name in names {
+    if by_key.get(name_key(name)) is some(areas) { areas.has(area) }
+  }
+}
+
+// A row that gives these names for its district and its division could mean `area`.
+pub spec fn Places.could_mean(self, district: [Text], division: [Text], area: Area) -> Bool {
+  if division.is_empty() { return fits(@districts_by_key, district, area) }
+  fits(@divisions_by_key, division, area)
+    and (district.is_empty() or fits(@districts_by_key, district, Area { district: area.district }))
+}
+
 // Returns the areas that fit all of the names and codes that the list knows. One that it doesn't
 // know is passed over, so that a code can vouch for a new spelling.
 fn candidates(by_key: Map<Text, List<Area>>, names: [Text], level: Str) -> List<Area> {
+  claim if fails {
+    every area: Area { not fits(by_key, names, area) }
+  }
+
+  claim if succeeds {
+    every area: Area { fits(by_key, names, area) == result.has(area) }
+  }
+
+  claim if succeeds and every _, areas in by_key { areas.all_distinct(area => area) } {
+    result.all_distinct(area => area)
+  }
+
   known = names.filter_map(name => by_key.get(name_key(name)))
+  prove every name in names {
+    if by_key.get(name_key(name)) is some(areas) { known.has(areas) }
+  }
+
+  prove every areas in known {
+    any name in names { by_key.get(name_key(name)) == areas }
+  }
+
   first = known.first() else fail Unresolved { reason: "unknown {level} {quoted(names)}" }
   agreed = first.filter(area => known.all(areas => areas.has(area)))
+  prove every area: Area {
+    if fits(by_key, names, area) { agreed.has(area) }
+  }
+
   if agreed.is_empty() {
     fail Unresolved { reason: "{quoted(names)} are different {level}s" }
   }
@@ -117,6 +170,23 @@ fn candidates(by_key: Map<Text, List<Area>>, names: [Text], level: Str) -> List<
 
 // Takes all that one row says of its district and of its division, and never guesses.
 pub fn Places.resolve(self, district: [Text], division: [Text]) -> Area {
+  claim if succeeds { is_listed(result, @districts) }
+  claim if succeeds { (result.division is none) == division.is_empty() }
+
+  // The row could mean this area, and no other.
+  claim if succeeds {
+    every area: Area { @could_mean(district, division, area) == (area == result) }
+  }
+
+  // It's refused only if it could mean no area, or several.
+  claim if fails {
+    every area: Area {
+      if @could_mean(district, division, area) {
+        any other: Area { other != area and @could_mean(district, division, other) }
+      }
+    }
+  }
+
   if district.is_empty() and division.is_empty() { fail Unresolved { reason: "it names no place" } }
   if division.is_empty() {
     return @only(candidates(@districts_by_key, district, "district"), district)
