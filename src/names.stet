@@ -10,6 +10,9 @@ fn is_part_of_spelling(char: Char) -> Bool {
 // Ignores case, spaces, punctuation, the invisible joiners of Sinhala, and whether a vowel sign was
 // typed in one piece or two. The vowel signs themselves count, since they tell names apart.
 pub fn name_key(name: Str) -> Text {
+  claim if name.is_empty() { result.is_empty() }
+
+  if name.is_empty() { return "" }
   var kept = ""
   for char in unicode.nfkc(name).chars {
     if is_part_of_spelling(char) { kept.push_char(char) }

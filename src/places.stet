@@ -51,7 +51,37 @@ fn Place.add_spellings(edit self, columns: [Column], row: Row) {
   }
 }
 
+spec fn is_under(by_key: Map<Text, List<Area>>, key: Text, area: Area) -> Bool {
+  by_key.get(key) is some(areas) and areas.has(area)
+}
+
+spec fn gives_name(row: Row, columns: [Column], key: Text) -> Bool {
+  not key.is_empty() and any column in columns { name_key(row.cell(column)) == key }
+}
+
+spec fn gives_code(row: Row, columns: [Column], place: Place) -> Bool {
+  any column in columns {
+    column.has_any(["code"]) and unicode.equals_no_case(place.code, row.cell(column))
+  }
+}
+
+// No place has moved, or changed its code.
+spec fn keeps_codes(before: [District], after: [District]) -> Bool {
+  before.size <= after.size and every at, district in before {
+    after[at].place.code == district.place.code
+      and district.divisions.size <= after[at].divisions.size
+      and every place, division in district.divisions {
+        after[at].divisions[place].code == division.code
+      }
+  }
+}
+
 fn add_keys(edit by_key: Map<Text, List<Area>>, columns: [Column], row: Row, area: Area) {
+  claim every key: Text, other: Area {
+    is_under(by_key, key, other)
+      == (is_under(old by_key, key, other) or (other == area and gives_name(row, columns, key)))
+  }
+
   for column in columns {
     key = name_key(row.cell(column))
     if not key.is_empty() { by_key.get_or_insert(key, []).push_unique(area) }
@@ -68,6 +98,20 @@ fn code_in(row: Row, columns: [Column], hashtag: Str) -> Text {
 
 // A code that was seen before only gains spellings. Returns the district's position.
 fn Places.add_district(edit self, columns: [Column], row: Row) -> Size {
+  claim keeps_codes(old @districts, @districts)
+  claim identical(@divisions_by_key, old @divisions_by_key)
+  claim if succeeds {
+    result < @districts.size and gives_code(row, columns, @districts[result].place)
+  }
+
+  claim if succeeds {
+    every key: Text, area: Area {
+      is_under(@districts_by_key, key, area)
+        == (is_under(old @districts_by_key, key, area)
+          or (area == Area { district: result } and gives_name(row, columns, key)))
+    }
+  }
+
   code = code_in(row, columns, sheet.district_hashtag)
   district = @districts.find_where(each => each.place.has_code(code)) else @districts.size
   if district == @districts.size { @districts.push(District { place: Place { code } }) }
@@ -76,7 +120,23 @@ fn Places.add_district(edit self, columns: [Column], row: Row) -> Size {
   district
 }
 
-fn Places.add_division(edit self, district: Size, columns: [Column], row: Row) {
+// Returns the division's position in its district.
+fn Places.add_division(edit self, district: Size, columns: [Column], row: Row) -> Size {
+  claim keeps_codes(old @districts, @districts)
+  claim identical(@districts_by_key, old @districts_by_key)
+  claim if succeeds {
+    is_listed(Area { district, division: result }, @districts)
+      and gives_code(row, columns, @districts[district].divisions[result])
+  }
+
+  claim if succeeds {
+    every key: Text, area: Area {
+      is_under(@divisions_by_key, key, area)
+        == (is_under(old @divisions_by_key, key, area)
+          or (area == Area { district, division: result } and gives_name(row, columns, key)))
+    }
+  }
+
   code = code_in(row, columns, sheet.division_hashtag)
   for other in @divisions_by_key.get(name_key(code)) else [] {
     if other.district != district and @place(other).has_code(code) {
@@ -89,21 +149,81 @@ fn Places.add_division(edit self, district: Size, columns: [Column], row: Row) {
   if division == divisions.size { divisions.push(Place { code }) }
   divisions[division].add_spellings(columns, row)
   add_keys(edit @divisions_by_key, columns, row, Area { district, division })
+  division
+}
+
+// This row of the list has the codes of `area`, and gives it the name `key`.
+spec fn teaches(list: Sheet, row: Row, key: Text, area: Area, districts: [District]) -> Bool {
+  if not is_listed(area, districts) { return false }
+  district = districts[area.district]
+  gives_code(row, list.tagged("adm2"), district.place)
+    and if area.division is some(at) {
+      gives_code(row, list.tagged("adm3"), district.divisions[at])
+        and gives_name(row, list.tagged("adm3"), key)
+    } else {
+      gives_name(row, list.tagged("adm2"), key)
+    }
+}
+
+// Each name that's known for a place is in one of the list's first `done` rows, with its codes.
+spec fn Places.has_only_names_of(self, list: Sheet, done: Int) -> Bool {
+  every key: Text, area: Area {
+    if is_under(@districts_by_key, key, area) or is_under(@divisions_by_key, key, area) {
+      any at, row in list.rows { at < done and teaches(list, row, key, area, @districts) }
+    }
+  }
+}
+
+// Each name in `row` is known for a place with that row's codes.
+spec fn Places.has_all_names_in(self, list: Sheet, row: Row) -> Bool {
+  every key: Text {
+    (if gives_name(row, list.tagged("adm2"), key) {
+      any area: Area {
+        is_under(@districts_by_key, key, area) and teaches(list, row, key, area, @districts)
+      }
+    })
+      and (if gives_name(row, list.tagged("adm3"), key) {
+        any area: Area {
+          is_under(@divisions_by_key, key, area) and teaches(list, row, key, area, @districts)
+        }
+      })
+  }
 }
 
 pub fn read(list: Sheet) -> Places {
+  claim if succeeds { result.has_only_names_of(list, list.rows.size) }
+
+  // A name that was dropped could make a name that two places share look like one's alone.
+  claim if succeeds {
+    every row in list.rows { result.has_all_names_in(list, row) }
+  }
+
   district_columns = list.tagged(sheet.district_hashtag)
   division_columns = list.tagged(sheet.division_hashtag)
   var places = Places {}
-  for row in list.rows {
+  for at, row in list.rows {
+    invariant places.has_only_names_of(list, at)
+    invariant every done in list.rows[..at] { places.has_all_names_in(list, done) }
+
+    spec before = places
     if list.is_too_wide(row) {
       fail Unusable { reason: "row {row.number} has more cells than there are columns" }
     }
 
     district = places.add_district(district_columns, row)
     if division_columns.any(column => not row.cell(column).is_empty()) {
-      places.add_division(district, division_columns, row)
+      _division = places.add_division(district, division_columns, row)
+      spec area = Area { district, division: _division }
+      prove every key: Text {
+        if gives_name(row, division_columns, key) {
+          is_under(places.divisions_by_key, key, area)
+            and teaches(list, row, key, area, places.districts)
+        }
+      }
     }
+
+    prove places.has_all_names_in(list, row)
+    prove keeps_codes(before.districts, places.districts)
   }
 
   if places.districts.is_empty() { fail Unusable { reason: "it lists no places" } }
