@@ -245,10 +245,15 @@ spec fn fits(by_key: Map<Text, List<Area>>, names: [Text], area: Area) -> Bool {
 }
 
 // A row that gives these names for its district and its division could mean `area`.
-pub spec fn Places.could_mean(self, district: [Text], division: [Text], area: Area) -> Bool {
+spec fn Places.could_mean(self, district: [Text], division: [Text], area: Area) -> Bool {
   if division.is_empty() { return fits(@districts_by_key, district, area) }
   fits(@divisions_by_key, division, area)
     and (district.is_empty() or fits(@districts_by_key, district, Area { district: area.district }))
+}
+
+// The row could mean this area, and no other.
+pub spec fn Places.means(self, district: [Text], division: [Text], area: Area) -> Bool {
+  every other: Area { @could_mean(district, division, other) == (other == area) }
 }
 
 // Returns the areas that fit all of the names and codes that the list knows. One that it doesn't
@@ -292,19 +297,11 @@ fn candidates(by_key: Map<Text, List<Area>>, names: [Text], level: Str) -> List<
 pub fn Places.resolve(self, district: [Text], division: [Text]) -> Area {
   claim if succeeds { is_listed(result, @districts) }
   claim if succeeds { (result.division is none) == division.is_empty() }
-
-  // The row could mean this area, and no other.
-  claim if succeeds {
-    every area: Area { @could_mean(district, division, area) == (area == result) }
-  }
+  claim if succeeds { @means(district, division, result) }
 
   // It's refused only if it could mean no area, or several.
   claim if fails {
-    every area: Area {
-      if @could_mean(district, division, area) {
-        any other: Area { other != area and @could_mean(district, division, other) }
-      }
-    }
+    every area: Area { not @means(district, division, area) }
   }
 
   if district.is_empty() and division.is_empty() { fail Unresolved { reason: "it names no place" } }

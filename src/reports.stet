@@ -4,7 +4,7 @@ import ./dates
 import ./figures { Area, Figure, Measure, Origin, Unit }
 import ./layout { CountColumn, Layout, unit_named }
 import ./names { name_key }
-import ./places { Places }
+import ./places { Places, is_listed }
 import ./sheet { Column, Row, Sheet }
 
 // Something that was left out: a cell, a row, a column or a whole file.
@@ -28,14 +28,58 @@ const total_words: [Str] = [
 
 fn is_total(name: Str) -> Bool { total_words.has(name_key(name)) }
 
+spec fn is_filled(cell: Str) -> Bool { cell != "" and cell != "-" }
+
 fn names_in(row: Row, columns: [Column]) -> List<Text> {
+  claim every name in result {
+    is_filled(name) and any column in columns { row.cell(column) == name }
+  }
+
+  claim every column in columns { result.has(row.cell(column)) == is_filled(row.cell(column)) }
+
   columns.map(column => copy row.cell(column)).filter(name => not name.is_empty() and name != "-")
+}
+
+// "Total" in a division's column names no division.
+fn division_names(row: Row, columns: Layout) -> List<Text> {
+  claim every name in result {
+    is_filled(name)
+      and not is_total(name)
+      and any column in columns.division { row.cell(column) == name }
+  }
+
+  claim every column in columns.division {
+    result.has(row.cell(column)) or not names_a_place(row.cell(column))
+  }
+
+  names_in(row, columns.division).filter(name => not is_total(name))
+}
+
+spec fn names_a_place(cell: Str) -> Bool { is_filled(cell) and not is_total(cell) }
+
+// Its district is a word such as "Total", and it names no district or division besides.
+spec fn is_grand_total(row: Row, columns: Layout) -> Bool {
+  (any column in columns.district { is_filled(row.cell(column)) })
+    and (every column in columns.district { not names_a_place(row.cell(column)) })
+    and every column in columns.division { not names_a_place(row.cell(column)) }
+}
+
+spec fn is_area_of(area: Area, row: Row, columns: Layout, known: Places) -> Bool {
+  not is_grand_total(row, columns)
+    and known.means(names_in(row, columns.district), division_names(row, columns), area)
 }
 
 // Returns none for a grand total, which only repeats the other rows.
 fn area_of(row: Row, columns: Layout, known: Places) -> Area? {
+  claim (succeeds and result is none) == is_grand_total(row, columns)
+  claim every area: Area {
+    is_area_of(area, row, columns, known) == (succeeds and result == area)
+  }
+
+  claim if succeeds and result is some(area) { is_listed(area, known.districts) }
+
   district = names_in(row, columns.district)
-  division = names_in(row, columns.division).filter(name => not is_total(name))
+  division = division_names(row, columns)
   if division.is_empty() and not district.is_empty() and district.all(name => is_total(name)) {
     return none
   }
@@ -43,14 +87,30 @@ fn area_of(row: Row, columns: Layout, known: Places) -> Area? {
   known.resolve(district, division) catch e { fail Rejected { reason: e.reason } }
 }
 
+spec fn is_time_of(as_of: Moment, row: Row, columns: Layout, now: Moment) -> Bool {
+  dates.read(row.cell(columns.date)) == as_of and as_of <= now + 24h
+}
+
 fn time_of(row: Row, columns: Layout, now: Moment) -> Moment {
+  claim every as_of: Moment {
+    is_time_of(as_of, row, columns, now) == (succeeds and result == as_of)
+  }
+
   cell = row.cell(columns.date)
   as_of = dates.read(cell) else fail Rejected { reason: "\"{cell}\" isn't a date like 2025-11-28" }
   if as_of > now + future_grace { fail Rejected { reason: "{cell} is in the future" } }
   as_of
 }
 
+// The file's name counts only if the row names no source, so a source is the same in every file.
+spec fn is_source_of(source: Str, row: Row, columns: Layout, file: Str) -> Bool {
+  column = columns.source else return source == file
+  if name_key(row.cell(column)) == "" { source == file } else { source == row.cell(column) }
+}
+
 fn source_of(row: Row, columns: Layout, file: Str) -> Text {
+  claim is_source_of(result, row, columns, file)
+
   if columns.source is some(column) and not name_key(row.cell(column)).is_empty() {
     return row.cell(column)
   }
@@ -70,7 +130,28 @@ fn why_no_unit(words: [Text]) -> Text {
   "{said} isn't families or people"
 }
 
+// The row gives a unit, and no other word in a column of units.
+spec fn says_unit(row: Row, columns: Layout, unit: Unit) -> Bool {
+  (any column in columns.units { is_filled(row.cell(column)) }) and every column in columns.units {
+    if is_filled(row.cell(column)) { unit_named(row.cell(column)) == unit }
+  }
+}
+
+// A count has its column's unit, or else its row's. A row's unit can differ from the column's only
+// if there's another column for it to be about.
+spec fn is_unit_of(unit: Unit, row: Row, columns: Layout, counted: CountColumn) -> Bool {
+  tagged = counted.unit else return says_unit(row, columns, unit)
+  unit == tagged
+    and ((any other in columns.counts { other.unit is none }) or every said: Unit {
+      if says_unit(row, columns, said) { said == unit }
+    })
+}
+
 fn unit_of(row: Row, columns: Layout, counted: CountColumn) -> Unit {
+  claim every unit: Unit {
+    is_unit_of(unit, row, columns, counted) == (succeeds and result == unit)
+  }
+
   words = names_in(row, columns.units)
   row_unit = agreed_unit(words)
   column_unit = counted.unit else return row_unit else fail Rejected { reason: why_no_unit(words) }
