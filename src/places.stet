@@ -252,7 +252,7 @@ spec fn Places.could_mean(self, district: [Text], division: [Text], area: Area) 
 }
 
 // The row could mean this area, and no other.
-pub spec fn Places.means(self, district: [Text], division: [Text], area: Area) -> Bool {
+spec fn Places.means(self, district: [Text], division: [Text], area: Area) -> Bool {
   every other: Area { @could_mean(district, division, other) == (other == area) }
 }
 

@@ -66,7 +66,8 @@ spec fn is_grand_total(row: Row, columns: Layout) -> Bool {
 
 spec fn is_area_of(area: Area, row: Row, columns: Layout, known: Places) -> Bool {
   not is_grand_total(row, columns)
-    and known.means(names_in(row, columns.district), division_names(row, columns), area)
+    and known.resolve(names_in(row, columns.district), division_names(row, columns)) returns found
+    and found == area
 }
 
 // Returns none for a grand total, which only repeats the other rows.
@@ -177,10 +178,43 @@ fn count_in(row: Row, column: Column) -> figures.Count? {
   }
 }
 
+// `figure` has the count in this cell, with its column's topic and its row's unit and source.
+spec fn is_in_cell(
+  figure: Figure,
+  file: Str,
+  row: Row,
+  columns: Layout,
+  counted: CountColumn,
+) -> Bool {
+  counts.read(row.cell(counted.column)) == :count(figure.count)
+    and figure.measure.topic == counted.topic
+    and is_unit_of(figure.measure.unit, row, columns, counted)
+    and is_source_of(figure.origin.source, row, columns, file)
+    and figure.source_key == name_key(figure.origin.source)
+    and figure.origin.file == file
+    and figure.origin.row == row.number
+}
+
 fn Findings.add_counts(edit self, file: Str, row: Row, columns: Layout, area: Area, as_of: Moment) {
+  claim every figure: Figure {
+    @figures.has(figure)
+      == ((old @figures).has(figure)
+        or (figure.area == area
+          and figure.as_of == as_of
+          and any counted in columns.counts { is_in_cell(figure, file, row, columns, counted) }))
+  }
+
   origin = Origin { source: source_of(row, columns, file), file, row: row.number }
   source_key = name_key(origin.source)
-  for counted in columns.counts {
+  for at, counted in columns.counts {
+    invariant every figure: Figure {
+      @figures.has(figure)
+        == ((old @figures).has(figure)
+          or (figure.area == area
+            and figure.as_of == as_of
+            and any done in columns.counts[..at] { is_in_cell(figure, file, row, columns, done) }))
+    }
+
     {
       count = count_in(row, counted.column) else continue
       measure = Measure { topic: counted.topic, unit: unit_of(row, columns, counted) }
@@ -191,42 +225,82 @@ fn Findings.add_counts(edit self, file: Str, row: Row, columns: Layout, area: Ar
   }
 }
 
-fn Findings.add_rows(
+// Everything about `figure` is what `row` says, and the row is one that can be trusted.
+spec fn is_in_row(
+  figure: Figure,
+  file: Str,
+  report: Sheet,
+  row: Row,
+  columns: Layout,
+  known: Places,
+  now: Moment,
+) -> Bool {
+  row.cells.size <= report.width
+    and (every column in columns.smaller_place { not names_a_place(row.cell(column)) })
+    and is_area_of(figure.area, row, columns, known)
+    and is_time_of(figure.as_of, row, columns, now)
+    and any counted in columns.counts { is_in_cell(figure, file, row, columns, counted) }
+}
+
+fn Findings.add_row(
   edit self,
   file: Str,
   report: Sheet,
+  row: Row,
   columns: Layout,
   known: Places,
   now: Moment,
 ) {
-  for row in report.rows {
-    var area: Area? = none
-    {
-      if report.is_too_wide(row) {
-        fail Rejected { reason: "it has more cells than there are columns" }
-      }
+  claim every figure: Figure {
+    @figures.has(figure)
+      == ((old @figures).has(figure) or is_in_row(figure, file, report, row, columns, known, now))
+  }
 
-      if columns.counts.all(each => counts.read(row.cell(each.column)) is :blank) { continue }
-      found = area_of(row, columns, known) else continue
-      area = found
-      if names_in(row, columns.smaller_place).first_where(name => not is_total(name))
-          is some(name) {
-        fail Rejected { reason: "it counts only \"{name}\", and not a whole district or division" }
-      }
-
-      @add_counts(file, row, columns, found, time_of(row, columns, now))
-    } catch e {
-      @problems.push(Problem { file, row: row.number, area, reason: e.reason })
+  var area: Area? = none
+  {
+    if report.is_too_wide(row) {
+      fail Rejected { reason: "it has more cells than there are columns" }
     }
+
+    if columns.counts.all(each => counts.read(row.cell(each.column)) is :blank) { return }
+    found = area_of(row, columns, known) else return
+    area = found
+    if names_in(row, columns.smaller_place).first_where(name => not is_total(name)) is some(name) {
+      fail Rejected { reason: "it counts only \"{name}\", and not a whole district or division" }
+    }
+
+    @add_counts(file, row, columns, found, time_of(row, columns, now))
+  } catch e {
+    @problems.push(Problem { file, row: row.number, area, reason: e.reason })
   }
 }
 
 pub fn Findings.add_report(edit self, file: Str, bytes: [u8], known: Places, now: Moment) {
+  // It adds every figure that the report gives, and no other.
+  claim if sheet.read(bytes) returns report and layout.read(report) returns columns {
+    every figure: Figure {
+      @figures.has(figure)
+        == ((old @figures).has(figure)
+          or any row in report.rows { is_in_row(figure, file, report, row, columns, known, now) })
+    }
+  } else {
+    @figures == old @figures
+  }
+
   {
     report = sheet.read(bytes)
     columns = layout.read(report)
     for reason in columns.left_out { @problems.push(Problem { file, reason }) }
-    @add_rows(file, report, columns, known, now)
+    for at, row in report.rows {
+      invariant every figure: Figure {
+        @figures.has(figure)
+          == ((old @figures).has(figure) or any done in report.rows[..at] {
+            is_in_row(figure, file, report, done, columns, known, now)
+          })
+      }
+
+      @add_row(file, report, row, columns, known, now)
+    }
   } catch e {
     @problems.push(Problem { file, reason: e.reason })
   }
