@@ -195,6 +195,33 @@ spec fn is_in_cell(
     and figure.origin.row == row.number
 }
 
+pub spec fn Findings.has_note(self, file: Str, row: Int?) -> Bool {
+  any problem in @problems { problem.file == file and problem.row == row }
+}
+
+// The cell is blank, or its count is one of the figures, or its row has a note.
+spec fn Findings.covers_cell(self, file: Str, row: Row, counted: CountColumn) -> Bool {
+  reading = counts.read(row.cell(counted.column))
+  reading is :blank or @has_note(file, row.number) or any figure in @figures {
+    figure.origin.file == file
+      and figure.origin.row == row.number
+      and figure.measure.topic == counted.topic
+      and reading == :count(figure.count)
+  }
+}
+
+// Only a grand total may be passed over in silence.
+spec fn Findings.covers_row(self, file: Str, row: Row, columns: Layout) -> Bool {
+  is_grand_total(row, columns)
+    or every counted in columns.counts { @covers_cell(file, row, counted) }
+}
+
+// Nothing that was in `earlier` has been dropped.
+pub spec fn Findings.keeps(self, earlier: Findings) -> Bool {
+  (every figure in earlier.figures { @figures.has(figure) })
+    and every problem in earlier.problems { @problems.has(problem) }
+}
+
 fn Findings.add_counts(edit self, file: Str, row: Row, columns: Layout, area: Area, as_of: Moment) {
   claim every figure: Figure {
     @figures.has(figure)
@@ -203,6 +230,9 @@ fn Findings.add_counts(edit self, file: Str, row: Row, columns: Layout, area: Ar
           and figure.as_of == as_of
           and any counted in columns.counts { is_in_cell(figure, file, row, columns, counted) }))
   }
+
+  claim every counted in columns.counts { @covers_cell(file, row, counted) }
+  claim @keeps(old self)
 
   origin = Origin { source: source_of(row, columns, file), file, row: row.number }
   source_key = name_key(origin.source)
@@ -214,6 +244,8 @@ fn Findings.add_counts(edit self, file: Str, row: Row, columns: Layout, area: Ar
             and figure.as_of == as_of
             and any done in columns.counts[..at] { is_in_cell(figure, file, row, columns, done) }))
     }
+
+    invariant every done in columns.counts[..at] { @covers_cell(file, row, done) }
 
     {
       count = count_in(row, counted.column) else continue
@@ -256,6 +288,9 @@ fn Findings.add_row(
       == ((old @figures).has(figure) or is_in_row(figure, file, report, row, columns, known, now))
   }
 
+  claim @covers_row(file, row, columns)
+  claim @keeps(old self)
+
   var area: Area? = none
   {
     if report.is_too_wide(row) {
@@ -287,6 +322,16 @@ pub fn Findings.add_report(edit self, file: Str, bytes: [u8], known: Places, now
     @figures == old @figures
   }
 
+  // No count is lost in silence, and nor is a column of counts or a whole file.
+  claim if sheet.read(bytes) returns report and layout.read(report) returns columns {
+    (every row in report.rows { @covers_row(file, row, columns) })
+      and (columns.left_out.is_empty() or @has_note(file, none))
+  } else {
+    @has_note(file, none)
+  }
+
+  claim @keeps(old self)
+
   {
     report = sheet.read(bytes)
     columns = layout.read(report)
@@ -298,6 +343,10 @@ pub fn Findings.add_report(edit self, file: Str, bytes: [u8], known: Places, now
             is_in_row(figure, file, report, done, columns, known, now)
           })
       }
+
+      invariant every done in report.rows[..at] { @covers_row(file, done, columns) }
+      invariant columns.left_out.is_empty() or @has_note(file, none)
+      invariant @keeps(old self)
 
       @add_row(file, report, row, columns, known, now)
     }
