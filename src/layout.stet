@@ -44,6 +44,8 @@ fn is_unit_column(column: Column) -> Bool {
 
 // Naming a unit is enough, so that a misspelled hashtag shows up in the table and isn't lost.
 fn is_count_column(column: Column) -> Bool {
+  claim if column.hashtag == "affected" and not column.attributes.has("unit") { result }
+
   not is_unit_column(column)
     and (count_hashtags.has(column.hashtag)
       or column.attributes.any(attribute => unit_named(attribute) is not none))
@@ -62,7 +64,24 @@ fn topic_of(column: Column) -> Text {
 
 data Uncountable { reason: Text }
 
+// A column has the unit that its tag names. If it names none, it counts people only if its tag says
+// something that only people can be.
+spec fn has_tagged_unit(counted: CountColumn) -> Bool {
+  attributes = counted.column.attributes
+  if any attribute in attributes { unit_named(attribute) is not none } {
+    every attribute in attributes {
+      if unit_named(attribute) is some(unit) { counted.unit == unit }
+    }
+  } else if counted.column.has_any(people_only_attributes) {
+    counted.unit == Unit.people
+  } else {
+    counted.unit is none
+  }
+}
+
 fn count_column(column: Column, rows_give_units: Bool) -> CountColumn {
+  claim if succeeds { result.column == column and has_tagged_unit(result) }
+
   if column.has_any(non_total_attributes) { fail Uncountable { reason: "isn't a running total" } }
   units = column.attributes.filter_map(attribute => unit_named(attribute))
   if units.has(:families) and units.has(:people) {
@@ -101,9 +120,37 @@ fn source_column(report: Sheet) -> Column? {
 }
 
 pub fn read(report: Sheet) -> Layout {
+  claim if succeeds {
+    every counted in result.counts {
+      report.columns.has(counted.column) and has_tagged_unit(counted)
+    }
+  }
+
+  // No column of counts is dropped without a reason being given.
+  claim if succeeds and result.left_out.is_empty() {
+    every column in report.columns {
+      if is_count_column(column) {
+        any counted in result.counts { counted.column == column }
+      }
+    }
+  }
+
+  claim if succeeds {
+    result.district == report.columns.filter(column => column.hashtag == "adm2")
+      and result.division == report.columns.filter(column => column.hashtag == "adm3")
+      and result.date.hashtag == "date"
+  }
+
   units = report.columns.filter(column => is_unit_column(column))
   var counts = List<CountColumn>(), left_out = List<Text>()
-  for column in report.columns.filter(each => is_count_column(each)) {
+  candidates = report.columns.filter(each => is_count_column(each))
+  for at, column in candidates {
+    invariant if left_out.is_empty() {
+      every done in candidates[..at] {
+        any counted in counts { counted.column == done }
+      }
+    }
+
     counts.push(count_column(column, rows_give_units: not units.is_empty()) catch e {
       left_out.push("the column {column.tag()} {e.reason}")
       continue
