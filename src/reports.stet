@@ -222,6 +222,14 @@ pub spec fn Findings.keeps(self, earlier: Findings) -> Bool {
     and every problem in earlier.problems { @problems.has(problem) }
 }
 
+// Each figure and note is about a place that the table has a row for, or about no place.
+pub spec fn Findings.fits_list(self, known: Places) -> Bool {
+  (every figure in @figures { is_listed(figure.area, known.districts) })
+    and every problem in @problems {
+      if problem.area is some(area) { is_listed(area, known.districts) }
+    }
+}
+
 fn Findings.add_counts(edit self, file: Str, row: Row, columns: Layout, area: Area, as_of: Moment) {
   claim every figure: Figure {
     @figures.has(figure)
@@ -233,6 +241,7 @@ fn Findings.add_counts(edit self, file: Str, row: Row, columns: Layout, area: Ar
 
   claim every counted in columns.counts { @covers_cell(file, row, counted) }
   claim @keeps(old self)
+  claim every problem in @problems { (old @problems).has(problem) or problem.area == area }
 
   origin = Origin { source: source_of(row, columns, file), file, row: row.number }
   source_key = name_key(origin.source)
@@ -290,6 +299,7 @@ fn Findings.add_row(
 
   claim @covers_row(file, row, columns)
   claim @keeps(old self)
+  claim if (old self).fits_list(known) { @fits_list(known) }
 
   var area: Area? = none
   {
@@ -307,6 +317,40 @@ fn Findings.add_row(
     @add_counts(file, row, columns, found, time_of(row, columns, now))
   } catch e {
     @problems.push(Problem { file, row: row.number, area, reason: e.reason })
+  }
+}
+
+fn Findings.add_rows(
+  edit self,
+  file: Str,
+  report: Sheet,
+  columns: Layout,
+  known: Places,
+  now: Moment,
+) {
+  claim every figure: Figure {
+    @figures.has(figure)
+      == ((old @figures).has(figure)
+        or any row in report.rows { is_in_row(figure, file, report, row, columns, known, now) })
+  }
+
+  claim every row in report.rows { @covers_row(file, row, columns) }
+  claim @keeps(old self)
+  claim if (old self).fits_list(known) { @fits_list(known) }
+
+  for at, row in report.rows {
+    invariant every figure: Figure {
+      @figures.has(figure)
+        == ((old @figures).has(figure) or any done in report.rows[..at] {
+          is_in_row(figure, file, report, done, columns, known, now)
+        })
+    }
+
+    invariant every done in report.rows[..at] { @covers_row(file, done, columns) }
+    invariant @keeps(old self)
+    invariant if (old self).fits_list(known) { @fits_list(known) }
+
+    @add_row(file, report, row, columns, known, now)
   }
 }
 
@@ -331,25 +375,13 @@ pub fn Findings.add_report(edit self, file: Str, bytes: [u8], known: Places, now
   }
 
   claim @keeps(old self)
+  claim if (old self).fits_list(known) { @fits_list(known) }
 
   {
     report = sheet.read(bytes)
     columns = layout.read(report)
     for reason in columns.left_out { @problems.push(Problem { file, reason }) }
-    for at, row in report.rows {
-      invariant every figure: Figure {
-        @figures.has(figure)
-          == ((old @figures).has(figure) or any done in report.rows[..at] {
-            is_in_row(figure, file, report, done, columns, known, now)
-          })
-      }
-
-      invariant every done in report.rows[..at] { @covers_row(file, done, columns) }
-      invariant columns.left_out.is_empty() or @has_note(file, none)
-      invariant @keeps(old self)
-
-      @add_row(file, report, row, columns, known, now)
-    }
+    @add_rows(file, report, columns, known, now)
   } catch e {
     @problems.push(Problem { file, reason: e.reason })
   }
