@@ -4,7 +4,7 @@ import ./counts
 import ./entries { Entry }
 import ./figures { Area, Figure, Measure }
 import ./ledger { Ledger }
-import ./places { Language, Places }
+import ./places { Language, Places, is_listed }
 import ./reports { Findings, Problem }
 
 // One row of the table. `area` is none for a problem that belongs to no place.
@@ -12,6 +12,8 @@ data Line { area: Area?, entries: List<Entry>, problems: List<Problem> }
 
 // Affected families and people always come first, even if nobody has reported them.
 fn measures_in(figures: [Figure]) -> List<Measure> {
+  claim every figure in figures { result.has(figure.measure) }
+
   var measures = Set<Measure>()
   measures.add(Measure { topic: "affected", unit: :families })
   measures.add(Measure { topic: "affected", unit: :people })
@@ -19,28 +21,98 @@ fn measures_in(figures: [Figure]) -> List<Measure> {
   measures.keys().sorted_by(each => (each.topic != "affected", each.topic[..], Int(each.unit)))
 }
 
-fn lines_of(findings: Findings, known: Places, measures: [Measure]) -> List<Line> {
-  all = Ledger(findings.figures)
-  problems = findings.problems.group_by(problem => problem.area)
-  var lines = List<Line>()
+// The line has the ledger's count for each measure in its area, and no count if there's none.
+spec fn Line.shows(self, all: Ledger, known: Places, measures: [Measure]) -> Bool {
+  if @entries.size != measures.size { return false }
+  area = @area else return every entry in @entries { entry.count is none }
+  is_listed(area, known.districts) and every at, measure in measures {
+    if area.division is none {
+      size = known.districts[area.district].divisions.size
+      @entries[at].count == all.total(area.district, size, measure)?.count
+    } else if all.choice(area, measure) is some(choice) {
+      @entries[at].count == i128(choice.chosen.count)
+    } else {
+      @entries[at].count is none
+    }
+  }
+}
+
+fn entries_for(area: Area, all: Ledger, known: Places, measures: [Measure]) -> List<Entry> {
+  if area.division is not none {
+    return measures.map(each => entries.for_division(all.choice(area, each)))
+  }
+
+  size = known.districts[area.district].divisions.size
+  measures.map(each => entries.for_district(all.total(area.district, size, each), size))
+}
+
+// Each district, followed by its divisions.
+fn areas_in(known: Places) -> List<Area> {
+  claim every area: Area { result.has(area) == is_listed(area, known.districts) }
+  claim result.all_distinct(area => area)
+
+  var areas = List<Area>()
   for district, listed in known.districts {
-    size = listed.divisions.size
-    whole = Area { district }
-    totals = measures.map(each => entries.for_district(all.total(district, size, each), size))
-    lines.push(Line { area: whole, entries: totals, problems: problems.get(whole) else [] })
-    for division in 0..size {
-      area = Area { district, division }
-      chosen = measures.map(each => entries.for_division(all.choice(area, each)))
-      lines.push(Line { area, entries: chosen, problems: problems.get(area) else [] })
+    invariant every area: Area {
+      areas.has(area) == (area.district < district and is_listed(area, known.districts))
+    }
+
+    invariant areas.all_distinct(area => area)
+
+    areas.push(Area { district })
+    for division in 0..listed.divisions.size {
+      invariant every area: Area {
+        areas.has(area)
+          == (is_listed(area, known.districts)
+            and (area.district < district
+              or (area.district == district and if area.division is some(at) { at < division })))
+      }
+
+      invariant areas.all_distinct(area => area)
+
+      areas.push(Area { district, division })
     }
   }
 
-  for problem in findings.problems.filter(each => each.area is none) {
-    blanks = measures.map(_ => Entry { basis: "" })
-    lines.push(Line { area: none, entries: blanks, problems: [problem] })
+  areas
+}
+
+fn lines_of(all: Ledger, problems: [Problem], known: Places, measures: [Measure]) -> List<Line> {
+  claim every line in result { line.shows(all, known, measures) }
+
+  // Each place has one line, so adding up a column counts it once.
+  claim every area: Area {
+    if is_listed(area, known.districts) {
+      any line in result { line.area == area }
+    }
   }
 
-  lines
+  claim every later in 0..result.size {
+    every earlier in 0..later {
+      result[later].area is none or result[earlier].area != result[later].area
+    }
+  }
+
+  // Each note is beside its place, or else has a line of its own.
+  claim every problem in problems {
+    (problem.area is some(area) and not is_listed(area, known.districts))
+      or any line in result { line.area == problem.area and line.problems.has(problem) }
+  }
+
+  by_area = problems.group_by(problem => problem.area)
+  placed = areas_in(known).map(area => Line {
+    area,
+    entries: entries_for(area, all, known, measures),
+    problems: by_area.get(area) else [],
+  })
+
+  unplaced = problems.filter(each => each.area is none).map(problem => Line {
+    area: none,
+    entries: measures.map(_ => Entry { basis: "" }),
+    problems: [problem],
+  })
+
+  placed + unplaced
 }
 
 fn Line.status(self) -> Str {
@@ -108,7 +180,9 @@ pub fn to_csv(findings: Findings, known: Places, language: Language) -> Text {
   var writer = csv.Writer.for_people(',', line_ending: :lf)
   writer.write_row(columns.map(((heading, _)) => copy heading))
   writer.write_row(columns.map(((_, tag)) => copy tag))
-  for line in lines_of(findings, known, measures) { writer.write_row(line.cells(known, language)) }
+  for line in lines_of(Ledger(findings.figures), findings.problems, known, measures) {
+    writer.write_row(line.cells(known, language))
+  }
 
   // Without a byte-order mark, Excel garbles Sinhala and Tamil.
   "\u{feff}{writer.take_text()}"
