@@ -116,13 +116,35 @@ fn lines_of(all: Ledger, problems: [Problem], known: Places, measures: [Measure]
 }
 
 fn Line.status(self) -> Str {
+  claim (result == "conflict") == any entry in @entries { entry.conflicts.size > 0 }
+
+  // A place is never shown as having reported if it hasn't, or as silent if anything came for it.
+  claim if result == "reported" {
+    any entry in @entries { entry.count is not none }
+  }
+
+  claim (result == "not reported")
+    == (@problems.size == 0
+      and every entry in @entries { entry.count is none and entry.conflicts.size == 0 })
+
   if @entries.any(entry => not entry.conflicts.is_empty()) { return "conflict" }
   if @entries.any(entry => entry.count is not none) { return "reported" }
   if @problems.is_empty() { "not reported" } else { "left out" }
 }
 
+// The columns at `at` and after it are tagged for districts' and for divisions' counts.
+spec fn has_tags(columns: [(Text, Text)], at: Int, measure: Measure) -> Bool {
+  unit = if measure.unit is :families { "hh" } else { "ind" }
+  0 <= at < columns.size - 1
+    and columns[at].1 == "#{measure.topic}+{unit}+district"
+    and columns[at + 1].1 == "#{measure.topic}+{unit}+division"
+}
+
 // A heading and a tag for each column, in the order of `Line.cells`.
 fn columns_for(measures: [Measure], language: Language) -> List<(Text, Text)> {
+  claim result.size == 6 + 6 * measures.size
+  claim every at, measure in measures { has_tags(result, 5 + 2 * at, measure) }
+
   var columns: List<(Text, Text)> = [
     ("District", "#adm2+name+i_{language.name}"),
     ("District code", "#adm2+code"),
@@ -131,7 +153,10 @@ fn columns_for(measures: [Measure], language: Language) -> List<(Text, Text)> {
     ("Status", "#status"),
   ]
   var details = List<(Text, Text)>()
-  for measure in measures {
+  for done, measure in measures {
+    invariant columns.size == 5 + 2 * done and details.size == 4 * done
+    invariant every at in 0..done { has_tags(columns, 5 + 2 * at, measures[at]) }
+
     words = "{measure.topic.replace("+", " ")} {measure.unit.name}"
     tag = "{measure.topic}+{measure.unit.attribute}"
     columns.push(("District's {words}", "#{tag}+district"))
@@ -155,18 +180,39 @@ fn place_cells(area: Area?, known: Places, language: Language) -> List<Text> {
   [district.name(language), district.code, division.name(language), division.code]
 }
 
+// The entry's count is in the districts' cell at `at` or the divisions' after it, and never both.
+spec fn has_count(cells: [Text], at: Int, area: Area?, entry: Entry) -> Bool {
+  if not (0 <= at < cells.size - 1) { return false }
+  count = entry.count else return cells[at] == "" and cells[at + 1] == ""
+  if area is some(place) and place.division is not none {
+    cells[at] == "" and cells[at + 1].bytes == signed_decimal(count)
+  } else {
+    cells[at].bytes == signed_decimal(count) and cells[at + 1] == ""
+  }
+}
+
 fn Line.cells(self, known: Places, language: Language) -> List<Text> {
+  claim result.size == 6 + 6 * @entries.size
+  claim result[4] == @status()
+  claim every at, entry in @entries { has_count(result, 5 + 2 * at, @area, entry) }
+
   var cells = place_cells(@area, known, language)
   cells.push(@status())
 
   // Districts and divisions have separate columns, so that a spreadsheet's SUM can't mix them.
   is_division = @area is some(area) and area.division is not none
-  for entry in @entries {
+  for done, entry in @entries {
+    invariant cells.size == 5 + 2 * done and cells[4] == @status()
+    invariant every at in 0..done { has_count(cells, 5 + 2 * at, @area, @entries[at]) }
+
     cells.push(counts.write(if is_division { none } else { entry.count }))
     cells.push(counts.write(if is_division { entry.count } else { none }))
   }
 
-  for entry in @entries {
+  for done, entry in @entries {
+    invariant cells.size == 5 + 2 * @entries.size + 4 * done and cells[4] == @status()
+    invariant every at, each in @entries { has_count(cells, 5 + 2 * at, @area, each) }
+
     cells.append([entry.basis, entry.source, entry.as_of, entry.conflicts.join("; ")])
   }
 

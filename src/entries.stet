@@ -53,6 +53,7 @@ fn summed(total: Total, division_count: Size) -> Entry {
 pub fn for_division(choice: Choice?) -> Entry {
   claim (result.count is none) == (choice is none)
   claim if choice is some(made) { result.count == i128(made.chosen.count) }
+  claim result.conflicts.size == if choice is some(made) { made.conflicts.size } else { 0 }
 
   made = choice else return Entry {}
   reported(made.chosen, made.conflicts)
@@ -60,6 +61,12 @@ pub fn for_division(choice: Choice?) -> Entry {
 
 pub fn for_district(total: Total?, division_count: Size) -> Entry {
   claim result.count == total?.count
+  claim result.conflicts.size
+    == if total is some(made) {
+      made.conflicts.size + if made.conflicting_sum is none { 0 } else { 1 }
+    } else {
+      0
+    }
 
   made = total else return Entry {}
   var entry = if made.counted is [own] and own.area.division is none {
