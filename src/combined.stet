@@ -221,6 +221,9 @@ fn Line.cells(self, known: Places, language: Language) -> List<Text> {
 }
 
 pub fn to_csv(findings: Findings, known: Places, language: Language) -> Text {
+  // A figure or a note about any other place would have no line to be in.
+  proved require findings.fits_list(known)
+
   measures = measures_in(findings.figures)
   columns = columns_for(measures, language)
   var writer = csv.Writer.for_people(',', line_ending: :lf)

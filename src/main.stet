@@ -50,6 +50,8 @@ fn read_places(file: cli.File) -> Places {
 
 // Goes by name, so that the table doesn't depend on the order of the command line.
 fn read_reports(files: [cli.File], known: Places) -> Findings {
+  claim if succeeds { result.fits_list(known) }
+
   var in_order = files.sorted_by(file => file.text())
   in_order.dedup_by(file => copy file.text())
   now = Clock.now()
