@@ -26,6 +26,15 @@ test "reports are combined, whatever their order and however often each is named
   })
 }
 
+test "a source's newer total replaces its older one from another file" with scenarios {
+  with_tool(() => {
+    name = each("0.csv", "z.csv")  // It's read before or after the older file.
+    write_file(name, "#org,#adm2,#date,#affected+hh\nD.M.C.,Mannar,2017-05-29,60\n")
+    expect run_command("-p places.csv a.csv {name}").stdout.lines()[2]
+      == "Mannar,M,,,reported,60,,,,reported,D.M.C. ({name} row 2),2017-05-29,,not reported,,,,"
+  })
+}
+
 test "a report that can't be used is named, and the others are still combined" with scenarios {
   with_tool(() => {
     write_file("c.csv", "")

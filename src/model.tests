@@ -7,66 +7,115 @@ import ./samples { place_list }
 import ./sheet
 
 // In the order of the table's rows. `cells` is how a report names the place.
-table Spot        | district: Str | is_whole: Bool | cells: Str {
-  mannar          | "M"           | true           | "මන්නාරම,"
-  mannar_town     | "M"           | false          | "mannar,TOWN"
-  madhu           | "M"           | false          | ",மடு"
-  mannar_division | "M"           | false          | "Manar,Mannar"
-  vavuniya        | "V"           | true           | "வவுனியா,Total"
-  vavuniya_town   | "V"           | false          | "V,Town"
+table Spot        | district: Str | division: Str | is_whole: Bool | cells: Str {
+  mannar          | "M"           | ""            | true           | "මන්නාරම,"
+  mannar_town     | "M"           | "M1"          | false          | "mannar,TOWN"
+  madhu           | "M"           | "M2"          | false          | ",மடு"
+  mannar_division | "M"           | "M3"          | false          | "Manar,Mannar"
+  vavuniya        | "V"           | ""            | true           | "வவுனியா,Total"
+  vavuniya_town   | "V"           | "V1"          | false          | "V,Town"
 }
 
-type Agency = dmc | ngo
+// In the order that they're read. One has a column for each unit, and the others a unit in each
+// row.
+table File | path: Str   | count_tags: Str {
+  wide     | "wide.csv"  | "#affected+hh,#affected+ind,#affected+displaced+hh,#affected+ind+displaced"
+  long     | "long.csv"  | "#affected,#affected+displaced,#unit"
+  later    | "later.csv" | "#affected+total,#affected+displaced,#meta+unit"
+}
+
+// A row whose agency is unnamed has its file for its source.
+type Agency = dmc | ngo | unnamed
+
+table Kind           | tag: Str                 | is_displaced: Bool | unit: Str {
+  families           | "affected+hh"            | false              | "families"
+  people             | "affected+ind"           | false              | "people"
+  displaced_families | "affected+displaced+hh"  | true               | "Households"
+  displaced_people   | "affected+displaced+ind" | true               | "நபர்கள்"
+}
+
 type Day = Int where 1 <= it <= 3
 type Small = Int where 0 <= it <= 9
-data Said { agency: Agency, day: Day, spot: Spot, is_families: Bool, count: Small? }
+
+// One row of one report.
+data Said { file: File, agency: Agency, day: Day, spot: Spot, kind: Kind, count: Small? }
 
 fn cell(count: Int?) -> Text {
   if count is some(number) { "{number}" } else { "" }
 }
 
-// One agency has a column for each unit, and the other gives a unit in each row.
-fn report_from(agency: Agency, all: [Said]) -> Text {
-  var text = "#org,#date,#adm2,#adm3,"
-  text += if agency is :dmc { "#affected+hh,#affected+ind\n" } else { "#affected,#unit\n" }
-  for said in all.filter(each => each.agency == agency) {
-    count = cell(said.count)
-    counts = match (agency, said.is_families) {
-      (:dmc, true) => "{count},"
-      (:dmc, false) => ",{count}"
-      (:ngo, true) => "{count},families"
-      (:ngo, false) => "{count},people"
-    }
+fn date(day: Int) -> Text { "2025-11-0{day}" }
 
-    text += "{agency.name},2025-11-0{said.day},{said.spot.cells},{counts}\n"
+// Each file spells an agency's name in its own way.
+fn Said.org(self) -> Text {
+  if @agency is :unnamed { return "" }
+  match @file {
+    :wide => @agency.name
+    :long => @agency.name.upper_ascii()
+    :later => "{@agency.name}."
   }
-
-  text
 }
 
-// What was said with a count, which leaves out the blanks.
-data Heard { agency: Agency, day: Int, count: Int }
+fn Said.row(self) -> Text {
+  count = cell(@count)
+  counts = if @file is :wide {
+    Kind.all.map(kind => if kind == @kind { count } else { "" }).join(",")
+  } else if @kind.is_displaced {
+    ",{count},{@kind.unit}"
+  } else {
+    "{count},,{@kind.unit}"
+  }
 
-// The figures for a place that their agencies haven't replaced, in the order that they're read.
-fn standing(all: [Said], spot: Spot) -> List<Heard> {
-  heard = all
-    .filter(said => said.spot == spot)
-    .sorted_by(said => Int(said.agency))
-    .filter_map(said => Heard { agency: said.agency, day: said.day, count: try said.count })
-  heard.filter(one => not heard.any(other => other.agency == one.agency and other.day > one.day))
+  "{@org()},{date(@day)},{@spot.cells},{counts}\n"
+}
+
+fn report_in(file: File, all: [Said]) -> List<u8> {
+  rows = all.filter(said => said.file == file).map(said => said.row())
+  concat(["#org,#date,#adm2,#adm3,{file.count_tags}\n", rows.join("")])
+}
+
+// A row with a count. `who` tells sources apart, and `source` is how this row spells its own.
+data Heard { spot: Spot, kind: Kind, who: Text, source: Text, place: Text, day: Int, count: Int }
+
+// The figures, in the order that they're read.
+fn heard_in(all: [Said]) -> List<Heard> {
+  var heard = List<Heard>()
+  for file in File.all {
+    for at, said in all.filter(each => each.file == file) {
+      count = said.count else continue
+      is_named = said.agency is not :unnamed
+      heard.push(Heard {
+        spot: said.spot,
+        kind: said.kind,
+        who: if is_named { said.agency.name } else { file.path },
+        source: if is_named { said.org() } else { file.path },
+        place: "{file.path} row {at + 2}",
+        day: said.day,
+        count,
+      })
+    }
+  }
+
+  heard
+}
+
+// The figures for a place that their sources haven't replaced.
+fn standing(all: [Heard], spot: Spot) -> List<Heard> {
+  heard = all.filter(one => one.spot == spot)
+  heard.filter(one => not heard.any(other => other.who == one.who and other.day > one.day))
 }
 
 // The newest figure, and of equally new ones the highest.
-fn best(all: [Said], spot: Spot) -> Heard? {
+fn best(all: [Heard], spot: Spot) -> Heard? {
   standing(all, spot).sorted_by(heard => (-heard.day, -heard.count)).first()
 }
 
-fn conflicts_for(all: [Said], spot: Spot) -> List<Heard> {
+fn conflicts_for(all: [Heard], spot: Spot) -> List<Heard> {
   chosen = best(all, spot) else return []
   standing(all, spot).filter(heard => heard.count != chosen.count)
 }
 
-// The cells of one row for one unit. Sources and conflicts are given without their files and rows.
+// The cells of one row for one kind of count.
 data Cells {
   count: Text = "",
   basis: Text = "not reported",
@@ -75,18 +124,16 @@ data Cells {
   conflicts: List<Text> = [],
 }
 
-fn date(day: Int) -> Text { "2025-11-0{day}" }
-
 fn conflict(heard: Heard) -> Text {
-  "{heard.count} on {date(heard.day)} from {heard.agency.name}"
+  "{heard.count} on {date(heard.day)} from {heard.source} ({heard.place})"
 }
 
-fn expected_figure(all: [Said], spot: Spot) -> Cells {
+fn expected_figure(all: [Heard], spot: Spot) -> Cells {
   chosen = best(all, spot) else return Cells {}
   Cells {
     count: cell(chosen.count),
     basis: "reported",
-    source: chosen.agency.name,
+    source: "{chosen.source} ({chosen.place})",
     date: date(chosen.day),
     conflicts: conflicts_for(all, spot).map(heard => conflict(heard)),
   }
@@ -96,15 +143,16 @@ fn expected_sum(parts: [Heard], division_count: Int) -> Cells {
   days = parts.map(part => part.day).sorted()
   (some(first), some(last)) = (days.first(), days.last()) else return Cells {}
   kind = if parts.size == division_count { "sum" } else { "partial sum" }
+  firsts = parts.filter(part => parts.first_where(other => other.who == part.who) == part)
   Cells {
     count: cell(parts.sum(part => part.count)),
     basis: "{kind}: {parts.size} of {division_count} divisions",
-    source: Set.of(parts.map(part => copy part.agency.name)).keys().join("; "),
+    source: firsts.map(part => copy part.source).join("; "),
     date: if first == last { date(first) } else { "{date(first)}/{date(last)}" },
   }
 }
 
-fn expected_total(all: [Said], whole: Spot) -> Cells {
+fn expected_total(all: [Heard], whole: Spot) -> Cells {
   divisions = Spot.all.filter(spot => spot.district == whole.district and not spot.is_whole)
   parts = divisions.filter_map(spot => best(all, spot))
   own = best(all, whole) else return expected_sum(parts, divisions.size)
@@ -115,8 +163,7 @@ fn expected_total(all: [Said], whole: Spot) -> Cells {
   if sum > own.count or (fresh.size == divisions.size and fresh.any(part => part.day > own.day)) {
     var cells = expected_sum(fresh, divisions.size)
     disputing = standing(all, whole).filter(heard => {
-      heard.count != sum
-        and not fresh.all(part => part.agency == heard.agency and part.day > heard.day)
+      heard.count != sum and not fresh.all(part => part.who == heard.who and part.day > heard.day)
     })
 
     // The count that the sum took over from comes first, and once, however many gave it.
@@ -136,48 +183,53 @@ fn expected_total(all: [Said], whole: Spot) -> Cells {
   cells
 }
 
-fn without_citation(text: Str) -> Text { text.cut_text(" (").0 }
+fn expected_cells(heard: [Heard], kind: Kind, spot: Spot) -> Cells {
+  of_kind = heard.filter(one => one.kind == kind)
+  if spot.is_whole { expected_total(of_kind, spot) } else { expected_figure(of_kind, spot) }
+}
 
-fn table_from(files: [List<u8>]) -> List<List<Text>> {
+fn expected_status(heard: [Heard], spot: Spot) -> Str {
+  cells = Kind.all.map(kind => expected_cells(heard, kind, spot))
+  if cells.any(each => not each.conflicts.is_empty()) { return "conflict" }
+  if cells.any(each => each.count != "") { "reported" } else { "not reported" }
+}
+
+fn table_from(files: [(Str, List<u8>)]) -> List<List<Text>> {
   known = places.read(sheet.read(place_list))
   var findings = Findings {}
-  for file in files {
-    findings.add_report("r.csv", file, known, Moment.epoch() + 24h * 365 * 60)
+  for (name, bytes) in files {
+    findings.add_report(name, bytes, known, Moment.epoch() + 24h * 365 * 60)
   }
 
   csv.rows(combined.to_csv(findings, known, :en), ',')
 }
 
+fn under(tag: Str, tags: [Text], row: [Text]) -> Text { row[tags.find(tag) else panic("no {tag}")] }
+
 fn check_against_model(all: [Said]) {
-  rows = table_from(Agency.all.map(agency => report_from(agency, all).into_bytes()))
-  expect rows.size == 2 + Spot.all.size
-  for unit in ["hh", "ind"] {
-    in_unit = all.filter(said => said.is_families == (unit == "hh"))
-    [totals, figures, basis, source, as_of, conflicts] = [
-      "#affected+{unit}+district",
-      "#affected+{unit}+division",
-      "#status+affected+{unit}",
-      "#meta+source+affected+{unit}",
-      "#date+affected+{unit}",
-      "#meta+conflicts+affected+{unit}",
-    ].map(tag => rows[1].find(tag) else panic("no {tag}")) else panic("there are six")
-
-    for spot in Spot.all {
-      row = rows[2 + Int(spot)]
-      listed = row[conflicts].split_text("; ").filter(text => text != "")
+  rows = table_from(File.all.map(file => (file.path, report_in(file, all))))
+  tags = rows[1]
+  heard = heard_in(all)
+  kinds = Kind.all.filter(kind => not kind.is_displaced or heard.any(one => one.kind == kind))
+  expect rows.size == 2 + Spot.all.size and tags.size == 6 + 6 * kinds.size
+  for spot in Spot.all {
+    row = rows[2 + Int(spot)]
+    expect under("#adm2+code", tags, row) == spot.district
+    expect under("#adm3+code", tags, row) == spot.division
+    expect under("#status", tags, row) == expected_status(heard, spot)
+    (level, other) = if spot.is_whole { ("district", "division") } else { ("division", "district") }
+    for kind in kinds {
+      conflicts = under("#meta+conflicts+{kind.tag}", tags, row)
       shown = Cells {
-        count: row[if spot.is_whole { totals } else { figures }],
-        basis: row[basis],
-        source: without_citation(row[source]),
-        date: row[as_of],
-        conflicts: listed.map(text => without_citation(text)),
+        count: under("#{kind.tag}+{level}", tags, row),
+        basis: under("#status+{kind.tag}", tags, row),
+        source: under("#meta+source+{kind.tag}", tags, row),
+        date: under("#date+{kind.tag}", tags, row),
+        conflicts: conflicts.split_text("; ").filter(text => text != "").map(text => copy text),
       }
 
-      if spot.is_whole {
-        expect shown == expected_total(in_unit, spot) and row[figures] == ""
-      } else {
-        expect shown == expected_figure(in_unit, spot) and row[totals] == ""
-      }
+      expect shown == expected_cells(heard, kind, spot)
+      expect under("#{kind.tag}+{other}", tags, row) == ""
     }
   }
 }
@@ -186,20 +238,30 @@ test "the table agrees with the model" (all: List<Said>) { check_against_model(a
 
 // Figures drawn for any place and unit seldom crowd into one district, so this draws just one's.
 test "it agrees when a district and its divisions all report" (
-  for_district: [(Agency, Day, Small); 2],
-  for_divisions: [(Agency, Day, Small?); 3],
+  for_district: [(File, Agency, Day, Small); 2],
+  for_divisions: [(File, Agency, Day, Small?); 3],
 ) {
   var all = List<Said>()
-  for (agency, day, count) in for_district {
-    all.push(Said { agency, day, spot: :mannar, is_families: true, count })
+  for (file, agency, day, count) in for_district {
+    all.push(Said { file, agency, day, spot: :mannar, kind: :families, count })
   }
 
   divisions: [Spot] = [:mannar_town, :madhu, :mannar_division]
-  for at, (agency, day, count) in for_divisions {
-    all.push(Said { agency, day, spot: divisions[at], is_families: true, count })
+  for at, (file, agency, day, count) in for_divisions {
+    all.push(Said { file, agency, day, spot: divisions[at], kind: :families, count })
   }
 
   check_against_model(all)
+}
+
+test "it agrees when one place is reported again and again, in several files" (
+  spot: Spot,
+  kind: Kind,
+  rows: [(File, Agency, Day, Small?); 4],
+) {
+  check_against_model(rows.map(((file, agency, day, count)) => {
+    Said { file, agency, day, spot, kind, count }
+  }))
 }
 
 test "a damaged report still gives a whole table" (edits: List<(u8, u8?)>) {
@@ -216,6 +278,6 @@ test "a damaged report still gives a whole table" (edits: List<(u8, u8?)>) {
     }
   }
 
-  rows = table_from([report])
+  rows = table_from([("r.csv", report)])
   expect rows.size >= 2 + Spot.all.size and rows.all(row => row.size == rows[0].size)
 }
