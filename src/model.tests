@@ -37,8 +37,32 @@ table Kind           | tag: Str                 | is_displaced: Bool | unit: Str
 type Day = Int where 1 <= it <= 3
 type Small = Int where 0 <= it <= 9
 
+// What can keep a row's count out of the table. `place` is written instead of the spot's names.
+table Flaw            | place: Str?     | reason: Str {
+  grand_total         | "Grand total,"  | ""
+  total_with_division | "Total,Madhu"   | `unknown district "Total"`
+  unknown_division    | "Mannar,Madhoo" | `unknown division "Madhoo"`
+  shared_name         | ",Town"         | `"Town" could be M1 or V1`
+  wrong_district      | "V,Madhu"       | `"Madhu" isn't a division of "V"`
+  no_place            | ",Total"        | "it names no place"
+  too_wide            | none            | "it has more cells than there are columns"
+  village             | none            | `it counts only "Camp", and not a whole district or division`
+  bad_date            | none            | `"03/04/2025" isn't a date like 2025-11-28`
+  future_date         | none            | "2052-11-01 is in the future"
+  bad_count           | none            | `"lots" isn't a count for `
+  bad_unit            | none            | `"houses" isn't families or people`
+}
+
 // One row of one report.
-data Said { file: File, agency: Agency, day: Day, spot: Spot, kind: Kind, count: Small? }
+data Said {
+  file: File,
+  agency: Agency,
+  day: Day,
+  spot: Spot,
+  kind: Kind,
+  count: Small?,
+  flaw: Flaw? = none,
+}
 
 fn cell(count: Int?) -> Text {
   if count is some(number) { "{number}" } else { "" }
@@ -57,21 +81,34 @@ fn Said.org(self) -> Text {
 }
 
 fn Said.row(self) -> Text {
-  count = cell(@count)
+  count = if @flaw == Flaw.bad_count { "lots" } else { cell(@count) }
+  unit = if @flaw == Flaw.bad_unit { "houses" } else { @kind.unit }
   counts = if @file is :wide {
     Kind.all.map(kind => if kind == @kind { count } else { "" }).join(",")
   } else if @kind.is_displaced {
-    ",{count},{@kind.unit}"
+    ",{count},{unit}"
   } else {
-    "{count},,{@kind.unit}"
+    "{count},,{unit}"
   }
 
-  "{@org()},{date(@day)},{@spot.cells},{counts}\n"
+  day = match @flaw {
+    some(:bad_date) => "03/04/2025"
+    some(:future_date) => "2052-11-01"
+    else => date(@day)
+  }
+
+  place = @flaw?.place else @spot.cells
+  village = if @flaw == Flaw.village { "Camp" } else { "" }
+  extra = if @flaw == Flaw.too_wide { ",200" } else { "" }
+  "{@org()},{day},{place},{village},{counts}{extra}\n"
 }
+
+// The wide file has no column of units to get wrong.
+fn Said.is_sound(self) -> Bool { @flaw is none or (@flaw == Flaw.bad_unit and @file is :wide) }
 
 fn report_in(file: File, all: [Said]) -> List<u8> {
   rows = all.filter(said => said.file == file).map(said => said.row())
-  concat(["#org,#date,#adm2,#adm3,{file.count_tags}\n", rows.join("")])
+  concat(["#org,#date,#adm2,#adm3,#loc,{file.count_tags}\n", rows.join("")])
 }
 
 // A row with a count. `who` tells sources apart, and `source` is how this row spells its own.
@@ -82,6 +119,7 @@ fn heard_in(all: [Said]) -> List<Heard> {
   var heard = List<Heard>()
   for file in File.all {
     for at, said in all.filter(each => each.file == file) {
+      if not said.is_sound() { continue }
       count = said.count else continue
       is_named = said.agency is not :unnamed
       heard.push(Heard {
@@ -97,6 +135,31 @@ fn heard_in(all: [Said]) -> List<Heard> {
   }
 
   heard
+}
+
+// `spot` is none if the row's place isn't known.
+data Note { spot: Spot?, text: Text }
+
+// Each row that isn't sound has a note, unless it's a grand total or plainly has no count.
+fn notes_on(all: [Said]) -> List<Note> {
+  var notes = List<Note>()
+  for file in File.all {
+    for at, said in all.filter(each => each.file == file) {
+      flaw = said.flaw else continue
+      if said.is_sound() or flaw is :grand_total { continue }
+      if said.count is none and flaw is not :bad_count and flaw is not :too_wide { continue }
+      var text = "{file.path} row {at + 2}: {flaw.reason}"
+      if flaw is :bad_count {
+        column = if file is :wide { Int(said.kind) } else if said.kind.is_displaced { 1 } else { 0 }
+        text += file.count_tags.split(',').list()[column]
+      }
+
+      is_placed = flaw.place is none and flaw is not :too_wide
+      notes.push(Note { spot: if is_placed { said.spot } else { none }, text })
+    }
+  }
+
+  notes
 }
 
 // The figures for a place that their sources haven't replaced.
@@ -188,10 +251,11 @@ fn expected_cells(heard: [Heard], kind: Kind, spot: Spot) -> Cells {
   if spot.is_whole { expected_total(of_kind, spot) } else { expected_figure(of_kind, spot) }
 }
 
-fn expected_status(heard: [Heard], spot: Spot) -> Str {
+fn expected_status(heard: [Heard], notes: [Note], spot: Spot) -> Str {
   cells = Kind.all.map(kind => expected_cells(heard, kind, spot))
   if cells.any(each => not each.conflicts.is_empty()) { return "conflict" }
-  if cells.any(each => each.count != "") { "reported" } else { "not reported" }
+  if cells.any(each => each.count != "") { return "reported" }
+  if notes.any(note => note.spot == spot) { "left out" } else { "not reported" }
 }
 
 fn table_from(files: [(Str, List<u8>)]) -> List<List<Text>> {
@@ -206,17 +270,28 @@ fn table_from(files: [(Str, List<u8>)]) -> List<List<Text>> {
 
 fn under(tag: Str, tags: [Text], row: [Text]) -> Text { row[tags.find(tag) else panic("no {tag}")] }
 
+fn unplaced_row(note: Note) -> List<Text> { ["left out", note.text] }
+
 fn check_against_model(all: [Said]) {
   rows = table_from(File.all.map(file => (file.path, report_in(file, all))))
   tags = rows[1]
   heard = heard_in(all)
   kinds = Kind.all.filter(kind => not kind.is_displaced or heard.any(one => one.kind == kind))
-  expect rows.size == 2 + Spot.all.size and tags.size == 6 + 6 * kinds.size
+  expect tags.size == 6 + 6 * kinds.size
+
+  // After the places come only the notes that belong to none of them.
+  notes = notes_on(all)
+  expect rows[2 + Spot.all.size..].map(row => row.filter(text => text != ""))
+    == notes.filter(note => note.spot is none).map(note => unplaced_row(note))
+
   for spot in Spot.all {
     row = rows[2 + Int(spot)]
     expect under("#adm2+code", tags, row) == spot.district
     expect under("#adm3+code", tags, row) == spot.division
-    expect under("#status", tags, row) == expected_status(heard, spot)
+    expect under("#status", tags, row) == expected_status(heard, notes, spot)
+    expect under("#meta+left_out", tags, row)
+      == notes.filter(note => note.spot == spot).map(note => copy note.text).join("; ")
+
     (level, other) = if spot.is_whole { ("district", "division") } else { ("division", "district") }
     for kind in kinds {
       conflicts = under("#meta+conflicts+{kind.tag}", tags, row)
@@ -234,7 +309,20 @@ fn check_against_model(all: [Said]) {
   }
 }
 
-test "the table agrees with the model" (all: List<Said>) { check_against_model(all) }
+test "the table agrees with the model" (all: List<Said>) {
+  check_against_model(all.map(said => Said { ..said, flaw: none }))
+}
+
+test "it agrees when bad rows are mixed with good ones" (all: List<Said>) {
+  check_against_model(all)
+}
+
+test "a bad row of any kind replaces nothing, and is noted where it belongs" {
+  file = each(File.all)
+  good = Said { file, agency: :dmc, day: 1, spot: :madhu, kind: :families, count: 5 }
+  bad = Said { ..good, day: 2, spot: each(:madhu, :vavuniya), count: 0, flaw: each(Flaw.all) }
+  check_against_model([bad, good])
+}
 
 // Figures drawn for any place and unit seldom crowd into one district, so this draws just one's.
 test "it agrees when a district and its divisions all report" (
