@@ -19,7 +19,9 @@ None.
   Nothing else is forgiven, so "DMC" and "Disaster Management Centre" are two sources.
 - If a row gives a place several names or codes, those that the list knows have to agree, and the
   others are passed over. A name that fits several places is left out.
-- A district named "Total" or "Grand total" is skipped without a word, and so is a row with no counts.
+- A row with no counts is skipped without a word. So is a grand total: a row that names no division,
+  and whose district is "Total", "Grand total", "Subtotal", "District total" or "All", or "total" in
+  Sinhala or Tamil. With a division, such a row is left out with a note.
 - There are two levels, districts and their divisions. A row for a province is left out, and so is
   one with an `#adm4`, `#adm5` or `#loc`, which counts only part of its area.
 - Two rows from one source for the same place and time are a tie, and aren't added up, even if

@@ -28,6 +28,17 @@ test "a row without a division is the district's, and a grand total is skipped" 
   expect lines_from_row(",,Grand total,{division},5").is_empty()
 }
 
+// The claims take these words from the code, so only this test checks them.
+test "the words for a total are skipped only in a row that names no place" {
+  word =
+    each("Total", "Sub-total", "Grand Total", "District total", "All", "එකතුව", "මුළු එකතුව", "மொத்தம்")
+  expect lines_from_row("2025-11-28,DMC,{word},,5").is_empty()
+  expect lines_from_row("2025-11-28,DMC,{word},Madhu,5")
+    == ["r.csv row 2: unknown district \"{word}\""]
+  expect lines_from_row("2025-11-28,DMC,Mannar {word},,5")
+    == ["r.csv row 2: unknown district \"Mannar {word}\""]
+}
+
 test "the file stands in for a source that isn't named" {
   expect lines_from_row("2025-11-28,,Mannar,,5") == ["M 5 families r.csv"]
 }
