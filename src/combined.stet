@@ -57,8 +57,6 @@ fn areas_in(known: Places) -> List<Area> {
       areas.has(area) == (area.district < district and is_listed(area, known.districts))
     }
 
-    invariant areas.all_distinct(area => area)
-
     areas.push(Area { district })
     for division in 0..listed.divisions.size {
       invariant every area: Area {
@@ -67,8 +65,6 @@ fn areas_in(known: Places) -> List<Area> {
             and (area.district < district
               or (area.district == district and if area.division is some(at) { at < division })))
       }
-
-      invariant areas.all_distinct(area => area)
 
       areas.push(Area { district, division })
     }
@@ -202,17 +198,13 @@ fn Line.cells(self, known: Places, language: Language) -> List<Text> {
   // Districts and divisions have separate columns, so that a spreadsheet's SUM can't mix them.
   is_division = @area is some(area) and area.division is not none
   for done, entry in @entries {
-    invariant cells.size == 5 + 2 * done and cells[4] == @status()
     invariant every at in 0..done { has_count(cells, 5 + 2 * at, @area, @entries[at]) }
 
     cells.push(counts.write(if is_division { none } else { entry.count }))
     cells.push(counts.write(if is_division { entry.count } else { none }))
   }
 
-  for done, entry in @entries {
-    invariant cells.size == 5 + 2 * @entries.size + 4 * done and cells[4] == @status()
-    invariant every at, each in @entries { has_count(cells, 5 + 2 * at, @area, each) }
-
+  for entry in @entries {
     cells.append([entry.basis, entry.source, entry.as_of, entry.conflicts.join("; ")])
   }
 

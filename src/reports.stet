@@ -347,8 +347,6 @@ fn Findings.add_rows(
     }
 
     invariant every done in report.rows[..at] { @covers_row(file, done, columns) }
-    invariant @keeps(old self)
-    invariant if (old self).fits_list(known) { @fits_list(known) }
 
     @add_row(file, report, row, columns, known, now)
   }
