@@ -20,11 +20,21 @@ pub const division_hashtag = "adm3"
 pub fn Column.tag(self) -> Text { "#" + ([@hashtag] + @attributes).join("+") }
 
 pub fn Column.has_any(self, attributes: [Str]) -> Bool {
+  claim result == any own in @attributes {
+    any wanted in attributes { own == wanted }
+  }
+
   attributes.any(attribute => @attributes.has(attribute))
 }
 
 // A row may leave off its last cells, which are then blank.
-pub fn Row.cell(self, column: Column) -> Str { unicode.trim(@cells.get(column.position) else "") }
+pub fn Row.cell(self, column: Column) -> Str {
+  // Other modules' claims read cells through this, so they wouldn't notice a slip here.
+  claim if column.position < @cells.size { result == unicode.trim(@cells[column.position]) }
+  claim if column.position >= @cells.size { result.is_empty() }
+
+  unicode.trim(@cells.get(column.position) else "")
+}
 
 pub fn Sheet.tagged(self, hashtag: Str) -> List<Column> {
   @columns.filter(column => column.hashtag == hashtag)
