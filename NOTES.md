@@ -26,11 +26,14 @@ None.
   one with an `#adm4`, `#adm5` or `#loc`, which counts only part of its area.
 - Two rows from one source for the same place and time are a tie, and aren't added up, even if
   another column, such as the cause, tells them apart.
-- A time is Sri Lanka's unless it has an offset, and a date alone is the start of its day.
+- A time is Sri Lanka's unless it has an offset, and a date alone is the start of its day. Hours
+  written as `08:00-17:00` are read as a time with an offset.
 - A date such as 03/04/2025 could be either of two days, so that form is left out. So is a date more
   than 24 hours ahead of the computer's clock, which would otherwise outrank every later report.
 - Of several `#date` columns, `+start`, `+occurred` and `+event` are ignored, and `+reported` wins.
 - "-", "n/a", "unknown" and "pending" are blanks. "nil", "about 200", "1.200" and "1,5" are left out.
+- A column holds counts if its tag names a unit, or is `#affected`, `#inneed`, `#targeted` or
+  `#reached`. Any other, such as a bare `#displaced`, is ignored without a word.
 - `+killed`, `+injured`, `+missing`, and the attributes for sex and age mean people unless the tag
   says `+hh`. A column such as `+new`, `+daily` or `+pct` isn't a running total, so it's left out.
 - If a row has several columns of units, those that are filled in have to agree. Otherwise a count

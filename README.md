@@ -60,23 +60,57 @@ basis, source and date describe only the divisions in it, as in `partial sum: 1 
 unusable. The last column gives the file, row and reason for whatever was left out.
 
 ## What's proved, and what's tested
-These are proved, for any figures that have been read from the reports:
+The proofs begin once a file has been split into rows and tagged columns, and end at the cells of
+each row of the table. They cover every run that doesn't crash or run out of memory.
+
+**From rows to figures,** it's proved that:
+- Every cell of counts that isn't blank becomes a figure, or its row gets a "left out" note. The one
+  exception is a grand total, whose district is a word such as "Total" and which names no division.
+  A file that can't be used gets a note, and so does one with a column of counts that can't be.
+- A figure has the place, time, unit and source that its row and column give, and cites that file
+  and row. A source that's named is the same source in every file. No figure is made up, and none
+  that a sound row gives is refused.
+- A row goes to a place just when that's the only one that fits all of its names that the list knows.
+  The names known for a place are those in the list's rows with its codes.
+- A count is the number in its cell, and a cell of plain digits is read, up to 2^63 - 1. No count
+  comes from a cell without a digit, and no cell with one is taken for a blank.
+
+These proofs take some things as they find them, which are only tested: splitting CSV and reading
+hashtags; which columns hold counts, and their topics; which give the date, the source, the unit or
+a village; reading a date; when two spellings are the same name; the words for units, blanks and
+totals; and which commas a number may have, except that the last is followed by three digits.
+
+**From figures to totals,** it's proved that:
 - A district's total is the exact sum of figures for areas that don't overlap, so its own figure is
   never added to its divisions'.
 - Those figures are all of that district, and of the same kind and unit, so families are never added
   to people.
 - A total never includes a division's figure that's older than the district's own, and a sum leaves
   out no other division that has a figure.
+- A sum takes over from a district's own figure exactly when step 4 above says. So divisions that
+  haven't reported can't take a total below that figure.
 - Of the figures reported for one area, the one chosen is the newest, and in a tie the highest. One
   that its source has replaced is never chosen or a conflict, and every other that differs is one.
 - Any count for a whole district that differs from its total is among its conflicts, unless the
   source has replaced it, with a newer one or with a newer figure for each division in the sum.
-- Divisions that haven't reported can't take a district's total below its own figure.
-- An area with no figures gets no count, a missing count is written as an empty cell, and no count
-  is read from a cell without a digit.
+  Each figure that's listed does differ, and is its source's latest for the whole district.
+- The sum of all the divisions is a conflict just when it's higher than the total, or when all have
+  reported and it's lower.
 
-The rest is only tested: reading CSV, hashtags, units, numbers and dates, matching names, exactly
-when a sum takes over, the rest of a district's conflicts, wording each figure and putting it in the
-right cell, and saving the table whole or not at all. Two tests compare the table with a plain
-model's, on generated reports. Another runs 225,000 figures in 300 files, which takes under a second
-and about 125 MB.
+It's only tested that a figure which its source's divisions have replaced stays out of the conflicts,
+and that a count which several sources agreed on is listed once.
+
+**From totals to the table,** it's proved that:
+- Each place in the list has one row, with its own count of each kind. Each note is given to its
+  place's row, or to an extra row if it has no place.
+- A count is written as that number, under its own tag, in the districts' column or the divisions'
+  and never both. An area with no figures gets no count, and so an empty cell.
+- A row's status is `conflict` just when it lists one, and `not reported` just when it has no count,
+  conflict or note. It's never `reported` without a count.
+
+The rest is only tested: the order of the rows; the cells for names, codes, basis, source, date,
+conflicts and notes; which place a note is about; the code that passes each stage's results to the
+next, and writes the CSV; the exit codes; and saving the table whole or not at all. Five tests
+compare the table with a plain model's, on reports that have three files, four kinds of count and
+twelve kinds of bad row. Another runs 225,000 figures in 300 files, which takes under a second and
+about 125 MB. None of the rules depends on a check at run time.
