@@ -82,6 +82,10 @@ fn add_keys(edit by_key: Map<Text, List<Area>>, columns: [Column], row: Row, are
       == (is_under(old by_key, key, other) or (other == area and gives_name(row, columns, key)))
   }
 
+  claim if every _, areas in old by_key { areas.all_distinct(each => each) } {
+    every _, areas in by_key { areas.all_distinct(each => each) }
+  }
+
   for column in columns {
     key = name_key(row.cell(column))
     if not key.is_empty() { by_key.get_or_insert(key, []).push_unique(area) }
