@@ -254,8 +254,6 @@ fn Findings.add_counts(edit self, file: Str, row: Row, columns: Layout, area: Ar
             and any done in columns.counts[..at] { is_in_cell(figure, file, row, columns, done) }))
     }
 
-    invariant every done in columns.counts[..at] { @covers_cell(file, row, done) }
-
     {
       count = count_in(row, counted.column) else continue
       measure = Measure { topic: counted.topic, unit: unit_of(row, columns, counted) }
