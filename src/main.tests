@@ -87,3 +87,12 @@ test "whatever fails, the saved table is the old one or the new one" with scenar
     check_all_or_nothing("-p places.csv a.csv -o out.csv")
   })
 }
+
+test "a report for the hours 08:00-17:00 doesn't replace that evening's" with scenarios {
+  with_tool(() => {
+    rows = "DMC,2017-05-28 08:00-17:00,Mannar,100\nDMC,2017-05-28 20:00,Mannar,900\n"
+    write_file("c.csv", "#org,#date,#adm2,#affected+hh\n{rows}")
+    result = run_command("-p places.csv c.csv")
+    expect result.stdout.contains("Mannar,M,,,reported,900,") and result.exit_code == 1
+  })
+}
