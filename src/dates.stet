@@ -64,3 +64,21 @@ test "a time is Sri Lanka's unless it has an offset" {
 test "the ends of the calendar don't cause a crash" {
   expect rewritten("0000-01-01") == "0000-01-01" and rewritten("9999-12-31") == "9999-12-31"
 }
+
+type Hour = Int where 0 <= it <= 23
+type Minute = Int where 0 <= it <= 59
+
+fn clock(hour: Int, minute: Int) -> Text { "{hour.zero_pad(2)}:{minute.zero_pad(2)}" }
+
+test "a span of hours is never read as one time" (from: Hour, to: Hour, minute: Minute) {
+  start = each(clock(from, minute), from.zero_pad(2))
+  end = each(clock(to, minute), clock(0, 0), to.zero_pad(2), "{to.zero_pad(2)}00")
+  expect read("2025-11-28{each(" ", "T")}{start}{each("-", " -", " - ")}{end}") is none
+}
+
+test "a time that a program wrote is read with its offset" (hour: Hour, zone_hours: Hour) {
+  sign = each("+", "-")
+  start = "{clock(hour, 0)}:00{each("", ".000")}{sign}{zone_hours.zero_pad(2)}"
+  expect read("2025-11-28{each(" ", "T")}{start}{each("", ":00")}")
+    == time.parse("2025-11-28T{start}:00")
+}
