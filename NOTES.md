@@ -26,8 +26,8 @@ None.
   one with an `#adm4`, `#adm5` or `#loc`, which counts only part of its area.
 - Two rows from one source for the same place and time are a tie, and aren't added up, even if
   another column, such as the cause, tells them apart.
-- A time is Sri Lanka's unless it has an offset, and a date alone is the start of its day. Hours
-  written as `08:00-17:00` are read as a time with an offset.
+- A time is Sri Lanka's unless it has an offset, and a date alone is the start of its day. A span
+  of hours such as `08:00-17:00` is left out, so an offset with a minus has to follow the seconds.
 - A date such as 03/04/2025 could be either of two days, so that form is left out. So is a date more
   than 24 hours ahead of the computer's clock, which would otherwise outrank every later report.
 - Of several `#date` columns, `+start`, `+occurred` and `+event` are ignored, and `+reported` wins.

@@ -11,7 +11,16 @@ const date_patterns: [Str] = [
 
 const time_patterns: [Str] = ["", " %H:%M", " %H:%M:%S", " %I:%M %p"]
 
+// In ISO 8601, 08:00-17:00 is 08:00 in a zone 17 hours behind UTC. People mean a span of hours by
+// it, and programs that write an offset give the seconds too.
+fn may_be_span_of_hours(cell: Str) -> Bool {
+  (start, some(_)) = cell.cut_last('-') else return false
+  start.size > "2025-11-28".size and start.count(":") < 2
+}
+
 fn parse(cell: Str) -> zone.ParsedTime? {
+  if may_be_span_of_hours(cell) { return none }
+
   // ISO 8601 also has forms of digits alone, which could be any number.
   if cell.has('-') and zone.parse_iso8601(cell) is some(parsed) { return parsed }
   for date_pattern in date_patterns {
