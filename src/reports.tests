@@ -92,3 +92,10 @@ test "a file or a column that can't be used is a problem too" {
   expect lines_from("#date,#adm2,#affected\n2025-11-28,M,5")
     == ["r.csv: the column #affected needs +hh for families or +ind for people"]
 }
+
+test "numbers under a hashtag that isn't known aren't lost in silence" {
+  expect lines_from("#date,#adm2,#affected+hh,#displaced\n2025-11-28,M,5,70") == [
+    "M 5 families r.csv",
+    "r.csv: the column #displaced needs +hh for families or +ind for people",
+  ]
+}
