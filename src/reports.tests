@@ -99,3 +99,18 @@ test "numbers under a hashtag that isn't known aren't lost in silence" {
     "r.csv: the column #displaced needs +hh for families or +ind for people",
   ]
 }
+
+test "a number is used or noted, whatever its hashtag" (letters: [u8; 4]) {
+  made_up = "x" + letters.map(letter => "{Char('a' + letter % 26)}").join("")
+  hashtag = each(made_up[..], "affected", "deaths", "families", "beneficiary", "indicator")
+  tag = "#{hashtag}{each("", "+num", "+displaced", "+killed", "+hh")}"
+  rows = "2025-11-28,M,5,,\n2025-11-28,V,,70,{each("", "people")}"
+  lines = lines_from("#date,#adm2,#affected+hh,{tag},#unit\n{rows}")
+  expect lines.any(line => line.starts_with("V 70 ") or line.starts_with("r.csv"))
+}
+
+test "a column that only describes its rows needs no note" {
+  (tag, cell) = each(("#meta+id", "7"), ("#adm1+code", "4"), ("#geo+lat", "9"), ("#remark", "rain"))
+  expect lines_from("#date,#adm2,#affected+hh,{tag}\n2025-11-28,M,5,{cell}")
+    == ["M 5 families r.csv"]
+}
