@@ -1,4 +1,5 @@
 // Works out from a report's hashtags which column says what.
+import ./counts
 import ./figures { Unit }
 import ./names { name_key }
 import ./sheet { Column, Sheet, Unusable }
@@ -27,6 +28,15 @@ const people_only_attributes: [Str] = [
   "f", "m", "infants", "children", "adolescents", "adults", "elderly",
 ]
 
+// HXL's hashtags for things other than numbers of families or people.
+const describing_hashtags: [Str] = [
+  "adm1", "adm2", "adm3", "adm4", "adm5", "country", "geo", "loc", "region",
+  "access", "activity", "capacity", "contact", "delivery", "frequency", "item", "modality", "need",
+  "org", "output", "sector", "service", "subsector",
+  "cause", "crisis", "event", "group", "operations", "severity",
+  "currency", "date", "description", "meta", "status", "value",
+]
+
 // Reads an attribute, or a cell in a column of units.
 pub fn unit_named(word: Str) -> Unit? {
   match name_key(word)[..] {
@@ -51,6 +61,14 @@ fn is_count_column(column: Column) -> Bool {
       or column.attributes.any(attribute => unit_named(attribute) is not none))
 }
 
+// Its tag doesn't say what its numbers are, so they may be figures, as under a bare #displaced.
+fn has_unexplained_numbers(column: Column, report: Sheet) -> Bool {
+  not is_count_column(column)
+    and not is_unit_column(column)
+    and not describing_hashtags.has(column.hashtag)
+    and report.rows.any(row => counts.read(row.cell(column)) is :count(_))
+}
+
 // The same topic comes out whatever order the attributes are in.
 fn topic_of(column: Column) -> Text {
   var words = column.attributes.filter(word => {
@@ -63,6 +81,8 @@ fn topic_of(column: Column) -> Text {
 }
 
 data Uncountable { reason: Text }
+
+const needs_unit = "needs +hh for families or +ind for people"
 
 // A column has the unit that its tag names. If it names none, it counts people only if its tag says
 // something that only people can be.
@@ -90,9 +110,7 @@ fn count_column(column: Column, rows_give_units: Bool) -> CountColumn {
 
   var unit = units.first()
   if unit is none and column.has_any(people_only_attributes) { unit = :people }
-  if unit is none and not rows_give_units {
-    fail Uncountable { reason: "needs +hh for families or +ind for people" }
-  }
+  if unit is none and not rows_give_units { fail Uncountable { reason: needs_unit } }
 
   CountColumn { column, topic: topic_of(column), unit }
 }
@@ -155,6 +173,10 @@ pub fn read(report: Sheet) -> Layout {
       left_out.push("the column {column.tag()} {e.reason}")
       continue
     })
+  }
+
+  for column in report.columns.filter(each => has_unexplained_numbers(each, report)) {
+    left_out.push("the column {column.tag()} {needs_unit}")
   }
 
   if counts.is_empty() and left_out.is_empty() {
