@@ -114,3 +114,8 @@ test "a column that only describes its rows needs no note" {
   expect lines_from("#date,#adm2,#affected+hh,{tag}\n2025-11-28,M,5,{cell}")
     == ["M 5 families r.csv"]
 }
+
+test "a contact person's phone number isn't a count of people" {
+  expect lines_from("#date,#adm2,#affected+hh,#contact+person+phone\n2025-11-28,M,,0771234567")
+    == []
+}
