@@ -119,3 +119,11 @@ test "a contact person's phone number isn't a count of people" {
   expect lines_from("#date,#adm2,#affected+hh,#contact+person+phone\n2025-11-28,M,,0771234567")
     == []
 }
+
+test "contact details never change what a report gives" (number: Size) {
+  tag = "#contact{each("", "+person", "+ind", "+family", "+unit")}{each("", "+phone", "+name")}"
+  cell = each("{number}", "Mr Silva", "families")
+  count = each("", "5")
+  expect lines_from("#date,#adm2,#affected,#unit,{tag}\n2025-11-28,M,{count},people,{cell}")
+    == lines_from("#date,#adm2,#affected,#unit\n2025-11-28,M,{count},people")
+}
