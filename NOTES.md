@@ -34,7 +34,7 @@ None.
 - "-", "n/a", "unknown" and "pending" are blanks. "nil", "about 200", "1.200" and "1,5" are left out.
 - A column holds counts if its tag names a unit, or is `#affected`, `#inneed`, `#targeted` or
   `#reached`. Any other that holds a number, such as a bare `#displaced`, gets a note, unless HXL has
-  its hashtag for something else, as it has `#meta`, `#geo` and `#item`.
+  its hashtag for something else, as it has `#meta`, `#geo` and `#item`. `#contact` is never read.
 - `+killed`, `+injured`, `+missing`, and the attributes for sex and age mean people unless the tag
   says `+hh`. A column such as `+new`, `+daily` or `+pct` isn't a running total, so it's left out.
 - If a row has several columns of units, those that are filled in have to agree. Otherwise a count

@@ -49,7 +49,8 @@ pub fn unit_named(word: Str) -> Unit? {
 }
 
 fn is_unit_column(column: Column) -> Bool {
-  column.hashtag == "unit" or (column.has_any(["unit"]) and column.hashtag != "item")
+  column.hashtag == "unit"
+    or (column.has_any(["unit"]) and column.hashtag != "item" and column.hashtag != "contact")
 }
 
 // Naming a unit is enough, so that a misspelled hashtag shows up in the table and isn't lost.
@@ -57,6 +58,7 @@ fn is_count_column(column: Column) -> Bool {
   claim if column.hashtag == "affected" and not column.attributes.has("unit") { result }
 
   not is_unit_column(column)
+    and column.hashtag != "contact"  // As in #contact+person+phone.
     and (count_hashtags.has(column.hashtag)
       or column.attributes.any(attribute => unit_named(attribute) is not none))
 }
