@@ -127,3 +127,8 @@ test "contact details never change what a report gives" (number: Size) {
   expect lines_from("#date,#adm2,#affected,#unit,{tag}\n2025-11-28,M,{count},people,{cell}")
     == lines_from("#date,#adm2,#affected,#unit\n2025-11-28,M,{count},people")
 }
+
+test "a district's total isn't lost because it's in the district's column" {
+  expect lines_from_row("2025-11-28,DMC,Mannar,Madhu,5\n2025-11-28,DMC,District total,,900")
+    == ["M2 5 families DMC", `r.csv row 3: unknown district "District total"`]
+}
