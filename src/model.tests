@@ -40,6 +40,7 @@ type Small = Int where 0 <= it <= 9
 // What can keep a row's count out of the table. `place` is written instead of the spot's names.
 table Flaw            | place: Str?     | reason: Str {
   grand_total         | "Grand total,"  | ""
+  subtotal            | "Sub-total,"    | `unknown district "Sub-total"`
   total_with_division | "Total,Madhu"   | `unknown district "Total"`
   unknown_division    | "Mannar,Madhoo" | `unknown division "Madhoo"`
   shared_name         | ",Town"         | `"Town" could be M1 or V1`

@@ -132,3 +132,9 @@ test "a district's total isn't lost because it's in the district's column" {
   expect lines_from_row("2025-11-28,DMC,Mannar,Madhu,5\n2025-11-28,DMC,District total,,900")
     == ["M2 5 families DMC", `r.csv row 3: unknown district "District total"`]
 }
+
+test "a total for part of the country is used or noted, wherever its label is" {
+  label = "{each("Sub", "District", "Division", "Province", "Mannar")}{each(" ", "-")}total"
+  place = each("{label},", "{label},Total", ",{label}", "Total,{label}", "Mannar,{label}")
+  expect lines_from_row("2025-11-28,DMC,{place},900").size == 1
+}
