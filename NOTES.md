@@ -20,8 +20,8 @@ None.
 - If a row gives a place several names or codes, those that the list knows have to agree, and the
   others are passed over. A name that fits several places is left out.
 - A row with no counts is skipped without a word. So is a grand total: a row that names no division,
-  and whose district is "Total", "Grand total", "Subtotal", "District total" or "All", or "total" in
-  Sinhala or Tamil. With a division, such a row is left out with a note.
+  and whose district is "Total", "Grand total" or "All", or "total" in Sinhala or Tamil. With a
+  division, such a row gets a note. So does a "Subtotal" or "District total" that names no district.
 - There are two levels, districts and their divisions. A row for a province is left out, and so is
   one with an `#adm4`, `#adm5` or `#loc`, which counts only part of its area.
 - Two rows from one source for the same place and time are a tie, and aren't added up, even if

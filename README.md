@@ -112,5 +112,5 @@ The rest is only tested: the order of the rows; the cells for names, codes, basi
 conflicts and notes; which place a note is about; the code that passes each stage's results to the
 next, and writes the CSV; the exit codes; and saving the table whole or not at all. Five tests
 compare the table with a plain model's, on reports that have three files, four kinds of count and
-twelve kinds of bad row. Another runs 225,000 figures in 300 files, which takes under a second and
+thirteen kinds of bad row. Another runs 225,000 figures in 300 files, which takes under a second and
 about 125 MB. None of the rules depends on a check at run time.

@@ -22,11 +22,14 @@ data Rejected { reason: Text }
 // sent ahead of its hour.
 const future_grace = 24h
 
-const total_words: [Str] = [
-  "total", "subtotal", "grandtotal", "districttotal", "all", "එකතුව", "මුළුඑකතුව", "மொத்தம்",
-]
+const grand_total_words: [Str] = ["total", "grandtotal", "all", "එකතුව", "මුළුඑකතුව", "மொத்தம்"]
+const subtotal_words: [Str] = ["subtotal", "districttotal"]
 
-fn is_total(name: Str) -> Bool { total_words.has(name_key(name)) }
+fn may_be_grand_total(name: Str) -> Bool { grand_total_words.has(name_key(name)) }
+
+fn is_total(name: Str) -> Bool {
+  may_be_grand_total(name) or subtotal_words.has(name_key(name))
+}
 
 spec fn is_filled(cell: Str) -> Bool { cell != "" and cell != "-" }
 
@@ -57,11 +60,13 @@ fn division_names(row: Row, columns: Layout) -> List<Text> {
 
 spec fn names_a_place(cell: Str) -> Bool { is_filled(cell) and not is_total(cell) }
 
-// Its district is a word such as "Total", and it names no district or division besides.
+spec fn names_a_part(cell: Str) -> Bool { is_filled(cell) and not may_be_grand_total(cell) }
+
+// Its district is a word such as "Total", and it names no district, division or subtotal besides.
 spec fn is_grand_total(row: Row, columns: Layout) -> Bool {
   (any column in columns.district { is_filled(row.cell(column)) })
-    and (every column in columns.district { not names_a_place(row.cell(column)) })
-    and every column in columns.division { not names_a_place(row.cell(column)) }
+    and (every column in columns.district { not names_a_part(row.cell(column)) })
+    and every column in columns.division { not names_a_part(row.cell(column)) }
 }
 
 spec fn is_area_of(area: Area, row: Row, columns: Layout, known: Places) -> Bool {
@@ -80,12 +85,12 @@ fn area_of(row: Row, columns: Layout, known: Places) -> Area? {
   claim if succeeds and result is some(area) { is_listed(area, known.districts) }
 
   district = names_in(row, columns.district)
-  division = division_names(row, columns)
-  if division.is_empty() and not district.is_empty() and district.all(name => is_total(name)) {
-    return none
-  }
+  labels = district + names_in(row, columns.division)
+  if not district.is_empty() and labels.all(name => may_be_grand_total(name)) { return none }
 
-  known.resolve(district, division) catch e { fail Rejected { reason: e.reason } }
+  known.resolve(district, division_names(row, columns)) catch e {
+    fail Rejected { reason: e.reason }
+  }
 }
 
 spec fn is_time_of(as_of: Moment, row: Row, columns: Layout, now: Moment) -> Bool {
