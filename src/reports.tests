@@ -141,3 +141,13 @@ test "a total for part of the country is used or noted, wherever its label is" {
   place = each("{label},", "{label},Total", ",{label}", "Total,{label}", "Mannar,{label}")
   expect lines_from_row("2025-11-28,DMC,{place},900").size == 1
 }
+
+test "agencies aren't taken for one source because another column of sources is blank" {
+  rows = "2025-11-28,DMC,,M,900\n2025-11-29,NGO,,M,100"
+  expect lines_from("#date,#org,#meta+source,#adm2,#affected+hh\n{rows}")
+    == ["M 900 families DMC", "M 100 families NGO"]
+}
+
+test "an unknown source isn't the same source in every file" {
+  expect lines_from_row("2025-11-28,{each("n/a", "Unknown")},Mannar,,5") == ["M 5 families r.csv"]
+}
