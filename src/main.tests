@@ -96,3 +96,21 @@ test "a report for the hours 08:00-17:00 doesn't replace that evening's" with sc
     expect result.stdout.contains("Mannar,M,,,reported,900,") and result.exit_code == 1
   })
 }
+
+test "one agency's figure never hides another's, however their names are given" with scenarios {
+  with_tool(() => {
+    other = each("#meta+source", "#org+source", "#org+code")
+    filler = each("", "-", "N/A", "unknown")
+    (tags, first, second) = each(
+      ("#org,{other}", "DMC,{filler}", "NGO,{filler}"),
+      ("{other},#org", "{filler},DMC", "{filler},NGO"),
+    )
+    header = "{tags},#date,#adm2,#affected+hh\n"
+    write_file("c.csv", "{header}{first},2017-05-28,M,900\n{second},2017-05-29,M,100\n")
+    expect run_command("-p places.csv c.csv").stdout.contains("900 on 2017-05-28 from DMC (c.csv")
+
+    write_file("c.csv", "{header}{filler},{filler},2017-05-28,M,900\n")
+    write_file("d.csv", "{header}{filler},{filler},2017-05-29,M,100\n")
+    expect run_command("-p places.csv c.csv d.csv").stdout.contains("900 on 2017-05-28 from c.csv")
+  })
+}
