@@ -12,7 +12,7 @@ pub data Layout {
   division: List<Column>,
   smaller_place: List<Column>,
   date: Column,
-  source: Column?,
+  sources: List<Column>,  // The first that's filled in names a row's source.
   units: List<Column>,
   counts: List<CountColumn>,
   left_out: List<Text>,  // Why each of the other columns of counts can't be used.
@@ -130,13 +130,12 @@ fn date_column(report: Sheet) -> Column {
   reported
 }
 
-fn source_column(report: Sheet) -> Column? {
-  named = report.columns.first_where(column => {
+fn source_columns(report: Sheet) -> List<Column> {
+  named = report.columns.filter(column => {
     (column.hashtag == "meta" or column.hashtag == "org") and column.has_any(["source"])
   })
 
-  if named is some(column) { return column }
-  report.tagged("org").first_where(column => not column.has_any(["type", "funder"]))
+  named + report.tagged("org").filter(column => not column.has_any(["source", "type", "funder"]))
 }
 
 pub fn read(report: Sheet) -> Layout {
@@ -190,7 +189,7 @@ pub fn read(report: Sheet) -> Layout {
     division: report.tagged(sheet.division_hashtag),
     smaller_place: report.columns.filter(column => smaller_place_hashtags.has(column.hashtag)),
     date: date_column(report),
-    source: source_column(report),
+    sources: source_columns(report),
     units,
     counts,
     left_out,

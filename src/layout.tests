@@ -35,11 +35,15 @@ test "a column that can't safely be added up is left out" {
   ]
 }
 
+fn sources_in(tags: Str) -> List<Text> {
+  layout_of("#affected+hh,#date,{tags}").sources.map(column => column.tag())
+}
+
 test "the date and the source are picked from among similar columns" {
   expect layout_of("#affected+hh,#date+start,#date").date.tag() == "#date"
   expect layout_of("#affected+hh,#date+end,#date+reported").date.tag() == "#date+reported"
-  expect layout_of("#affected+hh,#date,#org+type,#org+name").source?.tag() == "#org+name"
-  expect layout_of("#affected+hh,#date,#org,#meta+source").source?.tag() == "#meta+source"
+  expect sources_in("#org+type,#org+name") == ["#org+name"]
+  expect sources_in("#org,#meta+source") == ["#meta+source", "#org"]
 }
 
 fn refusal(tags: Str) -> Text {

@@ -21,6 +21,11 @@ pub fn name_key(name: Str) -> Text {
   unicode.name_key(kept)
 }
 
+const placeholder_keys: [Str] = ["", "na", "unknown", "pending"]
+
+// The cell is empty, or has a mark such as "-" or "n/a" in place of a name.
+pub fn is_placeholder(cell: Str) -> Bool { placeholder_keys.has(name_key(cell)) }
+
 test "how a name was typed doesn't matter" {
   expect name_key(" Nuwara-ELIYA\u{a0}") == name_key("Nuwara Eliya")
   expect name_key("ත්\u{200d}රිකුණාමලය") == name_key("ත්රිකුණාමලය")

@@ -3,7 +3,7 @@ import ./counts
 import ./dates
 import ./figures { Area, Figure, Measure, Origin, Unit }
 import ./layout { CountColumn, Layout, unit_named }
-import ./names { name_key }
+import ./names { is_placeholder, name_key }
 import ./places { Places, is_listed }
 import ./sheet { Column, Row, Sheet }
 
@@ -110,15 +110,16 @@ fn time_of(row: Row, columns: Layout, now: Moment) -> Moment {
 
 // The file's name counts only if the row names no source, so a source is the same in every file.
 spec fn is_source_of(source: Str, row: Row, columns: Layout, file: Str) -> Bool {
-  column = columns.source else return source == file
-  if name_key(row.cell(column)) == "" { source == file } else { source == row.cell(column) }
+  at = columns.sources.find_where(column => not is_placeholder(row.cell(column)))
+    else return source == file
+  source == row.cell(columns.sources[at])
 }
 
 fn source_of(row: Row, columns: Layout, file: Str) -> Text {
   claim is_source_of(result, row, columns, file)
 
-  if columns.source is some(column) and not name_key(row.cell(column)).is_empty() {
-    return row.cell(column)
+  for column in columns.sources {
+    if not is_placeholder(row.cell(column)) { return row.cell(column) }
   }
 
   file
