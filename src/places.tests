@@ -54,3 +54,8 @@ test "a list that could misplace a figure is refused" {
   expect refusal("M,M1,Town,Mannar") == "row 2 has more cells than there are columns"
   expect refusal("M,M1,Town\nV,m1,Town") == "row 3 puts the division m1 in a second district"
 }
+
+test "n/a in the list isn't a division's name" {
+  places = read(sheet.read("#adm2+code,#adm3+code,#adm3+name,#adm3+name+i_ta\nM,M1,Town,n/a"))
+  expect places.resolve(["M"], ["N/A"]) fails Unresolved { .. }
+}
