@@ -59,3 +59,21 @@ test "n/a in the list isn't a division's name" {
   places = read(sheet.read("#adm2+code,#adm3+code,#adm3+name,#adm3+name+i_ta\nM,M1,Town,n/a"))
   expect places.resolve(["M"], ["N/A"]) fails Unresolved { .. }
 }
+
+fn outcome(rows: [List<Text>]) -> Places? {
+  tags = "#adm2+code,#adm2+name,#adm3+code,#adm3+name,#adm3+name+i_ta"
+  read(sheet.read(([tags] + rows.map(row => row.join(","))).join("\n"))) catch _ { return none }
+}
+
+test "a placeholder anywhere in the list is the same as an empty cell" {
+  var rows: List<List<Text>> = [
+    ["M", "Mannar", "M1", "Town", "நகரம்"],
+    ["M", "Manar", "M2", "Madhu", "மடு"],
+    ["V", "Vavuniya", "", "", ""],
+  ]
+  (row, column) = (each(0..3), each(0..5))
+  rows[row][column] = ""
+  with_empty_cell = outcome(rows)
+  rows[row][column] = each("-", "?", "n/a", "NA", "Unknown", "pending")
+  expect outcome(rows) == with_empty_cell
+}
