@@ -18,7 +18,8 @@ None.
 - Names of places and sources match whatever their case, spaces, punctuation or invisible joiners.
   Nothing else is forgiven, so "DMC" and "Disaster Management Centre" are two sources.
 - A row's source is in the first of its source columns that's filled in, with `+source` ahead of a
-  plain `#org`. "-", "n/a", "unknown" and "pending" name no source.
+  plain `#org`. "-", "n/a", "unknown" and "pending" name no source. In the list of places they're
+  empty cells, so no place can have the code "NA".
 - If a row gives a place several names or codes, those that the list knows have to agree, and the
   others are passed over. A name that fits several places is left out.
 - A row with no counts is skipped without a word. So is a grand total: a row that names no division,
