@@ -151,3 +151,14 @@ test "agencies aren't taken for one source because another column of sources is 
 test "an unknown source isn't the same source in every file" {
   expect lines_from_row("2025-11-28,{each("n/a", "Unknown")},Mannar,,5") == ["M 5 families r.csv"]
 }
+
+test "a count doesn't take the unit that was given for another count" {
+  expect lines_from("#date,#adm2,#affected,#reached,#reached+unit\n2025-11-28,M,5000,70,families")
+    == [
+      "M 70 families r.csv",
+      "r.csv: the column #affected needs +hh for families or +ind for people",
+    ]
+  tags = "#date,#adm2,#affected,#affected+unit,#inneed,#inneed+unit"
+  expect lines_from("{tags}\n2025-11-28,M,5,,70,people")
+    == ["M 70 people r.csv", `r.csv row 2: "" isn't families or people`]
+}
