@@ -162,3 +162,16 @@ test "a count doesn't take the unit that was given for another count" {
   expect lines_from("{tags}\n2025-11-28,M,5,,70,people")
     == ["M 70 people r.csv", `r.csv row 2: "" isn't families or people`]
 }
+
+test "what's said of one count's unit never changes another count" {
+  (own, other) =
+    each(("affected", "reached"), ("affected+displaced", "affected"), ("inneed", "inneed+f+rural"))
+  style = each("#*+unit", "#unit+*", "#meta+unit+*")
+  own_unit = each("", "families", "people")
+  tags = "#date,#adm2,#{own}{each("", "+hh")},{style.replace("*", own)}"
+  alone = lines_from("{tags}\n2025-11-28,M,5,{own_unit}")
+
+  other_tags = "#{other},{style.replace("*", other)}"
+  other_unit = each("families", "people", "houses")
+  expect lines_from("{tags},{other_tags}\n2025-11-28,M,5,{own_unit},,{other_unit}") == alone
+}
