@@ -40,8 +40,9 @@ None.
   its hashtag for something else, as it has `#meta`, `#geo` and `#item`. `#contact` is never read.
 - `+killed`, `+injured`, `+missing`, and the attributes for sex and age mean people unless the tag
   says `+hh`. A column such as `+new`, `+daily` or `+pct` isn't a running total, so it's left out.
-- If a row has several columns of units, those that are filled in have to agree. Otherwise a count
-  whose own tag gives no unit is left out.
+- `#unit` is about every count, and `#reached+unit` only about those with `reached` in their tag. A
+  count goes by the columns of units that name it most exactly, and those that are filled in have to
+  agree. Otherwise it's left out, unless its own tag gives a unit.
 - A row with more cells than there are columns is left out, since an unquoted comma may have shifted
   them. A file with broken quotes, or a second table with other hashtags, is left out whole. A row
   starts a second table if it has `#adm2` or `#adm3`, or is mostly hashtags and has at least two.

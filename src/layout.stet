@@ -4,8 +4,8 @@ import ./figures { Unit }
 import ./names { name_key }
 import ./sheet { Column, Sheet, Unusable }
 
-// `unit` is none if each row gives its own.
-pub data CountColumn { column: Column, topic: Text, unit: Unit? }
+// `unit` is none if each row gives its own, in the columns `units`.
+pub data CountColumn { column: Column, topic: Text, unit: Unit?, units: List<Column> }
 
 pub data Layout {
   district: List<Column>,
@@ -13,7 +13,6 @@ pub data Layout {
   smaller_place: List<Column>,
   date: Column,
   sources: List<Column>,  // The first that's filled in names a row's source.
-  units: List<Column>,
   counts: List<CountColumn>,
   left_out: List<Text>,  // Why each of the other columns of counts can't be used.
 }
@@ -48,9 +47,25 @@ pub fn unit_named(word: Str) -> Unit? {
   }
 }
 
-fn is_unit_column(column: Column) -> Bool {
-  column.hashtag == "unit"
-    or (column.has_any(["unit"]) and column.hashtag != "item" and column.hashtag != "contact")
+fn is_unit_column(column: Column) -> Bool { column.hashtag == "unit" or column.has_any(["unit"]) }
+
+const unit_tag_words: [Str] = ["unit", "meta", "indicator", "name", "type", "label", "code"]
+
+// What a column of units is about, such as "reached" for #reached+unit. A plain #unit has no words.
+fn subject_of(units: Column) -> List<Text> {
+  units.words().filter(word => {
+    not (unit_tag_words.has(word) or filler_attributes.has(word) or word.starts_with("i_"))
+  })
+}
+
+// The columns of units that are about these counts, and of those the ones that say so most exactly.
+fn units_for(counted: Column, report: Sheet) -> List<Column> {
+  fitting = report.columns.filter(column => {
+    is_unit_column(column) and subject_of(column).all(word => counted.words().has(word))
+  })
+
+  most = fitting.map(column => subject_of(column).size).max()
+  fitting.filter(column => subject_of(column).size == most)
 }
 
 // Naming a unit is enough, so that a misspelled hashtag shows up in the table and isn't lost.
@@ -101,20 +116,20 @@ spec fn has_tagged_unit(counted: CountColumn) -> Bool {
   }
 }
 
-fn count_column(column: Column, rows_give_units: Bool) -> CountColumn {
+fn count_column(column: Column, units: [Column]) -> CountColumn {
   claim if succeeds { result.column == column and has_tagged_unit(result) }
 
   if column.has_any(non_total_attributes) { fail Uncountable { reason: "isn't a running total" } }
-  units = column.attributes.filter_map(attribute => unit_named(attribute))
-  if units.has(:families) and units.has(:people) {
+  tagged = column.attributes.filter_map(attribute => unit_named(attribute))
+  if tagged.has(:families) and tagged.has(:people) {
     fail Uncountable { reason: "says both families and people" }
   }
 
-  var unit = units.first()
+  var unit = tagged.first()
   if unit is none and column.has_any(people_only_attributes) { unit = :people }
-  if unit is none and not rows_give_units { fail Uncountable { reason: needs_unit } }
+  if unit is none and units.is_empty() { fail Uncountable { reason: needs_unit } }
 
-  CountColumn { column, topic: topic_of(column), unit }
+  CountColumn { column, topic: topic_of(column), unit, units }
 }
 
 fn date_column(report: Sheet) -> Column {
@@ -160,7 +175,6 @@ pub fn read(report: Sheet) -> Layout {
       and result.date.hashtag == "date"
   }
 
-  units = report.columns.filter(column => is_unit_column(column))
   var counts = List<CountColumn>(), left_out = List<Text>()
   candidates = report.columns.filter(each => is_count_column(each))
   for at, column in candidates {
@@ -170,7 +184,7 @@ pub fn read(report: Sheet) -> Layout {
       }
     }
 
-    counts.push(count_column(column, rows_give_units: not units.is_empty()) catch e {
+    counts.push(count_column(column, units_for(column, report)) catch e {
       left_out.push("the column {column.tag()} {e.reason}")
       continue
     })
@@ -190,7 +204,6 @@ pub fn read(report: Sheet) -> Layout {
     smaller_place: report.columns.filter(column => smaller_place_hashtags.has(column.hashtag)),
     date: date_column(report),
     sources: source_columns(report),
-    units,
     counts,
     left_out,
   }

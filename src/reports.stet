@@ -125,7 +125,7 @@ fn source_of(row: Row, columns: Layout, file: Str) -> Text {
   file
 }
 
-// Nothing says which of several columns of units a count goes with, so they have to agree.
+// If several columns of units are about one count, they have to agree.
 fn agreed_unit(words: [Text]) -> Unit? {
   unit = try unit_named(try words.first())
   if words[1..].all(word => unit_named(word) == unit) { unit } else { none }
@@ -137,9 +137,9 @@ fn why_no_unit(words: [Text]) -> Text {
   "{said} isn't families or people"
 }
 
-// The row gives a unit, and no other word in a column of units.
-spec fn says_unit(row: Row, columns: Layout, unit: Unit) -> Bool {
-  (any column in columns.units { is_filled(row.cell(column)) }) and every column in columns.units {
+// The row gives a unit, and no other word in this count's columns of units.
+spec fn says_unit(row: Row, counted: CountColumn, unit: Unit) -> Bool {
+  (any column in counted.units { is_filled(row.cell(column)) }) and every column in counted.units {
     if is_filled(row.cell(column)) { unit_named(row.cell(column)) == unit }
   }
 }
@@ -147,11 +147,12 @@ spec fn says_unit(row: Row, columns: Layout, unit: Unit) -> Bool {
 // A count has its column's unit, or else its row's. A row's unit can differ from the column's only
 // if there's another column for it to be about.
 spec fn is_unit_of(unit: Unit, row: Row, columns: Layout, counted: CountColumn) -> Bool {
-  tagged = counted.unit else return says_unit(row, columns, unit)
+  tagged = counted.unit else return says_unit(row, counted, unit)
   unit == tagged
-    and ((any other in columns.counts { other.unit is none }) or every said: Unit {
-      if says_unit(row, columns, said) { said == unit }
-    })
+    and ((any other in columns.counts { other.unit is none and other.units == counted.units })
+      or every said: Unit {
+        if says_unit(row, counted, said) { said == unit }
+      })
 }
 
 fn unit_of(row: Row, columns: Layout, counted: CountColumn) -> Unit {
@@ -159,13 +160,13 @@ fn unit_of(row: Row, columns: Layout, counted: CountColumn) -> Unit {
     is_unit_of(unit, row, columns, counted) == (succeeds and result == unit)
   }
 
-  words = names_in(row, columns.units)
+  words = names_in(row, counted.units)
   row_unit = agreed_unit(words)
   column_unit = counted.unit else return row_unit else fail Rejected { reason: why_no_unit(words) }
 
-  // If every column has a unit of its own, the row's unit has no other column to be about.
+  // Unless another column needs the row's unit, it can only be about this one.
   if row_unit is some(unit) and unit != column_unit {
-    if columns.counts.all(each => each.unit is not none) {
+    if columns.counts.all(each => each.unit is not none or each.units != counted.units) {
       fail Rejected { reason: "the row says {unit.name}, but its column is {counted.column.tag()}" }
     }
   }

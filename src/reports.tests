@@ -85,7 +85,9 @@ test "a row may give its own unit, but not against its column's" {
 test "a count doesn't take its unit from the first of several columns that differ" {
   report = "#date,#adm2,#affected,#affected+unit,#inneed,#inneed+unit\n2025-11-28,M"
   problem = `r.csv row 2: "families / people" don't all mean families, or all mean people`
-  expect lines_from("{report},5,families,70,people") == [problem, problem]
+  expect lines_from("#date,#adm2,#affected,#unit,#inneed,#unit\n2025-11-28,M,5,families,70,people")
+    == [problem, problem]
+  expect lines_from("{report},5,families,70,people") == ["M 5 families r.csv", "M 70 people r.csv"]
   expect lines_from("{report},5,families,7,පවුල්") == ["M 5 families r.csv", "M 7 families r.csv"]
   expect lines_from("{report},,,70,people") == ["M 70 people r.csv"]
 }

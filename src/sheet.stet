@@ -17,7 +17,9 @@ pub data Unusable { reason: Text }
 pub const district_hashtag = "adm2"
 pub const division_hashtag = "adm3"
 
-pub fn Column.tag(self) -> Text { "#" + ([@hashtag] + @attributes).join("+") }
+pub fn Column.words(self) -> List<Text> { [@hashtag] + @attributes }
+
+pub fn Column.tag(self) -> Text { "#" + @words().join("+") }
 
 pub fn Column.has_any(self, attributes: [Str]) -> Bool {
   claim result == any own in @attributes {
