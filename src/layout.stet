@@ -81,7 +81,6 @@ fn is_count_column(column: Column) -> Bool {
 // Its tag doesn't say what its numbers are, so they may be figures, as under a bare #displaced.
 fn has_unexplained_numbers(column: Column, report: Sheet) -> Bool {
   not is_count_column(column)
-    and not is_unit_column(column)
     and not describing_hashtags.has(column.hashtag)
     and report.rows.any(row => counts.read(row.cell(column)) is :count(_))
 }

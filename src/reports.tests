@@ -108,7 +108,7 @@ test "numbers under a hashtag that isn't known aren't lost in silence" {
 test "a number is used or noted, whatever its hashtag" (letters: [u8; 4]) {
   made_up = "x" + letters.map(letter => "{Char('a' + letter % 26)}").join("")
   hashtag = each(made_up[..], "affected", "deaths", "families", "beneficiary", "indicator")
-  tag = "#{hashtag}{each("", "+num", "+displaced", "+killed", "+hh")}"
+  tag = "#{hashtag}{each("", "+num", "+displaced", "+killed", "+hh", "+housing+unit")}"
   rows = "2025-11-28,M,5,,\n2025-11-28,V,,70,{each("", "people")}"
   lines = lines_from("#date,#adm2,#affected+hh,{tag},#unit\n{rows}")
   expect lines.any(line => line.starts_with("V 70 ") or line.starts_with("r.csv"))
