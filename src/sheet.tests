@@ -45,3 +45,12 @@ test "a second table isn't read under the first one's hashtags, even if it has n
   expect refusal("#adm2,#affected+hh\nVavuniya,5\n#loc,#affected+ind\nMannar,900")
     == "row 3 starts a second table with other hashtags"
 }
+
+test "a title that has #admin in it doesn't choose the separator" {
+  expect read("Send to #admin, please\n#adm2;#affected+hh\nMannar;5").rows
+    == [Row { number: 3, cells: ["Mannar", "5"] }]
+}
+
+test "a second table with another separator isn't lost in silence" {
+  expect refusal("#adm2,#affected+hh\nMannar,5\n#adm2;#affected+hh\nMannar;500") != "accepted"
+}
