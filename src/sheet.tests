@@ -54,3 +54,23 @@ test "a title that has #admin in it doesn't choose the separator" {
 test "a second table with another separator isn't lost in silence" {
   expect refusal("#adm2,#affected+hh\nMannar,5\n#adm2;#affected+hh\nMannar;500") != "accepted"
 }
+
+fn table_with(separator: Str, quote: Str) -> Text {
+  lines = [["#org", "#adm2", "#affected+hh"], ["DMC", "Mannar", "5"]]
+  lines.map(cells => cells.map(cell => "{quote}{cell}{quote}").join(separator) + "\n").join("")
+}
+
+test "a title never changes how the table under it is read" (words: List<u8>) {
+  pieces = ["#admin", "see #adm2 ", "#adm", "floods", ",", ";", "\t", " "]
+  title = words.map(word => copy pieces[Int(word) % pieces.size]).join("")
+  body = table_with(each(",", ";", "\t"), each("", "\""))
+  expect read("Title {title}\n{body}").rows == read("Title\n{body}").rows
+}
+
+test "of two tables in one file, both are read or the file is refused" {
+  first = table_with(each(",", ";", "\t"), each("", "\""))
+  both = first + table_with(each(",", ";", "\t"), each("", "\""))
+  if refusal(both) == "accepted" {
+    expect read(both).rows.map(row => row.cells) == List.filled(2, read(first).rows[0].cells)
+  }
+}
