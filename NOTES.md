@@ -44,8 +44,9 @@ None.
   count goes by the columns of units that name it most exactly, and those that are filled in have to
   agree. Otherwise it's left out, unless its own tag gives a unit.
 - A row with more cells than there are columns is left out, since an unquoted comma may have shifted
-  them. A file with broken quotes, or a second table with other hashtags, is left out whole. A row
-  starts a second table if it has `#adm2` or `#adm3`, or is mostly hashtags and has at least two.
+  them. A file with broken quotes, even in a title, is left out whole. So is one with a second table
+  that has other hashtags or another separator. A row starts a second table if it has `#adm2` or
+  `#adm3`, or is mostly hashtags and has at least two.
 - A district's own figure isn't a conflict if every figure in the sum is a newer one from the same
   source. Nor is it one when only some of the divisions add up to less.
 - If a sum takes over from a count that several sources agreed on, the conflicts list that count

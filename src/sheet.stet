@@ -65,12 +65,26 @@ fn is_hashtag_row(cells: [Text]) -> Bool {
   })
 }
 
+const separators: [csv.Separator] = [',', ';', '\t']
+const quotes_and_spaces = ascii_set("\" ")
+
+// The separator that splits `line` into a row of hashtags, if any does.
+fn hashtag_separator(line: Str) -> csv.Separator? {
+  if not line.has('#') { return none }
+  separators.first_where(separator => {
+    is_hashtag_row(line.split(separator).map(cell => copy cell.trim_chars(quotes_and_spaces)))
+  })
+}
+
 // A second table needn't name districts or divisions, but a remark such as #urgent isn't one.
 fn starts_table(cells: [Text]) -> Bool {
+  // If it has another separator, its hashtags are all in one cell.
+  if cells.any(cell => hashtag_separator(cell) is not none) { return true }
+
   tags = cells.count(cell => parse_tag(0, cell) is not none)
   if tags == 0 { return false }
   filled = cells.count(cell => not unicode.trim(cell).is_empty())
-  is_hashtag_row(cells) or (tags >= 2 and tags > filled - tags)
+  tags >= 2 and tags > filled - tags
 }
 
 fn parse_columns(row: Row) -> List<Column> {
@@ -89,16 +103,11 @@ const line_ends = ascii_set("\r\n")
 
 // Goes by the hashtag row, since titles and figures have commas of their own.
 fn separator_of(text: Str) -> csv.Separator {
-  line = text.split_in(line_ends).first_where(line => line.lower_ascii().contains("#adm")) else ""
-  if line.has(',') {
-    ','
-  } else if line.has(';') {
-    ';'
-  } else if line.has('\t') {
-    '\t'
-  } else {
-    ','
+  for line in text.trim_prefix("\u{feff}").split_in(line_ends) {
+    if hashtag_separator(line) is some(separator) { return separator }
   }
+
+  ','
 }
 
 fn parse_rows(text: Str) -> List<Row> {
