@@ -177,3 +177,9 @@ test "what's said of one count's unit never changes another count" {
   other_unit = each("families", "people", "houses")
   expect lines_from("{tags},{other_tags}\n2025-11-28,M,5,{own_unit},,{other_unit}") == alone
 }
+
+test "a figure doesn't go to the place in the table beside it" {
+  tags = "#date,#adm3,#affected+hh,,#adm3,#affected+hh"
+  expect lines_from("{tags}\n2025-11-28,Madhu,5,,Total,9000")
+    == ["r.csv: it has two tables side by side, so put one under the other"]
+}
