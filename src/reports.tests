@@ -183,3 +183,25 @@ test "a figure doesn't go to the place in the table beside it" {
   expect lines_from("{tags}\n2025-11-28,Madhu,5,,Total,9000")
     == ["r.csv: it has two tables side by side, so put one under the other"]
 }
+
+test "of tables side by side, neither gives the other's place a figure" {
+  (tag, place) = each(("#adm2", "Mannar"), ("#adm3", "Madhu"), ("#adm3+code", "M2"))
+  count_tag = each("#affected+hh", "#affected+ind")
+  other = each("Madhoo", "Total", "", "Vavuniya")
+  (tags, row) = each(
+    ("{tag},#affected+hh,,{tag},{count_tag}", "{place},5,,{other},9000"),
+    ("{tag},{count_tag},{tag},#affected+hh", "{other},9000,{place},5"),
+    ("#affected+hh,{tag},{count_tag},{tag}", "5,{place},9000,{other}"),
+  )
+  lines = lines_from("#date,{tags}\n2025-11-28,{row}")
+  expect not lines.is_empty() and not lines.any(line => line.contains(" 9000 "))
+}
+
+test "one table may name its place in several columns" {
+  (tags, row) = each(
+    ("#adm3,#adm3,#affected+hh,#affected+ind", "Madhu,மடு,5,"),
+    ("#adm3,#affected+hh,#affected+ind,#adm3", "Madhu,5,,மடு"),
+    ("#adm3,#affected+hh,#adm3+code,#affected+ind", "Madhu,5,M2,"),
+  )
+  expect lines_from("#date,{tags}\n2025-11-28,{row}") == ["M2 5 families r.csv"]
+}
