@@ -47,6 +47,8 @@ None.
   them. A file with broken quotes, even in a title, is left out whole. So is one with a second table
   that has other hashtags or another separator. A row starts a second table if it has `#adm2` or
   `#adm3`, or is mostly hashtags and has at least two.
+- A file is also left out if it has tables side by side, which is when a place's tag comes twice,
+  with some of the counts between the two and some not.
 - A district's own figure isn't a conflict if every figure in the sum is a newer one from the same
   source. Nor is it one when only some of the divisions add up to less.
 - If a sum takes over from a count that several sources agreed on, the conflicts list that count

@@ -152,6 +152,16 @@ fn source_columns(report: Sheet) -> List<Column> {
   named + report.tagged("org").filter(column => not column.has_any(["source", "type", "funder"]))
 }
 
+// A place's tag comes twice, with some of the counts between the two and some not.
+fn has_tables_side_by_side(report: Sheet, counted: [Column]) -> Bool {
+  named = report.tagged(sheet.district_hashtag) + report.tagged(sheet.division_hashtag)
+  named.any(left => {
+    right = named.last_where(column => column.tag() == left.tag()) else panic("left has its tag")
+    between = counted.count(column => left.position < column.position < right.position)
+    0 < between < counted.size
+  })
+}
+
 pub fn read(report: Sheet) -> Layout {
   claim if succeeds {
     every counted in result.counts {
@@ -176,6 +186,10 @@ pub fn read(report: Sheet) -> Layout {
 
   var counts = List<CountColumn>(), left_out = List<Text>()
   candidates = report.columns.filter(each => is_count_column(each))
+  if has_tables_side_by_side(report, candidates) {
+    fail Unusable { reason: "it has two tables side by side, so put one under the other" }
+  }
+
   for at, column in candidates {
     invariant if left_out.is_empty() {
       every done in candidates[..at] {
