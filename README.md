@@ -66,19 +66,23 @@ each row of the table. They cover every run that doesn't crash or run out of mem
 **From rows to figures,** it's proved that:
 - Every cell of counts that isn't blank becomes a figure, or its row gets a "left out" note. The one
   exception is a grand total, whose district is a word such as "Total" and which names no division.
-  A file that can't be used gets a note, and so does one with a column of counts that can't be.
+  A file that can't be used gets a note, and so does one with a column of counts that can't be. That
+  each such column has a note of its own is only tested.
 - A figure has the place, time, unit and source that its row and column give, and cites that file
   and row. A source that's named is the same source in every file. No figure is made up, and none
   that a sound row gives is refused.
 - A row goes to a place just when that's the only one that fits all of its names that the list knows.
-  The names known for a place are those in the list's rows with its codes.
+  The names known for a place are those in the list's rows with its codes, apart from marks such as
+  "n/a". That rows with the same codes make one place, and not two, is only tested.
 - A count is the number in its cell, and a cell of plain digits is read, up to 2^63 - 1. No count
   comes from a cell without a digit, and no cell with one is taken for a blank.
 
 These proofs take some things as they find them, which are only tested: splitting CSV and reading
-hashtags; which columns hold counts, and their topics; which give the date, the source, the unit or
-a village; reading a date; when two spellings are the same name; the words for units, blanks and
-totals; and which commas a number may have, except that the last is followed by three digits.
+hashtags; which columns hold counts, and their topics; which give the date, the source, a village or
+each count's unit; that a file holds just one table; reading a date; when two spellings are the same
+name; the words for units, blanks and totals; and which commas a number may have, except that the
+last is followed by three digits. The open questions in [NOTES.md](NOTES.md) list reports that these
+can misread.
 
 **From figures to totals,** it's proved that:
 - A district's total is the exact sum of figures for areas that don't overlap, so its own figure is
@@ -105,8 +109,9 @@ and that a count which several sources agreed on is listed once.
   place's row, or to an extra row if it has no place.
 - A count is written as that number, under its own tag, in the districts' column or the divisions'
   and never both. An area with no figures gets no count, and so an empty cell.
-- A row's status is `conflict` just when it lists one, and `not reported` just when it has no count,
-  conflict or note. It's never `reported` without a count.
+- A row's status is `conflict` just when it has one, and `not reported` just when it has no count,
+  conflict or note. It's never `reported` without a count. That the conflicts which were found reach
+  their row is only tested.
 
 The rest is only tested: the order of the rows; the cells for names, codes, basis, source, date,
 conflicts and notes; which place a note is about; the code that passes each stage's results to the
