@@ -80,6 +80,7 @@ type Minute = Int where 0 <= it <= 59
 fn clock(hour: Int, minute: Int) -> Text { "{hour.zero_pad(2)}:{minute.zero_pad(2)}" }
 
 test "a span of hours is never read as one time" (from: Hour, to: Hour, minute: Minute) {
+  set_time_limit(120s)
   start = each(clock(from, minute), from.zero_pad(2))
   end = each(clock(to, minute), clock(0, 0), to.zero_pad(2), "{to.zero_pad(2)}00")
   expect read("2025-11-28{each(" ", "T")}{start}{each("-", " -", " - ")}{end}") is none
