@@ -1,6 +1,6 @@
 // These tests run the real main on a simulated machine.
 import server/scenarios { CommandResult, check_all_or_nothing, read_file, run_command, write_file }
-import ./samples { place_list }
+import ./samples { mannar, place_list }
 
 fn with_tool(scene: fn()) {
   files: [(Str, [u8])] = [
@@ -113,4 +113,57 @@ test "one agency's figure never hides another's, however their names are given" 
     write_file("d.csv", "{header}{filler},{filler},2017-05-29,M,100\n")
     expect run_command("-p places.csv c.csv d.csv").stdout.contains("900 on 2017-05-28 from c.csv")
   })
+}
+
+// Combines one report, and expects these rows below the tags. They're given without their quotes.
+fn expect_table(report: Str, exit_code: Int, rows: [Str], list: Str = mannar) {
+  files: [(Str, [u8])] = [("places.csv", list), ("r.csv", report)]
+  scenarios.run(main, autostart: false, files: files, () => {
+    result = run_command("--places places.csv r.csv")
+    expect result.stdout.replace("\"", "").lines()[2..] == rows
+    expect result.exit_code == exit_code
+  })
+}
+
+test "a date alone isn't replaced by a time on that day" with scenarios {
+  report = """
+    #org,#date,#adm2,#adm3,#affected+hh
+    DMC,2025-11-28,Mannar,Madhu,900
+    DMC,2025-11-28 09:00,Mannar,Madhu,100
+    DMC,2025-11-28 00:00:00,Mannar,Nanattan,30
+    DMC,2025-11-28 06:00,Mannar,Nanattan,35
+    DMC,2025-11-28 18:00,Mannar,Nanattan,40
+    DMC,2025-11-28,Mannar,Musali,70
+    DMC,2025-11-29 01:00,Mannar,Musali,60
+    """
+  expect_table(report, exit_code: 0, [
+    "Mannar,MAN,,,reported,200,,,,sum: 3 of 3 divisions,DMC,2025-11-28T09:00/2025-11-29T01:00,"
+      + ",not reported,,,,",
+    "Mannar,MAN,Madhu,MAN3,conflict,,100,,,reported,DMC (r.csv row 3),2025-11-28T09:00,"
+      + "900 on 2025-11-28 from DMC (r.csv row 2),not reported,,,,",
+    "Mannar,MAN,Nanattan,MAN4,conflict,,40,,,reported,DMC (r.csv row 6),2025-11-28T18:00,"
+      + "30 on 2025-11-28 from DMC (r.csv row 4),not reported,,,,",
+    "Mannar,MAN,Musali,MAN5,reported,,60,,,reported,DMC (r.csv row 8),2025-11-29T01:00,"
+      + ",not reported,,,,",
+  ])
+}
+
+test "a district's date alone isn't replaced by its divisions' times on that day" with scenarios {
+  report = """
+    #org,#date,#adm2,#adm3,#affected+hh
+    DMC,2025-11-28,Mannar,Total,900
+    DMC,2025-11-28 09:00,Mannar,Madhu,100
+    DMC,2025-11-28 09:00,Mannar,Nanattan,20
+    DMC,2025-11-28 09:00,Mannar,Musali,30
+    """
+  expect_table(report, exit_code: 0, [
+    "Mannar,MAN,,,conflict,150,,,,sum: 3 of 3 divisions,DMC,2025-11-28T09:00,"
+      + "900 on 2025-11-28 from DMC (r.csv row 2),not reported,,,,",
+    "Mannar,MAN,Madhu,MAN3,reported,,100,,,reported,DMC (r.csv row 3),2025-11-28T09:00,"
+      + ",not reported,,,,",
+    "Mannar,MAN,Nanattan,MAN4,reported,,20,,,reported,DMC (r.csv row 4),2025-11-28T09:00,"
+      + ",not reported,,,,",
+    "Mannar,MAN,Musali,MAN5,reported,,30,,,reported,DMC (r.csv row 5),2025-11-28T09:00,"
+      + ",not reported,,,,",
+  ])
 }

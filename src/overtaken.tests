@@ -3,14 +3,8 @@ import ./combined
 import ./dates
 import ./places
 import ./reports { Findings }
+import ./samples { mannar }
 import ./sheet
-
-const mannar = """
-  #adm2+code,#adm2+name+i_en,#adm3+code,#adm3+name+i_en
-  MAN,Mannar,MAN3,Madhu
-  MAN,Mannar,MAN4,Nanattan
-  MAN,Mannar,MAN5,Musali
-  """
 
 // The table's rows, below its tags, for reports that are given by their names and their rows.
 fn rows_from(files: [(Str, Str)], count_tags: Str = "#affected+hh") -> List<Text> {

@@ -24,3 +24,10 @@ pub const place_list = """
   M,Manar,,,M2,Madu,
   M,,,,M3,Mannar,
   """
+
+pub const mannar = """
+  #adm2+code,#adm2+name+i_en,#adm3+code,#adm3+name+i_en
+  MAN,Mannar,MAN3,Madhu
+  MAN,Mannar,MAN4,Nanattan
+  MAN,Mannar,MAN5,Musali
+  """
