@@ -1,14 +1,18 @@
 // Chooses among the figures for one measure in one area. They describe the same people, so they
 // are never added up.
+import ./dates
 import ./figures { Figure }
 
 // The other figures that still stand are `conflicts` if their counts differ, or else `agreeing`.
 pub data Choice { chosen: Figure, conflicts: List<Figure>, agreeing: List<Figure> = [] }
 
+// A figure is never replaced by one that may be no newer.
+pub spec fn replaces(newer: Figure, older: Figure) -> Bool {
+  newer.source_key == older.source_key and dates.is_surely_after(newer.as_of, older.as_of)
+}
+
 pub spec fn is_replaced(figure: Figure, figures: [Figure]) -> Bool {
-  any other in figures {
-    other.source_key == figure.source_key and other.as_of > figure.as_of
-  }
+  any other in figures { replaces(other, figure) }
 }
 
 // The newest figure is the best, and of several equally new ones, the highest.

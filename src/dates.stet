@@ -40,6 +40,17 @@ pub fn read(cell: Str) -> Moment? {
   local.date.at(local.time) - sri_lanka_offset
 }
 
+// Sri Lanka's clock is 19,800 seconds ahead of UTC.
+spec fn local_micros(moment: Moment) -> Int { moment.micros() + 19_800_000_000 }
+
+// A figure dated 00:00 has no time, so only a later day is known to come after it.
+pub spec fn is_surely_after(later: Moment, earlier: Moment) -> Bool {
+  day = 86_400_000_000
+  has_time = local_micros(earlier).floor_mod(day) != 0
+  local_micros(later).floor_div(day) > local_micros(earlier).floor_div(day)
+    or (has_time and later > earlier)
+}
+
 pub fn write(moment: Moment) -> Text {
   local = moment + sri_lanka_offset
   clock = time.time_of_day(local)

@@ -1,5 +1,5 @@
 // Holds the figures from all the reports, and answers for one area and one measure at a time.
-import ./choice { Choice, choose, is_best, is_replaced }
+import ./choice { Choice, choose, is_best, is_replaced, replaces }
 import ./figures { Area, Figure, Measure }
 import ./totals { Total, district_total, sum_of, takes_over }
 
@@ -132,9 +132,7 @@ pub fn Ledger.total(self, district: Size, division_count: Size, measure: Measure
       whole.count == total.count
         or total.conflicts.any(listed => listed.count == whole.count)
         or is_replaced(whole, @about(Area { district }, measure))
-        or every figure in total.counted {
-          figure.source_key == whole.source_key and figure.as_of > whole.as_of
-        }
+        or every figure in total.counted { replaces(figure, whole) }
     }
   }
 

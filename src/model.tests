@@ -35,6 +35,16 @@ table Kind           | tag: Str                 | is_displaced: Bool | unit: Str
 }
 
 type Day = Int where 1 <= it <= 3
+
+// What a report writes after the date, and what the table does. `minute` is on Sri Lanka's clock.
+table Time     | written: Str | minute: Int | shown: Str {
+  date_alone   | ""           | 0           | ""
+  midnight     | " 00:00:00"  | 0           | ""
+  first_minute | " 00:01"     | 1           | "T00:01"
+  utc_midnight | "T00:00:00Z" | 330         | "T05:30"
+  last_minute  | " 23:59"     | 1439        | "T23:59"
+}
+
 type Small = Int where 0 <= it <= 9
 
 // What can keep a row's count out of the table. `place` is written instead of the spot's names.
@@ -59,6 +69,7 @@ data Said {
   file: File,
   agency: Agency,
   day: Day,
+  time: Time = :date_alone,
   spot: Spot,
   kind: Kind,
   count: Small?,
@@ -95,7 +106,7 @@ fn Said.row(self) -> Text {
   day = match @flaw {
     some(:bad_date) => "03/04/2025"
     some(:future_date) => "2052-11-01"
-    else => date(@day)
+    else => date(@day) + @time.written
   }
 
   place = @flaw?.place else @spot.cells
@@ -113,7 +124,25 @@ fn report_in(file: File, all: [Said]) -> List<u8> {
 }
 
 // A row with a count. `who` tells sources apart, and `source` is how this row spells its own.
-data Heard { spot: Spot, kind: Kind, who: Text, source: Text, place: Text, day: Int, count: Int }
+data Heard {
+  spot: Spot,
+  kind: Kind,
+  who: Text,
+  source: Text,
+  place: Text,
+  day: Int,
+  time: Time,
+  count: Int,
+}
+
+fn Heard.minute(self) -> Int { 1440 * @day + @time.minute }
+
+fn Heard.date(self) -> Text { date(@day) + @time.shown }
+
+fn Heard.replaces(self, older: Heard) -> Bool {
+  is_later_that_day = @day == older.day and 0 < older.time.minute < @time.minute
+  @who == older.who and (@day > older.day or is_later_that_day)
+}
 
 // The figures, in the order that they're read.
 fn heard_in(all: [Said]) -> List<Heard> {
@@ -130,6 +159,7 @@ fn heard_in(all: [Said]) -> List<Heard> {
         source: if is_named { said.org() } else { file.path },
         place: "{file.path} row {at + 2}",
         day: said.day,
+        time: said.time,
         count,
       })
     }
@@ -166,12 +196,12 @@ fn notes_on(all: [Said]) -> List<Note> {
 // The figures for a place that their sources haven't replaced.
 fn standing(all: [Heard], spot: Spot) -> List<Heard> {
   heard = all.filter(one => one.spot == spot)
-  heard.filter(one => not heard.any(other => other.who == one.who and other.day > one.day))
+  heard.filter(one => not heard.any(other => other.replaces(one)))
 }
 
 // The newest figure, and of equally new ones the highest.
 fn best(all: [Heard], spot: Spot) -> Heard? {
-  standing(all, spot).sorted_by(heard => (-heard.day, -heard.count)).first()
+  standing(all, spot).sorted_by(heard => (-heard.minute(), -heard.count)).first()
 }
 
 fn conflicts_for(all: [Heard], spot: Spot) -> List<Heard> {
@@ -189,7 +219,7 @@ data Cells {
 }
 
 fn conflict(heard: Heard) -> Text {
-  "{heard.count} on {date(heard.day)} from {heard.source} ({heard.place})"
+  "{heard.count} on {heard.date()} from {heard.source} ({heard.place})"
 }
 
 fn expected_figure(all: [Heard], spot: Spot) -> Cells {
@@ -198,21 +228,21 @@ fn expected_figure(all: [Heard], spot: Spot) -> Cells {
     count: cell(chosen.count),
     basis: "reported",
     source: "{chosen.source} ({chosen.place})",
-    date: date(chosen.day),
+    date: chosen.date(),
     conflicts: conflicts_for(all, spot).map(heard => conflict(heard)),
   }
 }
 
 fn expected_sum(parts: [Heard], division_count: Int) -> Cells {
-  days = parts.map(part => part.day).sorted()
-  (some(first), some(last)) = (days.first(), days.last()) else return Cells {}
+  dates = parts.sorted_by(part => part.minute()).map(part => part.date())
+  (some(first), some(last)) = (dates.first(), dates.last()) else return Cells {}
   kind = if parts.size == division_count { "sum" } else { "partial sum" }
   firsts = parts.filter(part => parts.first_where(other => other.who == part.who) == part)
   Cells {
     count: cell(parts.sum(part => part.count)),
     basis: "{kind}: {parts.size} of {division_count} divisions",
     source: firsts.map(part => copy part.source).join("; "),
-    date: if first == last { date(first) } else { "{date(first)}/{date(last)}" },
+    date: if first == last { first } else { "{first}/{last}" },
   }
 }
 
@@ -220,14 +250,15 @@ fn expected_total(all: [Heard], whole: Spot) -> Cells {
   divisions = Spot.all.filter(spot => spot.district == whole.district and not spot.is_whole)
   parts = divisions.filter_map(spot => best(all, spot))
   own = best(all, whole) else return expected_sum(parts, divisions.size)
-  fresh = parts.filter(part => part.day >= own.day)
+  fresh = parts.filter(part => part.minute() >= own.minute())
   sum = fresh.sum(part => part.count)
   sum_of_all = parts.sum(part => part.count)
   note = "its divisions add up to {sum_of_all}"
-  if sum > own.count or (fresh.size == divisions.size and fresh.any(part => part.day > own.day)) {
+  has_newer = fresh.any(part => part.minute() > own.minute())
+  if sum > own.count or (fresh.size == divisions.size and has_newer) {
     var cells = expected_sum(fresh, divisions.size)
     disputing = standing(all, whole).filter(heard => {
-      heard.count != sum and not fresh.all(part => part.who == heard.who and part.day > heard.day)
+      heard.count != sum and not fresh.all(part => part.replaces(heard))
     })
 
     // The count that the sum took over from comes first, and once, however many gave it.
@@ -351,6 +382,28 @@ test "it agrees when one place is reported again and again, in several files" (
   check_against_model(rows.map(((file, agency, day, count)) => {
     Said { file, agency, day, spot, kind, count }
   }))
+}
+
+// One source's row for Mannar or one of its divisions. Two days are enough to crowd them.
+data Update { is_next_day: Bool, time: Time, count: Small }
+
+fn Update.about(self, spot: Spot) -> Said {
+  day = if @is_next_day { 2 } else { 1 }
+  Said { file: :wide, agency: :dmc, day, time: @time, spot, kind: :families, count: @count }
+}
+
+test "it agrees on which of a source's figures for a place are replaced" (updates: [Update; 4]) {
+  spot: Spot = each(:mannar, :madhu)
+  check_against_model(updates.map(update => update.about(spot)))
+}
+
+test "it agrees on whether a source's divisions replace its figures for the district" (
+  for_district: [Update; 2],
+  for_divisions: [Update; 3],
+) {
+  divisions: [Spot] = [:mannar_town, :madhu, :mannar_division]
+  parts = List.filled_by(divisions.size, at => for_divisions[at].about(divisions[at]))
+  check_against_model(for_district.map(update => update.about(:mannar)) + parts)
 }
 
 test "a damaged report still gives a whole table" (edits: List<(u8, u8?)>) {

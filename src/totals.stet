@@ -1,5 +1,5 @@
 // Works out a district's total, from either its own figure or its divisions' figures.
-import ./choice { Choice }
+import ./choice { Choice, replaces }
 import ./figures { Figure }
 
 pub data Total {
@@ -27,6 +27,8 @@ fn divisions_win(own: Figure, current: [Figure], division_count: Size) -> Bool {
 
 // A source may go from counting the whole district to counting its divisions.
 fn is_replaced_by(parts: [Figure], whole: Figure) -> Bool {
+  claim result == every part in parts { replaces(part, whole) }
+
   parts.all(part => part.source_key == whole.source_key and part.as_of > whole.as_of)
 }
 
