@@ -1,33 +1,31 @@
 # Notes
 
 ## Open questions about the spec
-Each of these can give a wrong or missing figure today. The first five do so with no warning.
-1. **Does a date alone come before that day's timed reports?** It does now, so the DMC's 900 dated
-   `2025-11-28` is dropped for its 100 dated `2025-11-28 09:00`. They could be a tie, and a conflict.
-   A separate `#time` column of hours isn't read.
-2. **Should rows that another column tells apart be kept apart?** With `#cause`, or villages under a
+Each of these can give a wrong or missing figure today. The first four do so with no warning.
+1. **Should rows that another column tells apart be kept apart?** With `#cause`, or villages under a
    tag such as `#gn`, Tuesday's 10 for a landslide replaces Monday's 900 for a flood. Such rows could
    be left out with a note, or added up if they're known not to overlap.
-3. **Should rows that look damaged get a note?** These are valid CSV, and a note would also fall on
+2. **Should rows that look damaged get a note?** These are valid CSV, and a note would also fall on
    some sound rows and footnotes:
    - An unquoted `1,200` is read as 1 if the row has room, as it has when its last cells are left
      off and the headings, or a title with commas, are wider.
    - A row that lacks a cell, so that its count is under `#adm3`, is skipped as having no counts.
    - Two stray quotes, such as ditto marks, make the rows between them into one cell.
    - A plain "Total" in the district's column is skipped, even under one district's divisions.
-4. **When are two names the same?** Punctuation is ignored, so the code `11-1` finds `1-11` if only
+3. **When are two names the same?** Punctuation is ignored, so the code `11-1` finds `1-11` if only
    that is listed, and `team1-11.csv` and `team11-1.csv` are one source if they name none. Keeping it
    would stop `LK-11-03` from finding `LK1103`. Two agencies that both put "survey" under
    `#meta+source` are one source too, whatever their `#org`.
-5. **Which columns are figures?** Any that names a unit is, so a `#population+ind` makes a silent
+4. **Which columns are figures?** Any that names a unit is, so a `#population+ind` makes a silent
    place "reported", and `+percentage` and `+today` are added up in columns of their own.
-6. **Should a district's total keep older division figures while floods rise?** It doesn't, by rule
+5. **Should a district's total keep older division figures while floods rise?** It doesn't, by rule
    7, so it can be 101 beside a division's 5,000. The conflicts then give the divisions' sum.
 
 ## Rules that must always hold
 1. Nobody is counted twice: a district's figure is never added to figures for its own divisions,
    and two reports about one place are never added together.
-2. A newer running total replaces the same source's older one, even if it's lower.
+2. A newer running total replaces the same source's older one, even if it's lower. A figure is never
+   taken as replaced by one that may be no newer.
 3. Families and people are never summed together.
 4. A blank never becomes zero, and a place that hasn't reported is shown as such.
 5. A figure never goes to a place that was only guessed.
@@ -50,8 +48,9 @@ Each of these can give a wrong or missing figure today. The first five do so wit
   district is "Total". So does one with an `#adm4`, `#adm5` or `#loc`, which is only part of an area.
 - Two rows from one source for the same place and time are a tie, and aren't added up, even if
   another column, such as the cause, tells them apart.
-- A time is Sri Lanka's unless it has an offset, and a date alone is the start of its day. A span
-  of hours such as `08:00-17:00` is left out, so an offset with a minus has to follow the seconds.
+- A time is Sri Lanka's unless it has an offset. A span of hours such as `08:00-17:00` is left out,
+  so an offset with a minus has to follow the seconds.
+- In choosing a figure, and in deciding which go into a sum, a date alone is the start of its day.
 - A date such as 03/04/2025 could be either of two days, so that form is left out. So is a date more
   than 24 hours ahead of the computer's clock, which would otherwise outrank every later report.
 - Of several `#date` columns, `+start`, `+occurred` and `+event` are ignored, and `+reported` wins.
@@ -70,8 +69,8 @@ Each of these can give a wrong or missing figure today. The first five do so wit
   `#adm3`, or is mostly hashtags and has at least two.
 - A file is also left out if it has tables side by side, which is when a place's tag comes twice,
   with some of the counts between the two and some not.
-- A district's own figure isn't a conflict if every figure in the sum is a newer one from the same
-  source. Nor is it one when only some of the divisions add up to less.
+- A district's own figure isn't a conflict if every figure in the sum replaces it, by README.md's
+  step 1. Nor is it one when only some of the divisions add up to less.
 - If a sum takes over from a count that several sources agreed on, the conflicts list that count
   once, from a source that hasn't replaced it.
 - The table starts with a byte-order mark, for Excel, and a cell that could run as a formula gets a '.

@@ -36,7 +36,8 @@ Files are UTF-8, with commas, semicolons or tabs. Anything above the hashtags is
 
 ## How a figure is chosen
 Each kind of count is chosen separately, and families are never converted to people.
-1. A source's newer figure for a place replaces its older one. A blank replaces nothing.
+1. A source's newer figure for a place replaces its older one. A blank replaces nothing. A figure
+   with no time, or with 00:00 in Sri Lanka, is replaced only by one from a later day.
 2. Of those that remain, the newest is chosen, and in a tie the highest. Any that differ from it are
    listed as conflicts. No agency outranks another, and figures don't expire.
 3. A district's total is its own figure, or the sum of its divisions' figures if it has none.
@@ -96,8 +97,8 @@ can misread.
 - Of the figures reported for one area, the one chosen is the newest, and in a tie the highest. One
   that its source has replaced is never chosen or a conflict, and every other that differs is one.
 - Any count for a whole district that differs from its total is among its conflicts, unless the
-  source has replaced it, with a newer one or with a newer figure for each division in the sum.
-  Each figure that's listed does differ, and is its source's latest for the whole district.
+  source has replaced it, with one for the district or with each figure in the sum. Each figure
+  that's listed does differ, and hasn't been replaced by one for the whole district.
 - The sum of all the divisions is a conflict just when it's higher than the total, or when all have
   reported and it's lower.
 

@@ -41,7 +41,7 @@ fn standing(figures: [Figure]) -> List<Figure> {
     newest[figure.source_key] = figure.as_of
   }
 
-  figures.filter(figure => newest.get(figure.source_key) == figure.as_of)
+  figures.filter(figure => newest[figure.source_key] <= dates.latest_meant_by(figure.as_of))
 }
 
 pub fn choose(figures: [Figure]) -> Choice? {

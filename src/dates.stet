@@ -51,6 +51,15 @@ pub spec fn is_surely_after(later: Moment, earlier: Moment) -> Bool {
     or (has_time and later > earlier)
 }
 
+// The last moment that a figure with this date may have been true at. Spreadsheets write a date
+// alone as 00:00, so that time too stands for the whole day.
+pub fn latest_meant_by(as_of: Moment) -> Moment {
+  claim every other: Moment { (other > result) == is_surely_after(other, as_of) }
+
+  is_date_alone = (as_of.micros() + sri_lanka_offset.micros()).floor_mod(24h.micros()) == 0
+  if is_date_alone { as_of + (24h - 1us) } else { as_of }
+}
+
 pub fn write(moment: Moment) -> Text {
   local = moment + sri_lanka_offset
   clock = time.time_of_day(local)

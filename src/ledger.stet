@@ -136,7 +136,7 @@ pub fn Ledger.total(self, district: Size, division_count: Size, measure: Measure
     }
   }
 
-  // Nor is a conflict made up, or held against a source that has a newer figure for the district.
+  // Nor is a conflict made up, or held against a source that has replaced it for the district.
   claim if result is some(total) {
     every other in total.conflicts {
       @about(Area { district }, measure).has(other)

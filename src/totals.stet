@@ -1,5 +1,6 @@
 // Works out a district's total, from either its own figure or its divisions' figures.
 import ./choice { Choice, replaces }
+import ./dates
 import ./figures { Figure }
 
 pub data Total {
@@ -29,7 +30,8 @@ fn divisions_win(own: Figure, current: [Figure], division_count: Size) -> Bool {
 fn is_replaced_by(parts: [Figure], whole: Figure) -> Bool {
   claim result == every part in parts { replaces(part, whole) }
 
-  parts.all(part => part.source_key == whole.source_key and part.as_of > whole.as_of)
+  latest = dates.latest_meant_by(whole.as_of)
+  parts.all(part => part.source_key == whole.source_key and part.as_of > latest)
 }
 
 fn from_own_figure(own: Choice, parts: [Figure], division_count: Size) -> Total {
