@@ -167,3 +167,26 @@ test "a district's date alone isn't replaced by its divisions' times on that day
       + ",not reported,,,,",
   ])
 }
+
+test "a landslide's figure doesn't replace a flood's" with scenarios {
+  report = """
+    #org,#date,#adm2,#adm3,#cause,#affected+hh
+    DMC,2025-11-28,Mannar,Madhu,Flood,900
+    DMC,2025-11-29,Mannar,Madhu,Landslide,10
+    DMC,2025-11-28,Mannar,Nanattan,Flood,30
+    DMC,2025-11-28,Mannar,Nanattan,Landslide,5
+    DMC,2025-11-29,Mannar,Nanattan,n/a,20
+    DMC,2025-11-27,Mannar,Musali,,70
+    DMC,2025-11-28,Mannar,Musali,Flood,50
+    DMC,2025-11-29,Mannar,Musali,FLOOD,40
+    """
+  expect_table(report, exit_code: 0, [
+    "Mannar,MAN,,,reported,70,,,,sum: 3 of 3 divisions,DMC,2025-11-29,,not reported,,,,",
+    "Mannar,MAN,Madhu,MAN3,conflict,,10,,,reported,DMC (r.csv row 3),2025-11-29,"
+      + "900 on 2025-11-28 from DMC (r.csv row 2),not reported,,,,",
+    "Mannar,MAN,Nanattan,MAN4,reported,,20,,,reported,DMC (r.csv row 6),2025-11-29,"
+      + ",not reported,,,,",
+    "Mannar,MAN,Musali,MAN5,conflict,,40,,,reported,DMC (r.csv row 9),2025-11-29,"
+      + "70 on 2025-11-27 from DMC (r.csv row 7),not reported,,,,",
+  ])
+}

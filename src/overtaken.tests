@@ -103,3 +103,15 @@ test "a source that agreed with a replaced district figure is still a conflict" 
     == "Mannar,MAN,,,conflict,150,,,,partial sum: 1 of 3 divisions,DMC,2025-11-30,"
       + "100 on 2025-11-28 from Red Cross (r.csv row 2),not reported,,,,"
 }
+
+test "one division's figure for another cause keeps the district's as a conflict" {
+  cause = each("Landslide", "flood", "")
+  report = """
+    DMC,2025-11-28,Mannar,,100,Flood
+    DMC,2025-11-29,Mannar,Madhu,150,Flood
+    DMC,2025-11-29,Mannar,Musali,10,{cause}
+    """
+  row = rows_from([("r.csv", report)], "#affected+hh,#cause")[0]
+  expect row.contains(",160,,,,partial sum: 2 of 3 divisions,")
+  expect row.contains("100 on 2025-11-28 from DMC (r.csv row 2)") == (cause == "Landslide")
+}
