@@ -6,9 +6,11 @@ import ./figures { Figure }
 // The other figures that still stand are `conflicts` if their counts differ, or else `agreeing`.
 pub data Choice { chosen: Figure, conflicts: List<Figure>, agreeing: List<Figure> = [] }
 
-// A figure is never replaced by one that may be no newer.
+// A figure is never replaced by one that may be no newer, or that counts only another cause.
 pub spec fn replaces(newer: Figure, older: Figure) -> Bool {
-  newer.source_key == older.source_key and dates.is_surely_after(newer.as_of, older.as_of)
+  newer.source_key == older.source_key
+    and dates.is_surely_after(newer.as_of, older.as_of)
+    and (newer.cause_key is none or newer.cause_key == older.cause_key)
 }
 
 pub spec fn is_replaced(figure: Figure, figures: [Figure]) -> Bool {

@@ -21,6 +21,7 @@ pub data Figure {
   area: Area,
   measure: Measure,
   source_key: Text,  // The same for every spelling of one source's name.
+  cause_key: Text?,  // Likewise for its cause, such as a landslide, if its row gives one.
   as_of: Moment,
   count: Count,
   origin: Origin,

@@ -13,6 +13,7 @@ pub data Layout {
   smaller_place: List<Column>,
   date: Column,
   sources: List<Column>,  // The first that's filled in names a row's source.
+  causes: List<Column>,   // Likewise for its cause.
   counts: List<CountColumn>,
   left_out: List<Text>,  // Why each of the other columns of counts can't be used.
 }
@@ -181,6 +182,7 @@ pub fn read(report: Sheet) -> Layout {
   claim if succeeds {
     result.district == report.columns.filter(column => column.hashtag == "adm2")
       and result.division == report.columns.filter(column => column.hashtag == "adm3")
+      and result.causes == report.columns.filter(column => column.hashtag == "cause")
       and result.date.hashtag == "date"
   }
 
@@ -217,6 +219,7 @@ pub fn read(report: Sheet) -> Layout {
     smaller_place: report.columns.filter(column => smaller_place_hashtags.has(column.hashtag)),
     date: date_column(report),
     sources: source_columns(report),
+    causes: report.tagged("cause"),
     counts,
     left_out,
   }

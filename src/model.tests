@@ -45,6 +45,15 @@ table Time     | written: Str | minute: Int | shown: Str {
   last_minute  | " 23:59"     | 1439        | "T23:59"
 }
 
+// `cells` is what a report has in its two columns of causes.
+table Cause      | cells: Str         | meaning: Str? {
+  unstated       | ","                | none
+  not_applicable | "n/a,-"            | none
+  flood          | "Flood,"           | "flood"
+  flood_second   | "Unknown,FLOOD."   | "flood"
+  landslide      | "Land slide,Flood" | "landslide"
+}
+
 type Small = Int where 0 <= it <= 9
 
 // What can keep a row's count out of the table. `place` is written instead of the spot's names.
@@ -70,6 +79,7 @@ data Said {
   agency: Agency,
   day: Day,
   time: Time = :date_alone,
+  cause: Cause = :unstated,
   spot: Spot,
   kind: Kind,
   count: Small?,
@@ -112,7 +122,7 @@ fn Said.row(self) -> Text {
   place = @flaw?.place else @spot.cells
   village = if @flaw == Flaw.village { "Camp" } else { "" }
   extra = if @flaw == Flaw.too_wide { ",200" } else { "" }
-  "{@org()},{day},{place},{village},{counts}{extra}\n"
+  "{@org()},{day},{place},{village},{@cause.cells},{counts}{extra}\n"
 }
 
 // The wide file has no column of units to get wrong.
@@ -120,7 +130,7 @@ fn Said.is_sound(self) -> Bool { @flaw is none or (@flaw == Flaw.bad_unit and @f
 
 fn report_in(file: File, all: [Said]) -> List<u8> {
   rows = all.filter(said => said.file == file).map(said => said.row())
-  concat(["#org,#date,#adm2,#adm3,#loc,{file.count_tags}\n", rows.join("")])
+  concat(["#org,#date,#adm2,#adm3,#loc,#cause+type,#cause,{file.count_tags}\n", rows.join("")])
 }
 
 // A row with a count. `who` tells sources apart, and `source` is how this row spells its own.
@@ -132,6 +142,7 @@ data Heard {
   place: Text,
   day: Int,
   time: Time,
+  cause: Cause,
   count: Int,
 }
 
@@ -140,6 +151,7 @@ fn Heard.minute(self) -> Int { 1440 * @day + @time.minute }
 fn Heard.date(self) -> Text { date(@day) + @time.shown }
 
 fn Heard.replaces(self, older: Heard) -> Bool {
+  if @cause.meaning is some(cause) and older.cause.meaning != cause { return false }
   is_later_that_day = @day == older.day and 0 < older.time.minute < @time.minute
   @who == older.who and (@day > older.day or is_later_that_day)
 }
@@ -160,6 +172,7 @@ fn heard_in(all: [Said]) -> List<Heard> {
         place: "{file.path} row {at + 2}",
         day: said.day,
         time: said.time,
+        cause: said.cause,
         count,
       })
     }
@@ -385,11 +398,20 @@ test "it agrees when one place is reported again and again, in several files" (
 }
 
 // One source's row for Mannar or one of its divisions. Two days are enough to crowd them.
-data Update { is_next_day: Bool, time: Time, count: Small }
+data Update { is_next_day: Bool, time: Time, cause: Cause, count: Small }
 
 fn Update.about(self, spot: Spot) -> Said {
   day = if @is_next_day { 2 } else { 1 }
-  Said { file: :wide, agency: :dmc, day, time: @time, spot, kind: :families, count: @count }
+  Said {
+    file: :wide,
+    agency: :dmc,
+    day,
+    time: @time,
+    cause: @cause,
+    spot,
+    kind: :families,
+    count: @count,
+  }
 }
 
 test "it agrees on which of a source's figures for a place are replaced" (updates: [Update; 4]) {

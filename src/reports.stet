@@ -125,6 +125,22 @@ fn source_of(row: Row, columns: Layout, file: Str) -> Text {
   file
 }
 
+spec fn is_cause_of(cause_key: Text?, row: Row, columns: Layout) -> Bool {
+  at = columns.causes.find_where(column => not is_placeholder(row.cell(column)))
+    else return cause_key is none
+  cause_key == name_key(row.cell(columns.causes[at]))
+}
+
+fn cause_key_of(row: Row, columns: Layout) -> Text? {
+  claim is_cause_of(result, row, columns)
+
+  for column in columns.causes {
+    if not is_placeholder(row.cell(column)) { return name_key(row.cell(column)) }
+  }
+
+  none
+}
+
 // If several columns of units are about one count, they have to agree.
 fn agreed_unit(words: [Text]) -> Unit? {
   unit = try unit_named(try words.first())
@@ -185,7 +201,8 @@ fn count_in(row: Row, column: Column) -> figures.Count? {
   }
 }
 
-// `figure` has the count in this cell, with its column's topic and its row's unit and source.
+// `figure` has the count in this cell, with its column's topic and its row's unit, source and
+// cause.
 spec fn is_in_cell(
   figure: Figure,
   file: Str,
@@ -198,6 +215,7 @@ spec fn is_in_cell(
     and is_unit_of(figure.measure.unit, row, columns, counted)
     and is_source_of(figure.origin.source, row, columns, file)
     and figure.source_key == name_key(figure.origin.source)
+    and is_cause_of(figure.cause_key, row, columns)
     and figure.origin.file == file
     and figure.origin.row == row.number
 }
@@ -252,6 +270,7 @@ fn Findings.add_counts(edit self, file: Str, row: Row, columns: Layout, area: Ar
 
   origin = Origin { source: source_of(row, columns, file), file, row: row.number }
   source_key = name_key(origin.source)
+  cause_key = cause_key_of(row, columns)
   for at, counted in columns.counts {
     invariant every figure: Figure {
       @figures.has(figure)
@@ -264,7 +283,7 @@ fn Findings.add_counts(edit self, file: Str, row: Row, columns: Layout, area: Ar
     {
       count = count_in(row, counted.column) else continue
       measure = Measure { topic: counted.topic, unit: unit_of(row, columns, counted) }
-      @figures.push(Figure { area, measure, source_key, as_of, count, origin })
+      @figures.push(Figure { area, measure, source_key, cause_key, as_of, count, origin })
     } catch e {
       @problems.push(Problem { file, row: row.number, area, reason: e.reason })
     }

@@ -9,6 +9,7 @@ pub fn figure(source: Str, day: u8, count: Count, division: Size? = none) -> Fig
     area: Area { district: 0, division },
     measure: affected_families(),
     source_key: source,
+    cause_key: none,
     as_of: Moment.epoch() + 24h * Int(day),
     count,
     origin: Origin { source, file: "report.csv", row: 3 },
