@@ -2,8 +2,8 @@
 
 ## Open questions about the spec
 Each of these can give a wrong or missing figure today. The first four do so with no warning.
-1. **Should rows that another column tells apart be kept apart?** With `#cause`, or villages under a
-   tag such as `#gn`, Tuesday's 10 for a landslide replaces Monday's 900 for a flood. Such rows could
+1. **Should rows that another column tells apart be kept apart?** With villages under a tag such as
+   `#gn`, Tuesday's 10 for one village replaces Monday's 900 for its division. Such rows could
    be left out with a note, or added up if they're known not to overlap.
 2. **Should rows that look damaged get a note?** These are valid CSV, and a note would also fall on
    some sound rows and footnotes:
@@ -25,7 +25,7 @@ Each of these can give a wrong or missing figure today. The first four do so wit
 1. Nobody is counted twice: a district's figure is never added to figures for its own divisions,
    and two reports about one place are never added together.
 2. A newer running total replaces the same source's older one, even if it's lower. A figure is never
-   taken as replaced by one that may be no newer.
+   taken as replaced by one that may be no newer, or that counts only another cause.
 3. Families and people are never summed together.
 4. A blank never becomes zero, and a place that hasn't reported is shown as such.
 5. A figure never goes to a place that was only guessed.
@@ -34,11 +34,12 @@ Each of these can give a wrong or missing figure today. The first four do so wit
 8. A sum leaves out no other division that has a figure.
 
 ## Other rules that a user would notice
-- Names of places and sources match whatever their case, spaces, punctuation or invisible joiners.
-  Nothing else is forgiven, so "DMC" and "Disaster Management Centre" are two sources.
+- Names of places, sources and causes match whatever their case, spaces, punctuation or invisible
+  joiners. Nothing else is forgiven, so "DMC" and "Disaster Management Centre" are two sources.
 - A row's source is in the first of its source columns that's filled in, with `+source` ahead of a
   plain `#org`. "-", "n/a", "unknown" and "pending" name no source. In the list of places they're
   empty cells, so no place can have the code "NA".
+- A row's cause is in the first `#cause` column that has something other than those four marks.
 - If a row gives a place several names or codes, those that the list knows have to agree, and the
   others are passed over. A name that fits several places is left out.
 - A row with no counts is skipped without a word. So is a grand total: a row that names no division,

@@ -33,11 +33,13 @@ Files are UTF-8, with commas, semicolons or tabs. Anything above the hashtags is
 | `#affected+displaced+ind`, `#inneed+hh`, … | Other counts, each of which gets its own columns in the table. |
 | `#date` | When the figure was true, as in `2025-11-28`, `28 Nov 2025` or `2025-11-28 18:00`. Required. |
 | `#org` or `#meta+source` | Who says so. Without it, the file's name is the source. |
+| `#cause` | Optional. What the count is for, such as a flood or a landslide. Causes are never added up. |
 
 ## How a figure is chosen
 Each kind of count is chosen separately, and families are never converted to people.
 1. A source's newer figure for a place replaces its older one. A blank replaces nothing. A figure
-   with no time, or with 00:00 in Sri Lanka, is replaced only by one from a later day.
+   with no time, or with 00:00 in Sri Lanka, is replaced only by one from a later day. A figure with
+   a cause replaces only those with the same cause, and one with no cause replaces any.
 2. Of those that remain, the newest is chosen, and in a tie the highest. Any that differ from it are
    listed as conflicts. No agency outranks another, and figures don't expire.
 3. A district's total is its own figure, or the sum of its divisions' figures if it has none.
@@ -69,9 +71,9 @@ each row of the table. They cover every run that doesn't crash or run out of mem
   exception is a grand total, whose district is a word such as "Total" and which names no division.
   A file that can't be used gets a note, and so does one with a column of counts that can't be. That
   each such column has a note of its own is only tested.
-- A figure has the place, time, unit and source that its row and column give, and cites that file
-  and row. A source that's named is the same source in every file. No figure is made up, and none
-  that a sound row gives is refused.
+- A figure has the place, time, unit, source and cause that its row and column give, and cites that
+  file and row. A source that's named is the same source in every file. No figure is made up, and
+  none that a sound row gives is refused.
 - A row goes to a place just when that's the only one that fits all of its names that the list knows.
   The names known for a place are those in the list's rows with its codes, apart from marks such as
   "n/a". That rows with the same codes make one place, and not two, is only tested.
@@ -96,6 +98,8 @@ can misread.
   haven't reported can't take a total below that figure.
 - Of the figures reported for one area, the one chosen is the newest, and in a tie the highest. One
   that its source has replaced is never chosen or a conflict, and every other that differs is one.
+- A figure counts as replaced just when step 1 above says. So it's never replaced by one that may be
+  no newer, or that counts only another cause.
 - Any count for a whole district that differs from its total is among its conflicts, unless the
   source has replaced it, with one for the district or with each figure in the sum. Each figure
   that's listed does differ, and hasn't been replaced by one for the whole district.

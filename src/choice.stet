@@ -29,21 +29,29 @@ fn standing(figures: [Figure]) -> List<Figure> {
   claim every figure in result { figures.has(figure) and not is_replaced(figure, figures) }
   claim every figure in figures { is_replaced(figure, figures) or result.has(figure) }
 
-  var newest = Map<Text, Moment>()
+  // The time of each source's newest figure for each cause, and for none.
+  var newest = Map<(Text, Text?), Moment>()
   for at, figure in figures {
     invariant every done in figures[..at] {
-      newest.get(done.source_key) is some(time) and time >= done.as_of
+      newest.get((done.source_key, done.cause_key)) is some(time) and time >= done.as_of
     }
 
-    invariant every source, time in newest {
-      any done in figures { done.source_key == source and done.as_of == time }
+    invariant every key, time in newest {
+      any done in figures {
+        (done.source_key, done.cause_key) == key and done.as_of == time
+      }
     }
 
-    if newest.get(figure.source_key) is some(seen) and seen >= figure.as_of { continue }
-    newest[figure.source_key] = figure.as_of
+    key = (figure.source_key, figure.cause_key)
+    if newest.get(key) is some(seen) and seen >= figure.as_of { continue }
+    newest[key] = figure.as_of
   }
 
-  figures.filter(figure => newest[figure.source_key] <= dates.latest_meant_by(figure.as_of))
+  figures.filter(figure => {
+    latest = dates.latest_meant_by(figure.as_of)
+    newest[(figure.source_key, figure.cause_key)] <= latest
+      and not (newest.get((figure.source_key, none)) is some(time) and time > latest)
+  })
 }
 
 pub fn choose(figures: [Figure]) -> Choice? {

@@ -31,7 +31,10 @@ fn is_replaced_by(parts: [Figure], whole: Figure) -> Bool {
   claim result == every part in parts { replaces(part, whole) }
 
   latest = dates.latest_meant_by(whole.as_of)
-  parts.all(part => part.source_key == whole.source_key and part.as_of > latest)
+  parts.all(part => {
+    covers_cause = part.cause_key is none or part.cause_key == whole.cause_key
+    part.source_key == whole.source_key and part.as_of > latest and covers_cause
+  })
 }
 
 fn from_own_figure(own: Choice, parts: [Figure], division_count: Size) -> Total {
