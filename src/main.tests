@@ -190,3 +190,18 @@ test "a landslide's figure doesn't replace a flood's" with scenarios {
       + "70 on 2025-11-27 from DMC (r.csv row 7),not reported,,,,",
   ])
 }
+
+test "a village's figure doesn't replace its division's" with scenarios {
+  report = """
+    #org,#date,#adm2,#adm3,#gn,#affected+hh
+    DMC,2025-11-28,Mannar,Madhu,Total,900
+    DMC,2025-11-29,Mannar,Madhu,Palampiddy,10
+    """
+  expect_table(report, exit_code: 1, [
+    "Mannar,MAN,,,reported,900,,,,partial sum: 1 of 3 divisions,DMC,2025-11-28,,not reported,,,,",
+    "Mannar,MAN,Madhu,MAN3,reported,,900,,,reported,DMC (r.csv row 2),2025-11-28,,not reported,,,,"
+      + "r.csv row 3: it counts only Palampiddy, and not a whole district or division",
+    "Mannar,MAN,Nanattan,MAN4,not reported,,,,,not reported,,,,not reported,,,,",
+    "Mannar,MAN,Musali,MAN5,not reported,,,,,not reported,,,,not reported,,,,",
+  ])
+}
