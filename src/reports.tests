@@ -74,6 +74,17 @@ test "a figure for a village or a camp isn't taken for its whole division" {
   ]
 }
 
+test "a part of an area gets a note and no figure, however it's tagged or named" (code: u16) {
+  hashtag = each("#adm4", "#adm5", "#loc", "#gn", "#GND", "#village")
+  (attribute, part) = each(("", "Palampiddy"), ("+name+i_ta", "பாலம்பிட்டி"), ("+code", "{code}"))
+  (place, whole) = each(("Mannar,", "M"), (",Madhu", "M2"))
+  rows = "2025-11-28,{place},{each("", "Total")},900\n2025-11-29,{place},{part},10"
+  expect lines_from("#date,#adm2,#adm3,{hashtag}{attribute},#affected+hh\n{rows}") == [
+    "{whole} 900 families r.csv",
+    "r.csv row 3: it counts only \"{part}\", and not a whole district or division",
+  ]
+}
+
 test "a row may give its own unit, but not against its column's" {
   report = "#date,#adm2,#unit,#affected,#affected+killed\n2025-11-28,M"
   expect lines_from("{report},Families,5,1") == ["M 5 families r.csv", "M 1 people r.csv"]
