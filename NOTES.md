@@ -1,24 +1,21 @@
 # Notes
 
 ## Open questions about the spec
-Each of these can give a wrong or missing figure today. The first four do so with no warning.
-1. **Should rows that another column tells apart be kept apart?** With villages under a tag such as
-   `#gn`, Tuesday's 10 for one village replaces Monday's 900 for its division. Such rows could
-   be left out with a note, or added up if they're known not to overlap.
-2. **Should rows that look damaged get a note?** These are valid CSV, and a note would also fall on
+Each of these can give a wrong or missing figure today. The first three do so with no warning.
+1. **Should rows that look damaged get a note?** These are valid CSV, and a note would also fall on
    some sound rows and footnotes:
    - An unquoted `1,200` is read as 1 if the row has room, as it has when its last cells are left
      off and the headings, or a title with commas, are wider.
    - A row that lacks a cell, so that its count is under `#adm3`, is skipped as having no counts.
    - Two stray quotes, such as ditto marks, make the rows between them into one cell.
    - A plain "Total" in the district's column is skipped, even under one district's divisions.
-3. **When are two names the same?** Punctuation is ignored, so the code `11-1` finds `1-11` if only
+2. **When are two names the same?** Punctuation is ignored, so the code `11-1` finds `1-11` if only
    that is listed, and `team1-11.csv` and `team11-1.csv` are one source if they name none. Keeping it
    would stop `LK-11-03` from finding `LK1103`. Two agencies that both put "survey" under
    `#meta+source` are one source too, whatever their `#org`.
-4. **Which columns are figures?** Any that names a unit is, so a `#population+ind` makes a silent
+3. **Which columns are figures?** Any that names a unit is, so a `#population+ind` makes a silent
    place "reported", and `+percentage` and `+today` are added up in columns of their own.
-5. **Should a district's total keep older division figures while floods rise?** It doesn't, by rule
+4. **Should a district's total keep older division figures while floods rise?** It doesn't, by rule
    7, so it can be 101 beside a division's 5,000. The conflicts then give the divisions' sum.
 
 ## Rules that must always hold
@@ -46,7 +43,8 @@ Each of these can give a wrong or missing figure today. The first four do so wit
   and whose district is "Total", "Grand total" or "All", or "total" in Sinhala or Tamil. With a
   division, such a row gets a note. So does a "Subtotal" or "District total" that names no district.
 - There are two levels, districts and their divisions. A row for a province gets a note, unless its
-  district is "Total". So does one with an `#adm4`, `#adm5` or `#loc`, which is only part of an area.
+  district is "Total". So does one with an `#adm4`, `#adm5`, `#loc`, `#gn`, `#gnd` or `#village`,
+  which is only part of an area.
 - Two rows from one source for the same place and time are a tie, and aren't added up, even if
   another column, such as the cause, tells them apart.
 - A time is Sri Lanka's unless it has an offset. A span of hours such as `08:00-17:00` is left out,

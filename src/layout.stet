@@ -19,7 +19,7 @@ pub data Layout {
 }
 
 const count_hashtags: [Str] = ["affected", "inneed", "targeted", "reached"]
-const smaller_place_hashtags: [Str] = ["adm4", "adm5", "loc"]
+const smaller_place_hashtags: [Str] = ["adm4", "adm5", "loc", "gn", "gnd", "village"]
 const filler_attributes: [Str] = ["total", "num", "count", "cumulative", "all"]
 const non_total_attributes: [Str] = ["new", "daily", "change", "pct", "percent", "rate", "avg"]
 
@@ -28,9 +28,9 @@ const people_only_attributes: [Str] = [
   "f", "m", "infants", "children", "adolescents", "adults", "elderly",
 ]
 
-// HXL's hashtags for things other than numbers of families or people.
+// HXL's other hashtags for things that aren't numbers of families or people.
 const describing_hashtags: [Str] = [
-  "adm1", "adm2", "adm3", "adm4", "adm5", "country", "geo", "loc", "region",
+  "adm1", "adm2", "adm3", "country", "geo", "region",
   "access", "activity", "capacity", "contact", "delivery", "frequency", "item", "modality", "need",
   "org", "output", "sector", "service", "subsector",
   "cause", "crisis", "event", "group", "operations", "severity",
@@ -82,6 +82,7 @@ fn is_count_column(column: Column) -> Bool {
 // Its tag doesn't say what its numbers are, so they may be figures, as under a bare #displaced.
 fn has_unexplained_numbers(column: Column, report: Sheet) -> Bool {
   not is_count_column(column)
+    and not smaller_place_hashtags.has(column.hashtag)
     and not describing_hashtags.has(column.hashtag)
     and report.rows.any(row => counts.read(row.cell(column)) is :count(_))
 }
