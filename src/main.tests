@@ -205,3 +205,20 @@ test "a village's figure doesn't replace its division's" with scenarios {
     "Mannar,MAN,Musali,MAN5,not reported,,,,,not reported,,,,not reported,,,,",
   ])
 }
+
+test "a census, a percentage and today's figure aren't running totals" with scenarios {
+  report = """
+    #org,#date,#adm2,#adm3,#population+ind,#affected+hh,#affected+hh+percentage,#affected+hh+today
+    DMC,2025-11-28,Mannar,Madhu,7700,,,
+    DMC,2025-11-28,Mannar,Musali,8100,60,3,5
+    """
+  expect_table(report, exit_code: 1, [
+    "Mannar,MAN,,,reported,60,,,,partial sum: 1 of 3 divisions,DMC,2025-11-28,,not reported,,,,",
+    "Mannar,MAN,Madhu,MAN3,not reported,,,,,not reported,,,,not reported,,,,",
+    "Mannar,MAN,Nanattan,MAN4,not reported,,,,,not reported,,,,not reported,,,,",
+    "Mannar,MAN,Musali,MAN5,reported,,60,,,reported,DMC (r.csv row 3),2025-11-28,,not reported,,,,",
+    ",,,,left out,,,,,,,,,,,,,r.csv: the column #population+ind isn't a flood figure",
+    ",,,,left out,,,,,,,,,,,,,r.csv: the column #affected+hh+percentage isn't a running total",
+    ",,,,left out,,,,,,,,,,,,,r.csv: the column #affected+hh+today isn't a running total",
+  ])
+}
