@@ -171,6 +171,11 @@ pub fn read(report: Sheet) -> Layout {
     }
   }
 
+  // A census says nothing about the flood, so it mustn't make a place look as if it had reported.
+  claim if succeeds {
+    every counted in result.counts { counted.column.hashtag != "population" }
+  }
+
   // No column of counts is dropped without a reason being given.
   claim if succeeds and result.left_out.is_empty() {
     every column in report.columns {

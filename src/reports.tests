@@ -125,6 +125,24 @@ test "a number is used or noted, whatever its hashtag" (letters: [u8; 4]) {
   expect lines.any(line => line.starts_with("V 70 ") or line.starts_with("r.csv"))
 }
 
+// A row for Madhu with nothing but `cell`, and one for Vavuniya that has a count too.
+fn expect_only_a_note(tag: Str, cell: Str, reason: Str) {
+  rows = "{each("2025-11-28", "")},M,Madhu,,,{cell}\n2025-11-28,V,,5,people,{cell}"
+  expect lines_from("#date,#adm2,#adm3,#affected,#unit,{tag}\n{rows}")
+    == ["V 5 people r.csv", "r.csv: the column {tag} {reason}"]
+}
+
+test "a population gives a note, and nothing for its place" (number: Size) {
+  tag = "#population{each("", "+ind", "+hh", "+f", "+total", "+affected+ind", "+hh+pct", "+unit")}"
+  expect_only_a_note(tag, each("{number}", "", "lots"), "isn't a flood figure")
+}
+
+test "a share or a change gives a note, and nothing for its place" (number: Size) {
+  word = each("new", "daily", "today", "change", "pct", "percent", "percentage", "rate", "avg")
+  tag = each("#affected+{word}", "#affected+hh+{word}", "#displaced+{word}+ind")
+  expect_only_a_note(tag, "{number}", "isn't a running total")
+}
+
 test "a column that only describes its rows needs no note" {
   (tag, cell) = each(("#meta+id", "7"), ("#adm1+code", "4"), ("#geo+lat", "9"), ("#remark", "rain"))
   expect lines_from("#date,#adm2,#affected+hh,{tag}\n2025-11-28,M,5,{cell}")
@@ -206,6 +224,11 @@ test "of tables side by side, neither gives the other's place a figure" {
   )
   lines = lines_from("#date,{tags}\n2025-11-28,{row}")
   expect not lines.is_empty() and not lines.any(line => line.contains(" 9000 "))
+}
+
+test "a figure doesn't go to the place in a census beside it" {
+  expect lines_from("#date,#adm3,#population+ind,#adm3,#affected+hh\n2025-11-28,Madhu,7700,Total,9")
+    == ["r.csv: it has two tables side by side, so put one under the other"]
 }
 
 test "one table may name its place in several columns" {
