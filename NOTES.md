@@ -1,7 +1,7 @@
 # Notes
 
 ## Open questions about the spec
-Each of these can give a wrong or missing figure today. The first three do so with no warning.
+Each of these can give a wrong or missing figure today. The first two do so with no warning.
 1. **Should rows that look damaged get a note?** These are valid CSV, and a note would also fall on
    some sound rows and footnotes:
    - An unquoted `1,200` is read as 1 if the row has room, as it has when its last cells are left
@@ -13,9 +13,7 @@ Each of these can give a wrong or missing figure today. The first three do so wi
    that is listed, and `team1-11.csv` and `team11-1.csv` are one source if they name none. Keeping it
    would stop `LK-11-03` from finding `LK1103`. Two agencies that both put "survey" under
    `#meta+source` are one source too, whatever their `#org`.
-3. **Which columns are figures?** Any that names a unit is, so a `#population+ind` makes a silent
-   place "reported", and `+percentage` and `+today` are added up in columns of their own.
-4. **Should a district's total keep older division figures while floods rise?** It doesn't, by rule
+3. **Should a district's total keep older division figures while floods rise?** It doesn't, by rule
    7, so it can be 101 beside a division's 5,000. The conflicts then give the divisions' sum.
 
 ## Rules that must always hold
@@ -24,7 +22,8 @@ Each of these can give a wrong or missing figure today. The first three do so wi
 2. A newer running total replaces the same source's older one, even if it's lower. A figure is never
    taken as replaced by one that may be no newer, or that counts only another cause.
 3. Families and people are never summed together.
-4. A blank never becomes zero, and a place that hasn't reported is shown as such.
+4. A blank never becomes zero, and a place that hasn't reported is shown as such. So is one for
+   which only its population came.
 5. A figure never goes to a place that was only guessed.
 6. No figure is lost in silence: a disagreement, or a row that couldn't be used, is in the table.
 7. A district's total never includes a division's figure that's older than the district's own.
@@ -57,8 +56,10 @@ Each of these can give a wrong or missing figure today. The first three do so wi
 - A column holds counts if its tag names a unit, or is `#affected`, `#inneed`, `#targeted` or
   `#reached`. Any other that holds a number, such as a bare `#displaced`, gets a note, unless HXL has
   its hashtag for something else, as it has `#meta`, `#geo` and `#item`. `#contact` is never read.
+- Every `#population` column is left out with a note, and exit code 1, even if it's empty.
 - `+killed`, `+injured`, `+missing`, and the attributes for sex and age mean people unless the tag
-  says `+hh`. A column such as `+new`, `+daily` or `+pct` isn't a running total, so it's left out.
+  says `+hh`. A column such as `+new`, `+daily`, `+today`, `+pct` or `+percentage` isn't a running
+  total, so it's left out.
 - `#unit` is about every count, and `#reached+unit` only about those with `reached` in their tag. A
   count goes by the columns of units that name it most exactly, and those that are filled in have to
   agree. Otherwise it's left out, unless its own tag gives a unit.

@@ -31,6 +31,7 @@ Files are UTF-8, with commas, semicolons or tabs. Anything above the hashtags is
 | `#adm2`, `#adm3` | The district and the division, by name or code. Either may be enough. A row whose division is blank or "Total" counts the whole district. |
 | `#affected+hh`, `#affected+ind` | A running total of families, or of people. A plain `#affected` needs a `#unit` column that says which. |
 | `#affected+displaced+ind`, `#inneed+hh`, … | Other counts, each of which gets its own columns in the table. |
+| `#population` | Left out with a note, since it isn't a flood figure. |
 | `#date` | When the figure was true, as in `2025-11-28`, `28 Nov 2025` or `2025-11-28 18:00`. Required. |
 | `#org` or `#meta+source` | Who says so. Without it, the file's name is the source. |
 | `#cause` | Optional. What the count is for, such as a flood or a landslide. Causes are never added up. |
@@ -73,7 +74,7 @@ each row of the table. They cover every run that doesn't crash or run out of mem
   each such column has a note of its own is only tested.
 - A figure has the place, time, unit, source and cause that its row and column give, and cites that
   file and row. A source that's named is the same source in every file. No figure is made up, and
-  none that a sound row gives is refused.
+  none that a sound row gives is refused. None comes from a `#population` column.
 - A row goes to a place just when that's the only one that fits all of its names that the list knows.
   The names known for a place are those in the list's rows with its codes, apart from marks such as
   "n/a". That rows with the same codes make one place, and not two, is only tested.

@@ -21,7 +21,10 @@ pub data Layout {
 const count_hashtags: [Str] = ["affected", "inneed", "targeted", "reached"]
 const smaller_place_hashtags: [Str] = ["adm4", "adm5", "loc", "gn", "gnd", "village"]
 const filler_attributes: [Str] = ["total", "num", "count", "cumulative", "all"]
-const non_total_attributes: [Str] = ["new", "daily", "change", "pct", "percent", "rate", "avg"]
+
+const non_total_attributes: [Str] = [
+  "new", "daily", "today", "change", "pct", "percent", "percentage", "rate", "avg",
+]
 
 const people_only_attributes: [Str] = [
   "killed", "dead", "deaths", "injured", "missing",
@@ -48,7 +51,11 @@ pub fn unit_named(word: Str) -> Unit? {
   }
 }
 
-fn is_unit_column(column: Column) -> Bool { column.hashtag == "unit" or column.has_any(["unit"]) }
+fn is_census(column: Column) -> Bool { column.hashtag == "population" }
+
+fn is_unit_column(column: Column) -> Bool {
+  not is_census(column) and (column.hashtag == "unit" or column.has_any(["unit"]))
+}
 
 const unit_tag_words: [Str] = ["unit", "meta", "indicator", "name", "type", "label", "code"]
 
@@ -82,6 +89,7 @@ fn is_count_column(column: Column) -> Bool {
 // Its tag doesn't say what its numbers are, so they may be figures, as under a bare #displaced.
 fn has_unexplained_numbers(column: Column, report: Sheet) -> Bool {
   not is_count_column(column)
+    and not is_census(column)
     and not smaller_place_hashtags.has(column.hashtag)
     and not describing_hashtags.has(column.hashtag)
     and report.rows.any(row => counts.read(row.cell(column)) is :count(_))
@@ -120,6 +128,7 @@ spec fn has_tagged_unit(counted: CountColumn) -> Bool {
 fn count_column(column: Column, units: [Column]) -> CountColumn {
   claim if succeeds { result.column == column and has_tagged_unit(result) }
 
+  if is_census(column) { fail Uncountable { reason: "isn't a flood figure" } }
   if column.has_any(non_total_attributes) { fail Uncountable { reason: "isn't a running total" } }
   tagged = column.attributes.filter_map(attribute => unit_named(attribute))
   if tagged.has(:families) and tagged.has(:people) {
@@ -155,7 +164,8 @@ fn source_columns(report: Sheet) -> List<Column> {
 }
 
 // A place's tag comes twice, with some of the counts between the two and some not.
-fn has_tables_side_by_side(report: Sheet, counted: [Column]) -> Bool {
+fn has_tables_side_by_side(report: Sheet) -> Bool {
+  counted = report.columns.filter(column => is_count_column(column))
   named = report.tagged(sheet.district_hashtag) + report.tagged(sheet.division_hashtag)
   named.any(left => {
     right = named.last_where(column => column.tag() == left.tag()) else panic("left has its tag")
@@ -192,12 +202,12 @@ pub fn read(report: Sheet) -> Layout {
       and result.date.hashtag == "date"
   }
 
-  var counts = List<CountColumn>(), left_out = List<Text>()
-  candidates = report.columns.filter(each => is_count_column(each))
-  if has_tables_side_by_side(report, candidates) {
+  if has_tables_side_by_side(report) {
     fail Unusable { reason: "it has two tables side by side, so put one under the other" }
   }
 
+  var counts = List<CountColumn>(), left_out = List<Text>()
+  candidates = report.columns.filter(each => is_count_column(each) or is_census(each))
   for at, column in candidates {
     invariant if left_out.is_empty() {
       every done in candidates[..at] {
