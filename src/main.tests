@@ -222,3 +222,20 @@ test "a census, a percentage and today's figure aren't running totals" with scen
     ",,,,left out,,,,,,,,,,,,,r.csv: the column #affected+hh+today isn't a running total",
   ])
 }
+
+test "a row whose count slid under #adm3 gets a note, and a footnote doesn't" with scenarios {
+  report = """
+    #org,#date,#adm2,#adm3,#affected+hh
+    DMC,2025-11-28,Mannar,900
+    DMC,2025-11-28,Mannar,Madhu,
+    DMC,2025-11-28,Mannar,Musali,60
+    ,,Figures are provisional
+    """
+  expect_table(report, exit_code: 1, [
+    "Mannar,MAN,,,reported,60,,,,partial sum: 1 of 3 divisions,DMC,2025-11-28,,not reported,,,,",
+    "Mannar,MAN,Madhu,MAN3,not reported,,,,,not reported,,,,not reported,,,,",
+    "Mannar,MAN,Nanattan,MAN4,not reported,,,,,not reported,,,,not reported,,,,",
+    "Mannar,MAN,Musali,MAN5,reported,,60,,,reported,DMC (r.csv row 4),2025-11-28,,not reported,,,,",
+    ",,,,left out,,,,,,,,,,,,,r.csv row 2: unknown division 900",
+  ])
+}
