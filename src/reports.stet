@@ -235,10 +235,18 @@ spec fn Findings.covers_cell(self, file: Str, row: Row, counted: CountColumn) ->
   }
 }
 
+// The row has a number where a place's name belongs, and its place can't be found.
+spec fn has_stray_number(row: Row, columns: Layout, known: Places) -> Bool {
+  ((any column in columns.district { counts.read(row.cell(column)) is :count(_) })
+      or any column in columns.division { counts.read(row.cell(column)) is :count(_) })
+    and every area: Area { not is_area_of(area, row, columns, known) }
+}
+
 // Only a grand total may be passed over in silence.
-spec fn Findings.covers_row(self, file: Str, row: Row, columns: Layout) -> Bool {
+spec fn Findings.covers_row(self, file: Str, row: Row, columns: Layout, known: Places) -> Bool {
   is_grand_total(row, columns)
-    or every counted in columns.counts { @covers_cell(file, row, counted) }
+    or ((every counted in columns.counts { @covers_cell(file, row, counted) })
+      and (not has_stray_number(row, columns, known) or @has_note(file, row.number)))
 }
 
 // Nothing that was in `earlier` has been dropped.
@@ -321,7 +329,17 @@ fn Findings.add_row(
       == ((old @figures).has(figure) or is_in_row(figure, file, report, row, columns, known, now))
   }
 
-  claim @covers_row(file, row, columns)
+  // A row with no counts never makes its place look as if it had reported. It has a note only if
+  // its cells may have shifted.
+  claim if every counted in columns.counts { counts.read(row.cell(counted.column)) is :blank } {
+    @figures == old @figures
+      and (every problem in @problems { (old @problems).has(problem) or problem.area is none })
+      and (@problems == old @problems
+        or row.cells.size > report.width
+        or has_stray_number(row, columns, known))
+  }
+
+  claim @covers_row(file, row, columns, known)
   claim @keeps(old self)
   claim if (old self).fits_list(known) { @fits_list(known) }
 
@@ -358,7 +376,7 @@ fn Findings.add_rows(
         or any row in report.rows { is_in_row(figure, file, report, row, columns, known, now) })
   }
 
-  claim every row in report.rows { @covers_row(file, row, columns) }
+  claim every row in report.rows { @covers_row(file, row, columns, known) }
   claim @keeps(old self)
   claim if (old self).fits_list(known) { @fits_list(known) }
 
@@ -370,7 +388,7 @@ fn Findings.add_rows(
         })
     }
 
-    invariant every done in report.rows[..at] { @covers_row(file, done, columns) }
+    invariant every done in report.rows[..at] { @covers_row(file, done, columns, known) }
 
     @add_row(file, report, row, columns, known, now)
   }
@@ -390,7 +408,7 @@ pub fn Findings.add_report(edit self, file: Str, bytes: [u8], known: Places, now
 
   // No count is lost in silence, and nor is a column of counts or a whole file.
   claim if sheet.read(bytes) returns report and layout.read(report) returns columns {
-    (every row in report.rows { @covers_row(file, row, columns) })
+    (every row in report.rows { @covers_row(file, row, columns, known) })
       and (columns.left_out.is_empty() or @has_note(file, none))
   } else {
     @has_note(file, none)

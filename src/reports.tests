@@ -1,8 +1,8 @@
 import ./samples { place_list }
 
 // Returns a line for each figure in the report, and then one for each problem.
-fn lines_from(report: Str) -> List<Text> {
-  known = places.read(sheet.read(place_list))
+fn lines_from(report: Str, list: Str = place_list) -> List<Text> {
+  known = places.read(sheet.read(list))
   now = dates.read("2025-11-30 12:00") else panic("that's a date")
   var findings = Findings {}
   findings.add_report("r.csv", report, known, now)
@@ -58,6 +58,25 @@ test "a row with a bad place, date or shape is left out" {
   expect lines_from_row(",DMC,Mannar,,5") == [`r.csv row 2: "" isn't a date like 2025-11-28`]
   expect lines_from_row("2025-11-28,DMC,Mannar,,1,200,")
     == ["r.csv row 2: it has more cells than there are columns"]
+}
+
+test "whichever cell a row lacks, its count isn't lost in silence" (count: Size) {
+  (tags, place, level) = each(
+    ("#adm2,#adm3", "Mannar,Madhu", "division"),
+    ("#adm3", "Madhu", "division"),
+    ("#adm2", "Mannar", "district"),
+  )
+  var cells = "DMC,2025-11-28,{place}".split(',').map(cell => copy cell)
+  _ = cells.remove(each(0..cells.size))
+  number = each("{count}", count.with_commas(), "{count}.0")
+  expect lines_from("#org,#date,{tags},#affected+hh\n{cells.join(",")},\"{number}\"")
+    == ["r.csv row 2: unknown {level} \"{number}\""]
+}
+
+test "other rows with no counts are skipped, even if their places' codes are numbers" {
+  list = "#adm2+code,#adm3+code\n41,4103"
+  row = each(",41,,", ",41,4103,Palampiddy", "2025-11-28,,Madhoo 2", "7,As of 28 Nov,,9")
+  expect lines_from("#date,#adm2,#adm3,#gn,#affected+hh\n{row}", list).is_empty()
 }
 
 test "a date may be up to a day ahead" {
