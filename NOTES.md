@@ -6,7 +6,6 @@ Each of these can give a wrong or missing figure today. The first two do so with
    some sound rows and footnotes:
    - An unquoted `1,200` is read as 1 if the row has room, as it has when its last cells are left
      off and the headings, or a title with commas, are wider.
-   - A row that lacks a cell, so that its count is under `#adm3`, is skipped as having no counts.
    - Two stray quotes, such as ditto marks, make the rows between them into one cell.
    - A plain "Total" in the district's column is skipped, even under one district's divisions.
 2. **When are two names the same?** Punctuation is ignored, so the code `11-1` finds `1-11` if only
@@ -38,9 +37,11 @@ Each of these can give a wrong or missing figure today. The first two do so with
 - A row's cause is in the first `#cause` column that has something other than those four marks.
 - If a row gives a place several names or codes, those that the list knows have to agree, and the
   others are passed over. A name that fits several places is left out.
-- A row with no counts is skipped without a word. So is a grand total: a row that names no division,
-  and whose district is "Total", "Grand total" or "All", or "total" in Sinhala or Tamil. With a
-  division, such a row gets a note. So does a "Subtotal" or "District total" that names no district.
+- A row with no counts is skipped without a word, unless its place can't be found and a district's
+  or division's cell holds a number, written as a count would be. Then it gets its place's note.
+- A grand total is skipped too: a row that names no division, and whose district is "Total", "Grand
+  total" or "All", or "total" in Sinhala or Tamil. With a division, such a row gets a note. So does
+  a "Subtotal" or "District total" that names no district.
 - There are two levels, districts and their divisions. A row for a province gets a note, unless its
   district is "Total". So does one with an `#adm4`, `#adm5`, `#loc`, `#gn`, `#gnd` or `#village`,
   which is only part of an area.

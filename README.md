@@ -72,6 +72,9 @@ each row of the table. They cover every run that doesn't crash or run out of mem
   exception is a grand total, whose district is a word such as "Total" and which names no division.
   A file that can't be used gets a note, and so does one with a column of counts that can't be. That
   each such column has a note of its own is only tested.
+- A row with no counts gets a note if it has a number in a district's or division's cell and its
+  place can't be found. Any other gets one only if it has too many cells. None gives a figure, or a
+  note beside a place.
 - A figure has the place, time, unit, source and cause that its row and column give, and cites that
   file and row. A source that's named is the same source in every file. No figure is made up, and
   none that a sound row gives is refused. None comes from a `#population` column.

@@ -201,6 +201,10 @@ fn count_in(row: Row, column: Column) -> figures.Count? {
   }
 }
 
+fn has_number(row: Row, columns: [Column]) -> Bool {
+  columns.any(column => counts.read(row.cell(column)) is :count(_))
+}
+
 // `figure` has the count in this cell, with its column's topic and its row's unit, source and
 // cause.
 spec fn is_in_cell(
@@ -349,7 +353,15 @@ fn Findings.add_row(
       fail Rejected { reason: "it has more cells than there are columns" }
     }
 
-    if columns.counts.all(each => counts.read(row.cell(each.column)) is :blank) { return }
+    if columns.counts.all(each => counts.read(row.cell(each.column)) is :blank) {
+      // A missing cell can put the count under a place's tag, so it has to be a code that's known.
+      if has_number(row, columns.district) or has_number(row, columns.division) {
+        _ = area_of(row, columns, known)
+      }
+
+      return
+    }
+
     found = area_of(row, columns, known) else return
     area = found
     if names_in(row, columns.smaller_place).first_where(name => not is_total(name)) is some(name) {
