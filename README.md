@@ -80,7 +80,8 @@ each row of the table. They cover every run that doesn't crash or run out of mem
   none that a sound row gives is refused. None comes from a `#population` column.
 - A row goes to a place just when that's the only one that fits all of its names that the list knows.
   The names known for a place are those in the list's rows with its codes, apart from marks such as
-  "n/a". That rows with the same codes make one place, and not two, is only tested.
+  "n/a". No two districts have the same code, whatever its case, and nor do two divisions of one
+  district. That a list which puts a division in two districts is refused is only tested.
 - A count is the number in its cell, and a cell of plain digits is read, up to 2^63 - 1. No count
   comes from a cell without a digit, and no cell with one is taken for a blank.
 

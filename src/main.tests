@@ -239,3 +239,26 @@ test "a row whose count slid under #adm3 gets a note, and a footnote doesn't" wi
     ",,,,left out,,,,,,,,,,,,,r.csv row 2: unknown division 900",
   ])
 }
+
+test "rows of the list with the same code make one place, whatever its case" with scenarios {
+  list = """
+    #adm2+code,#adm2+name+i_en,#adm3+code,#adm3+name+i_en
+    MAN,Mannar,MAN3,Madhu
+    MAN,Mannar,MAN4,Nanattan
+    man,Mannar,MAN5,Musali
+    MAN,Mannar,man3,Madu
+    """
+  report = """
+    #org,#date,#adm2,#adm3,#affected+hh
+    DMC,2025-11-28,Mannar,Madhu,100
+    DMC,2025-11-29,Mannar,Madu,120
+    DMC,2025-11-29,Mannar,Musali,60
+    """
+  rows: [Str] = [
+    "Mannar,MAN,,,reported,180,,,,partial sum: 2 of 3 divisions,DMC,2025-11-29,,not reported,,,,",
+    "Mannar,MAN,Madhu,MAN3,reported,,120,,,reported,DMC (r.csv row 3),2025-11-29,,not reported,,,,",
+    "Mannar,MAN,Nanattan,MAN4,not reported,,,,,not reported,,,,not reported,,,,",
+    "Mannar,MAN,Musali,MAN5,reported,,60,,,reported,DMC (r.csv row 4),2025-11-29,,not reported,,,,",
+  ]
+  expect_table(report, exit_code: 0, rows, list)
+}

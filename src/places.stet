@@ -25,6 +25,23 @@ pub type Places {
     every area in areas { area.division is not none and is_listed(area, @districts) }
   }
 
+  // Rows with the same code make one place, whatever its case, so nobody is counted twice.
+  claim every later in 0..@districts.size {
+    every earlier in 0..later {
+      not is_same_code(@districts[earlier].place, @districts[later].place)
+    }
+  }
+
+  claim every district in @districts {
+    every later in 0..district.divisions.size {
+      every earlier in 0..later {
+        not is_same_code(district.divisions[earlier], district.divisions[later])
+      }
+    }
+  }
+
+spec fn is_same_code(a: Place, b: Place) -> Bool { unicode.equals_no_case(a.code, b.code) }
+
 // The table has a row for just these areas.
 pub spec fn is_listed(area: Area, districts: [District]) -> Bool {
   area.district < districts.size
