@@ -70,8 +70,8 @@ each row of the table. They cover every run that doesn't crash or run out of mem
 **From rows to figures,** it's proved that:
 - Every cell of counts that isn't blank becomes a figure, or its row gets a "left out" note. The one
   exception is a grand total, whose district is a word such as "Total" and which names no division.
-  A file that can't be used gets a note, and so does one with a column of counts that can't be. That
-  each such column has a note of its own is only tested.
+  A file that can't be used gets a note, and each column of counts that can't be gets one that names
+  its tag. That two such columns with the same tag get two notes is only tested.
 - A row with no counts gets a note if it has a number in a district's or division's cell and its
   place can't be found. Any other gets one only if it has too many cells. None gives a figure, or a
   note beside a place.

@@ -174,6 +174,12 @@ fn has_tables_side_by_side(report: Sheet) -> Bool {
   })
 }
 
+fn note_on(column: Column, reason: Str) -> Text { "the column {column.tag()} {reason}" }
+
+spec fn is_noted(column: Column, notes: [Text]) -> Bool {
+  any reason: Str { notes.has(note_on(column, reason)) }
+}
+
 pub fn read(report: Sheet) -> Layout {
   claim if succeeds {
     every counted in result.counts {
@@ -186,11 +192,12 @@ pub fn read(report: Sheet) -> Layout {
     every counted in result.counts { counted.column.hashtag != "population" }
   }
 
-  // No column of counts is dropped without a reason being given.
-  claim if succeeds and result.left_out.is_empty() {
+  // No column that may hold figures is dropped without a note that names it.
+  claim if succeeds {
     every column in report.columns {
-      if is_count_column(column) {
-        any counted in result.counts { counted.column == column }
+      if is_count_column(column) or is_census(column) or has_unexplained_numbers(column, report) {
+        is_noted(column, result.left_out)
+          or any counted in result.counts { counted.column == column }
       }
     }
   }
@@ -209,20 +216,24 @@ pub fn read(report: Sheet) -> Layout {
   var counts = List<CountColumn>(), left_out = List<Text>()
   candidates = report.columns.filter(each => is_count_column(each) or is_census(each))
   for at, column in candidates {
-    invariant if left_out.is_empty() {
-      every done in candidates[..at] {
-        any counted in counts { counted.column == done }
-      }
+    invariant every done in candidates[..at] {
+      is_noted(done, left_out) or any counted in counts { counted.column == done }
     }
 
     counts.push(count_column(column, units_for(column, report)) catch e {
-      left_out.push("the column {column.tag()} {e.reason}")
+      left_out.push(note_on(column, e.reason))
       continue
     })
   }
 
-  for column in report.columns.filter(each => has_unexplained_numbers(each, report)) {
-    left_out.push("the column {column.tag()} {needs_unit}")
+  unexplained = report.columns.filter(each => has_unexplained_numbers(each, report))
+  for at, column in unexplained {
+    invariant every done in unexplained[..at] { is_noted(done, left_out) }
+    invariant every done in candidates {
+      is_noted(done, left_out) or any counted in counts { counted.column == done }
+    }
+
+    left_out.push(note_on(column, needs_unit))
   }
 
   if counts.is_empty() and left_out.is_empty() {

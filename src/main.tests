@@ -262,3 +262,18 @@ test "rows of the list with the same code make one place, whatever its case" wit
   ]
   expect_table(report, exit_code: 0, rows, list)
 }
+
+test "each column that can't be used has a note of its own" with scenarios {
+  report = """
+    #org,#date,#adm2,#adm3,#affected+hh,#affected+hh+new,#affected+ind+pct
+    DMC,2025-11-28,Mannar,Musali,60,5,3
+    """
+  expect_table(report, exit_code: 1, [
+    "Mannar,MAN,,,reported,60,,,,partial sum: 1 of 3 divisions,DMC,2025-11-28,,not reported,,,,",
+    "Mannar,MAN,Madhu,MAN3,not reported,,,,,not reported,,,,not reported,,,,",
+    "Mannar,MAN,Nanattan,MAN4,not reported,,,,,not reported,,,,not reported,,,,",
+    "Mannar,MAN,Musali,MAN5,reported,,60,,,reported,DMC (r.csv row 2),2025-11-28,,not reported,,,,",
+    ",,,,left out,,,,,,,,,,,,,r.csv: the column #affected+hh+new isn't a running total",
+    ",,,,left out,,,,,,,,,,,,,r.csv: the column #affected+ind+pct isn't a running total",
+  ])
+}

@@ -421,7 +421,7 @@ pub fn Findings.add_report(edit self, file: Str, bytes: [u8], known: Places, now
   // No count is lost in silence, and nor is a column of counts or a whole file.
   claim if sheet.read(bytes) returns report and layout.read(report) returns columns {
     (every row in report.rows { @covers_row(file, row, columns, known) })
-      and (columns.left_out.is_empty() or @has_note(file, none))
+      and every reason in columns.left_out { @problems.has(Problem { file, reason }) }
   } else {
     @has_note(file, none)
   }

@@ -162,6 +162,21 @@ test "a share or a change gives a note, and nothing for its place" (number: Size
   expect_only_a_note(tag, "{number}", "isn't a running total")
 }
 
+table Unused | tag: Str {
+  change     | "#affected+hh+new"
+  share      | "#affected+ind+pct"
+  census     | "#population"
+  both_units | "#affected+hh+ind"
+  no_unit    | "#inneed"
+  unknown    | "#displaced"
+}
+
+test "unusable columns have a note each, even if they share a tag" (unused: [Unused; 4]) {
+  tags = unused.map(column => copy column.tag)
+  lines = lines_from("#date,#adm2,{tags.join(",")}\n2025-11-28,M,1,2,3,4")
+  expect lines.map(line => copy line.words().list()[3]).sorted() == tags.sorted()
+}
+
 test "a column that only describes its rows needs no note" {
   (tag, cell) = each(("#meta+id", "7"), ("#adm1+code", "4"), ("#geo+lat", "9"), ("#remark", "rain"))
   expect lines_from("#date,#adm2,#affected+hh,{tag}\n2025-11-28,M,5,{cell}")
