@@ -1,19 +1,7 @@
 # Notes
 
 ## Open questions about the spec
-Each of these can give a wrong or missing figure today. The first two do so with no warning.
-1. **Should rows that look damaged get a note?** These are valid CSV, and a note would also fall on
-   some sound rows and footnotes:
-   - An unquoted `1,200` is read as 1 if the row has room, as it has when its last cells are left
-     off and the headings, or a title with commas, are wider.
-   - Two stray quotes, such as ditto marks, make the rows between them into one cell.
-   - A plain "Total" in the district's column is skipped, even under one district's divisions.
-2. **When are two names the same?** Punctuation is ignored, so the code `11-1` finds `1-11` if only
-   that is listed, and `team1-11.csv` and `team11-1.csv` are one source if they name none. Keeping it
-   would stop `LK-11-03` from finding `LK1103`. Two agencies that both put "survey" under
-   `#meta+source` are one source too, whatever their `#org`.
-3. **Should a district's total keep older division figures while floods rise?** It doesn't, by rule
-   7, so it can be 101 beside a division's 5,000. The conflicts then give the divisions' sum.
+None.
 
 ## Rules that must always hold
 1. Nobody is counted twice: a district's figure is never added to figures for its own divisions,
@@ -55,8 +43,8 @@ Each of these can give a wrong or missing figure today. The first two do so with
 - Of several `#date` columns, `+start`, `+occurred` and `+event` are ignored, and `+reported` wins.
 - "-", "n/a", "unknown" and "pending" are blanks. "nil", "about 200", "1.200" and "1,5" are left out.
 - A column holds counts if its tag names a unit, or is `#affected`, `#inneed`, `#targeted` or
-  `#reached`. Any other that holds a number, such as a bare `#displaced`, gets a note, unless HXL has
-  its hashtag for something else, as it has `#meta`, `#geo` and `#item`. `#contact` is never read.
+  `#reached`. Any other that holds a number, such as a bare `#displaced`, gets a note, unless its
+  hashtag is for something else, as `#meta`, `#geo`, `#gn` and `#item` are. `#contact` is never read.
 - Every `#population` column is left out with a note, and exit code 1, even if it's empty.
 - `+killed`, `+injured`, `+missing`, and the attributes for sex and age mean people unless the tag
   says `+hh`. A column such as `+new`, `+daily`, `+today`, `+pct` or `+percentage` isn't a running

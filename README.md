@@ -63,6 +63,21 @@ basis, source and date describe only the divisions in it, as in `partial sum: 1 
 "Status" is `reported`, `conflict`, `not reported`, or `left out` if all that came for the place was
 unusable. The last column gives the file, row and reason for whatever was left out.
 
+## Limits
+A report can't settle these, so each can give a wrong or missing figure with no warning.
+- **An unquoted `1,200`** is read as 1 if its row has room for the extra cell, as it has when its
+  last cells are left off, or the headings are wider than the hashtags.
+- **Stray quotes,** such as two ditto marks, make the rows between them into one cell.
+- **A plain "Total" in the district's column** is skipped as a grand total, even if it's under one
+  district's divisions.
+- **A separate `#time` column** isn't read as a time, so put the time in the `#date` cell.
+- **Other columns that tell rows apart,** such as `#sector`, are ignored. A source's newer row for a
+  place replaces its older one, whatever they say.
+- **Names that differ only in punctuation** are the same name. The code `11-1` finds `1-11` if
+  only that is listed, and `team1-11.csv` and `team11-1.csv` are one source if they name none.
+- **Two agencies that give the same `#meta+source`,** such as "survey", are one source, whatever
+  their `#org`. So one's figure can replace the other's.
+
 ## What's proved, and what's tested
 The proofs begin once a file has been split into rows and tagged columns, and end at the cells of
 each row of the table. They cover every run that doesn't crash or run out of memory.
@@ -70,8 +85,8 @@ each row of the table. They cover every run that doesn't crash or run out of mem
 **From rows to figures,** it's proved that:
 - Every cell of counts that isn't blank becomes a figure, or its row gets a "left out" note. The one
   exception is a grand total, whose district is a word such as "Total" and which names no division.
-  A file that can't be used gets a note, and each column of counts that can't be gets one that names
-  its tag. That two such columns with the same tag get two notes is only tested.
+  A file that can't be used gets a note, and so does each column of counts that can't be. That two
+  such columns with the same tag get two notes is only tested.
 - A row with no counts gets a note if it has a number in a district's or division's cell and its
   place can't be found. Any other gets one only if it has too many cells. None gives a figure, or a
   note beside a place.
@@ -89,8 +104,7 @@ These proofs take some things as they find them, which are only tested: splittin
 hashtags; which columns hold counts, and their topics; which give the date, the source, a village or
 each count's unit; that a file holds just one table; reading a date; when two spellings are the same
 name; the words for units, blanks and totals; and which commas a number may have, except that the
-last is followed by three digits. The open questions in [NOTES.md](NOTES.md) list reports that these
-can misread.
+last is followed by three digits. The [limits](#limits) above are reports that these can misread.
 
 **From figures to totals,** it's proved that:
 - A district's total is the exact sum of figures for areas that don't overlap, so its own figure is
@@ -125,7 +139,7 @@ and that a count which several sources agreed on is listed once.
 
 The rest is only tested: the order of the rows; the cells for names, codes, basis, source, date,
 conflicts and notes; which place a note is about; the code that passes each stage's results to the
-next, and writes the CSV; the exit codes; and saving the table whole or not at all. Five tests
-compare the table with a plain model's, on reports that have three files, four kinds of count and
-thirteen kinds of bad row. Another runs 225,000 figures in 300 files, which takes under a second and
-about 125 MB. None of the rules depends on a check at run time.
+next, and writes the CSV; the exit codes; and saving the table whole or not at all. Seven tests
+compare the table with a plain model's, on reports that have three files, four kinds of count,
+times, causes and thirteen kinds of bad row. Another runs 225,000 figures in 300 files, which takes
+under a second and about 120 MB. None of the rules depends on a check at run time.
