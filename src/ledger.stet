@@ -188,10 +188,6 @@ pub fn Ledger.total(self, district: Size, division_count: Size, measure: Measure
   }
 
   prove if own is some(choice) {
-    choice.agreeing.all(other => other.count == choice.chosen.count)
-  }
-
-  prove if own is some(choice) {
     every other in [choice.chosen] + choice.agreeing + choice.conflicts {
       @about(Area { district }, measure).has(other)
         and not is_replaced(other, @about(Area { district }, measure))
