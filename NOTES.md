@@ -4,6 +4,7 @@
 None.
 
 ## Rules that must always hold
+With `--from` or `--to`, rules 1 to 8 are about the period's figures alone.
 1. Nobody is counted twice: a district's figure is never added to figures for its own divisions,
    and two reports about one place are never added together.
 2. A newer running total replaces the same source's older one, even if it's lower. A figure is never
@@ -15,6 +16,10 @@ None.
 6. No figure is lost in silence: a disagreement, or a row that couldn't be used, is in the table.
 7. A district's total never includes a division's figure that's older than the district's own.
 8. A sum leaves out no other division that has a figure.
+9. A figure from outside the period is never a count, part of a total or a conflict, and never
+   replaces one inside it.
+10. A place that has gone quiet keeps its last known figure, and is never shown as zero or as "not
+    reported".
 
 ## Other rules that a user would notice
 - Names of places, sources and causes match whatever their case, spaces, punctuation or invisible
@@ -62,5 +67,15 @@ None.
   step 1. Nor is it one when only some of the divisions add up to less.
 - If a sum takes over from a count that several sources agreed on, the conflicts list that count
   once, from a source that hasn't replaced it.
+- `--from` and `--to` may be in the future. A time with minutes is that instant, so 09:00:30 is after
+  `--to` 09:00.
+- "Rows after the period" counts grand totals and rows with no counts too. It doesn't count a row
+  with too many cells, one whose date is unreadable or in the future, or any in a file that's left
+  out. Those are treated just as they are without `--to`.
+- A column's note stays even if all of its numbers are in rows after the period.
+- A source is silent only if it has no figure of any kind, for any place, in the period. Rows that
+  were left out or have no counts don't break its silence.
+- In the lines on silent sources, a date alone is the start of its day, and names are ordered without
+  their case, spaces or punctuation. Of equally new figures, the first that's read gives the spelling.
 - The table starts with a byte-order mark, for Excel, and a cell that could run as a formula gets a '.
 - `--out` refuses to name an input. The order of the reports on the command line doesn't matter.
