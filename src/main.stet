@@ -5,6 +5,7 @@ import cli
 import io
 import system
 import ./combined
+import ./periods { Period }
 import ./places { Language, Places }
 import ./reports { Findings }
 import ./sheet
@@ -17,10 +18,15 @@ data Options {
   places: cli.File,          // the list of districts and divisions, with their spellings
   out: cli.File?,            // where to write the table, in place of standard output
   language: Language = :en,  // the language of the place names in the table
+  to: Text?,                 // skip rows dated after this day or time
 }
 
 Options is cli.Cli {
-  reports as "REPORT", places as "-p --places", out as "-o --out", language as "-l --language"
+  reports as "REPORT",
+  places as "-p --places",
+  out as "-o --out",
+  language as "-l --language",
+  to as "--to TIME"
 }
 
 table Exit           | code: u8 {
@@ -49,7 +55,7 @@ fn read_places(file: cli.File) -> Places {
 }
 
 // Goes by name, so that the table doesn't depend on the order of the command line.
-fn read_reports(files: [cli.File], known: Places) -> Findings {
+fn read_reports(files: [cli.File], known: Places, period: Period) -> Findings {
   claim if succeeds { result.fits_list(known) }
 
   var in_order = files.sorted_by(file => file.text())
@@ -57,7 +63,7 @@ fn read_reports(files: [cli.File], known: Places) -> Findings {
   now = Clock.now()
   var findings = Findings {}
   for file in in_order {
-    findings.add_report(file.text(), io.read(file.path()), known, now)
+    findings.add_report(file.text(), io.read(file.path()), known, now, period)
   }
 
   findings
@@ -66,15 +72,18 @@ fn read_reports(files: [cli.File], known: Places) -> Findings {
 fn tell(message: Str) { Log.line("floodtable: {system.unquoted_line(message)}") }
 
 fn run(options: Options) -> Exit {
+  period = periods.read(options.to) catch e { fail Stopped { exit: :bad_input, message: e.reason } }
+
   refuse_to_overwrite_inputs(options)
   known = read_places(options.places)
-  findings = read_reports(options.reports, known)
+  findings = read_reports(options.reports, known, period)
   text = combined.to_csv(findings, known, options.language)
   io.save_or_print(options.out?.path(), add => add(text)) catch e {
     fail Stopped { exit: :output_lost, message: "couldn't write the table: {e.unquoted()}" }
   }
 
   for problem in findings.problems { tell("left out {problem.describe()}") }
+  if findings.rows_after_period > 0 { tell("rows after the period: {findings.rows_after_period}") }
   if findings.problems.is_empty() { :all_used } else { :something_left_out }
 }
 

@@ -277,3 +277,73 @@ test "each column that can't be used has a note of its own" with scenarios {
     ",,,,left out,,,,,,,,,,,,,r.csv: the column #affected+ind+pct isn't a running total",
   ])
 }
+
+// Runs one report with these options. `rows` are the table's below its tags, and `told` is standard
+// error's lines. Both are given without their quotes.
+fn expect_period(options: Str, report: Str, exit_code: Int, rows: [Str], told: [Str]) {
+  files: [(Str, [u8])] = [("places.csv", mannar), ("r.csv", report)]
+  scenarios.run(main, autostart: false, files: files, () => {
+    result = run_command("--places places.csv {options} r.csv")
+    expect result.stdout.replace("\"", "").lines()[2..] == rows
+    expect result.stderr.replace("\"", "") == told.map(line => "floodtable: {line}\n").join("")
+    expect result.exit_code == exit_code
+  })
+}
+
+test "a row after the period gives no figure, note or column, and is counted" with scenarios {
+  report = """
+    #org,#date,#adm2,#adm3,#affected+hh,#affected+displaced+hh
+    DMC,2025-11-28 09:00,Mannar,Madhu,200,
+    DMC,2025-11-29 09:00,Mannar,Madhu,300,
+    DMC,2025-11-29,Mannar,Nanattan,40,
+    DMC,2025-11-29 09:01,Mannar,Madhu,900,15
+    DMC,2025-11-30,Mannar,Musali,lots,
+    DMC,2025-11-30,Mannar,Nowhere,5,
+    """
+  rows: [Str] = [
+    "Mannar,MAN,,,reported,340,,,,partial sum: 2 of 3 divisions,DMC,2025-11-29/2025-11-29T09:00,"
+      + ",not reported,,,,",
+    "Mannar,MAN,Madhu,MAN3,reported,,300,,,reported,DMC (r.csv row 3),2025-11-29T09:00,"
+      + ",not reported,,,,",
+    "Mannar,MAN,Nanattan,MAN4,reported,,40,,,reported,DMC (r.csv row 4),2025-11-29,"
+      + ",not reported,,,,",
+    "Mannar,MAN,Musali,MAN5,not reported,,,,,not reported,,,,not reported,,,,",
+  ]
+  expect_period("--to '2025-11-29 09:00'", report, exit_code: 0, rows, ["rows after the period: 3"])
+}
+
+test "a column keeps its note, and so does a row whose date can't be trusted" with scenarios {
+  report = """
+    #org,#date,#adm2,#adm3,#affected+hh,#displaced
+    DMC,2025-11-30,Mannar,Madhu,1,200,7
+    DMC,2205-11-30,Mannar,Madhu,5,
+    DMC,2025-11-30,Mannar,Musali,,
+    DMC,2025-11-30,Total,,5,7
+    DMC,2025-11-30,Mannar,900
+    """
+  column = "r.csv: the column #displaced needs +hh for families or +ind for people"
+  too_wide = "r.csv row 2: it has more cells than there are columns"
+  future = "r.csv row 3: 2205-11-30 is in the future"
+  rows: [Str] = [
+    "Mannar,MAN,,,not reported,,,,,not reported,,,,not reported,,,,",
+    "Mannar,MAN,Madhu,MAN3,left out,,,,,not reported,,,,not reported,,,,{future}",
+    "Mannar,MAN,Nanattan,MAN4,not reported,,,,,not reported,,,,not reported,,,,",
+    "Mannar,MAN,Musali,MAN5,not reported,,,,,not reported,,,,not reported,,,,",
+    ",,,,left out,,,,,,,,,,,,,{column}",
+    ",,,,left out,,,,,,,,,,,,,{too_wide}",
+  ]
+  expect_period("--to 2025-11-29", report, exit_code: 1, rows, [
+    "left out {column}",
+    "left out {too_wide}",
+    "left out {future}",
+    "rows after the period: 3",
+  ])
+}
+
+test "no table is written for a time that can't be read" with scenarios {
+  with_tool(() => {
+    time = each("", "yesterday", "03/04/2025", "2017-05-28 08:00-17:00")
+    expect run_command("-p places.csv a.csv --to '{time}'")
+      == refused("--to: \"{time}\" isn't a date like 2025-11-28")
+  })
+}

@@ -1,6 +1,7 @@
 // Compares the whole path from CSV reports to the CSV table with a slow model of README.md's rules.
 import csv
 import ./combined
+import ./periods { Period }
 import ./places
 import ./reports { Findings }
 import ./samples { place_list }
@@ -128,6 +129,25 @@ fn Said.row(self) -> Text {
 // The wide file has no column of units to get wrong.
 fn Said.is_sound(self) -> Bool { @flaw is none or (@flaw == Flaw.bad_unit and @file is :wide) }
 
+// One end of a period.
+data When { day: Day, time: Time }
+
+fn When.written(self) -> Text { date(@day) + @time.written }
+
+fn When.first_minute(self) -> Int { 1440 * @day + @time.minute }
+
+fn When.last_minute(self) -> Int {
+  @first_minute() + if @time.minute == 0 { 1439 } else { 0 }
+}
+
+// The options on the command line.
+data Asked { to: When? = none }
+
+fn Said.is_skipped(self, asked: Asked) -> Bool {
+  if @flaw is some(:too_wide | :bad_date | :future_date) { return false }
+  asked.to is some(end) and When { day: @day, time: @time }.first_minute() > end.last_minute()
+}
+
 fn report_in(file: File, all: [Said]) -> List<u8> {
   rows = all.filter(said => said.file == file).map(said => said.row())
   concat(["#org,#date,#adm2,#adm3,#loc,#cause+type,#cause,{file.count_tags}\n", rows.join("")])
@@ -157,11 +177,11 @@ fn Heard.replaces(self, older: Heard) -> Bool {
 }
 
 // The figures, in the order that they're read.
-fn heard_in(all: [Said]) -> List<Heard> {
+fn heard_in(all: [Said], asked: Asked) -> List<Heard> {
   var heard = List<Heard>()
   for file in File.all {
     for at, said in all.filter(each => each.file == file) {
-      if not said.is_sound() { continue }
+      if not said.is_sound() or said.is_skipped(asked) { continue }
       count = said.count else continue
       is_named = said.agency is not :unnamed
       heard.push(Heard {
@@ -185,12 +205,12 @@ fn heard_in(all: [Said]) -> List<Heard> {
 data Note { spot: Spot?, text: Text }
 
 // Each row that isn't sound has a note, unless it's a grand total or plainly has no count.
-fn notes_on(all: [Said]) -> List<Note> {
+fn notes_on(all: [Said], asked: Asked) -> List<Note> {
   var notes = List<Note>()
   for file in File.all {
     for at, said in all.filter(each => each.file == file) {
       flaw = said.flaw else continue
-      if said.is_sound() or flaw is :grand_total { continue }
+      if said.is_sound() or flaw is :grand_total or said.is_skipped(asked) { continue }
       if said.count is none and flaw is not :bad_count and flaw is not :too_wide { continue }
       var text = "{file.path} row {at + 2}: {flaw.reason}"
       if flaw is :bad_count {
@@ -303,29 +323,38 @@ fn expected_status(heard: [Heard], notes: [Note], spot: Spot) -> Str {
   if notes.any(note => note.spot == spot) { "left out" } else { "not reported" }
 }
 
-fn table_from(files: [(Str, List<u8>)]) -> List<List<Text>> {
+data Output { rows: List<List<Text>>, rows_after_period: Int }
+
+fn output_from(files: [(Str, List<u8>)], period: Period = Period {}) -> Output {
   known = places.read(sheet.read(place_list))
   var findings = Findings {}
   for (name, bytes) in files {
-    findings.add_report(name, bytes, known, Moment.epoch() + 24h * 365 * 60)
+    findings.add_report(name, bytes, known, Moment.epoch() + 24h * 365 * 60, period)
   }
 
-  csv.rows(combined.to_csv(findings, known, :en), ',')
+  Output {
+    rows: csv.rows(combined.to_csv(findings, known, :en), ','),
+    rows_after_period: findings.rows_after_period,
+  }
 }
 
 fn under(tag: Str, tags: [Text], row: [Text]) -> Text { row[tags.find(tag) else panic("no {tag}")] }
 
 fn unplaced_row(note: Note) -> List<Text> { ["left out", note.text] }
 
-fn check_against_model(all: [Said]) {
-  rows = table_from(File.all.map(file => (file.path, report_in(file, all))))
+fn check_against_model(all: [Said], asked: Asked = Asked {}) {
+  period = periods.read(asked.to?.written())
+  output = output_from(File.all.map(file => (file.path, report_in(file, all))), period)
+  expect output.rows_after_period == all.count(said => said.is_skipped(asked))
+
+  rows = output.rows
   tags = rows[1]
-  heard = heard_in(all)
+  heard = heard_in(all, asked)
   kinds = Kind.all.filter(kind => not kind.is_displaced or heard.any(one => one.kind == kind))
   expect tags.size == 6 + 6 * kinds.size
 
   // After the places come only the notes that belong to none of them.
-  notes = notes_on(all)
+  notes = notes_on(all, asked)
   expect rows[2 + Spot.all.size..].map(row => row.filter(text => text != ""))
     == notes.filter(note => note.spot is none).map(note => unplaced_row(note))
 
@@ -428,6 +457,29 @@ test "it agrees on whether a source's divisions replace its figures for the dist
   check_against_model(for_district.map(update => update.about(:mannar)) + parts)
 }
 
+test "it agrees for any period" (all: List<Said>, asked: Asked, has_bad_rows: Bool) {
+  check_against_model(
+    if has_bad_rows { all } else { all.map(said => Said { ..said, flaw: none }) },
+    asked,
+  )
+}
+
+test "it agrees on a bad row of any kind, on either side of a period's ends" {
+  flaw = each(Flaw.all)
+  bad = Said {
+    file: :long,
+    agency: :dmc,
+    day: each(1, 2, 3),
+    spot: :madhu,
+    kind: :families,
+    count: 5,
+    flaw,
+  }
+
+  second_day = When { day: 2, time: :date_alone }
+  check_against_model([bad], Asked { to: second_day })
+}
+
 test "a damaged report still gives a whole table" (edits: List<(u8, u8?)>) {
   var report = concat([
     "Title\n#org,#date,#adm2,#adm3+name,#affected+hh,#affected,#unit\n",
@@ -442,6 +494,6 @@ test "a damaged report still gives a whole table" (edits: List<(u8, u8?)>) {
     }
   }
 
-  rows = table_from([("r.csv", report)])
+  rows = output_from([("r.csv", report)]).rows
   expect rows.size >= 2 + Spot.all.size and rows.all(row => row.size == rows[0].size)
 }

@@ -4,6 +4,7 @@ import ./dates
 import ./figures { Area, Figure, Measure, Origin, Unit }
 import ./layout { CountColumn, Layout, unit_named }
 import ./names { is_placeholder, name_key }
+import ./periods { Period }
 import ./places { Places, is_listed }
 import ./sheet { Column, Row, Sheet }
 
@@ -14,7 +15,11 @@ pub fn Problem.describe(self) -> Text {
   if @row is some(row) { "{@file} row {row}: {@reason}" } else { "{@file}: {@reason}" }
 }
 
-pub data Findings { figures: List<Figure> = [], problems: List<Problem> = [] }
+pub data Findings {
+  figures: List<Figure> = [],
+  problems: List<Problem> = [],
+  rows_after_period: Int = 0,
+}
 
 data Rejected { reason: Text }
 
@@ -106,6 +111,20 @@ fn time_of(row: Row, columns: Layout, now: Moment) -> Moment {
   as_of = dates.read(cell) else fail Rejected { reason: "\"{cell}\" isn't a date like 2025-11-28" }
   if as_of > now + future_grace { fail Rejected { reason: "{cell} is in the future" } }
   as_of
+}
+
+// A row isn't known to be after the period if its cells may have shifted, or its date is unreadable
+// or in the future.
+fn is_after(period: Period, report: Sheet, row: Row, columns: Layout, now: Moment) -> Bool {
+  claim result
+    == (row.cells.size <= report.width
+      and dates.read(row.cell(columns.date)) is some(as_of)
+      and as_of <= now + 24h
+      and period.ends_before(as_of))
+
+  if period.to is none or report.is_too_wide(row) { return false }
+  as_of = time_of(row, columns, now) catch _ { return false }
+  period.ends_before(as_of)
 }
 
 // The file's name counts only if the row names no source, so a source is the same in every file.
@@ -381,38 +400,59 @@ fn Findings.add_rows(
   columns: Layout,
   known: Places,
   now: Moment,
+  period: Period,
 ) {
   claim every figure: Figure {
     @figures.has(figure)
       == ((old @figures).has(figure)
-        or any row in report.rows { is_in_row(figure, file, report, row, columns, known, now) })
+        or (not period.ends_before(figure.as_of)
+          and any row in report.rows { is_in_row(figure, file, report, row, columns, known, now) }))
   }
 
-  claim every row in report.rows { @covers_row(file, row, columns, known) }
+  claim every row in report.rows {
+    is_after(period, report, row, columns, now) or @covers_row(file, row, columns, known)
+  }
+
   claim @keeps(old self)
   claim if (old self).fits_list(known) { @fits_list(known) }
 
   for at, row in report.rows {
     invariant every figure: Figure {
       @figures.has(figure)
-        == ((old @figures).has(figure) or any done in report.rows[..at] {
-          is_in_row(figure, file, report, done, columns, known, now)
-        })
+        == ((old @figures).has(figure)
+          or (not period.ends_before(figure.as_of) and any done in report.rows[..at] {
+            is_in_row(figure, file, report, done, columns, known, now)
+          }))
     }
 
-    invariant every done in report.rows[..at] { @covers_row(file, done, columns, known) }
+    invariant every done in report.rows[..at] {
+      is_after(period, report, done, columns, now) or @covers_row(file, done, columns, known)
+    }
 
-    @add_row(file, report, row, columns, known, now)
+    if is_after(period, report, row, columns, now) {
+      @rows_after_period += 1
+    } else {
+      @add_row(file, report, row, columns, known, now)
+    }
   }
 }
 
-pub fn Findings.add_report(edit self, file: Str, bytes: [u8], known: Places, now: Moment) {
-  // It adds every figure that the report gives, and no other.
+pub fn Findings.add_report(
+  edit self,
+  file: Str,
+  bytes: [u8],
+  known: Places,
+  now: Moment,
+  period: Period = Period {},
+) {
+  // It adds every figure that the report gives up to the period's end, and no other.
   claim if sheet.read(bytes) returns report and layout.read(report) returns columns {
     every figure: Figure {
       @figures.has(figure)
         == ((old @figures).has(figure)
-          or any row in report.rows { is_in_row(figure, file, report, row, columns, known, now) })
+          or (not period.ends_before(figure.as_of) and any row in report.rows {
+            is_in_row(figure, file, report, row, columns, known, now)
+          }))
     }
   } else {
     @figures == old @figures
@@ -420,8 +460,9 @@ pub fn Findings.add_report(edit self, file: Str, bytes: [u8], known: Places, now
 
   // No count is lost in silence, and nor is a column of counts or a whole file.
   claim if sheet.read(bytes) returns report and layout.read(report) returns columns {
-    (every row in report.rows { @covers_row(file, row, columns, known) })
-      and every reason in columns.left_out { @problems.has(Problem { file, reason }) }
+    (every row in report.rows {
+      is_after(period, report, row, columns, now) or @covers_row(file, row, columns, known)
+    }) and every reason in columns.left_out { @problems.has(Problem { file, reason }) }
   } else {
     @has_note(file, none)
   }
@@ -433,7 +474,7 @@ pub fn Findings.add_report(edit self, file: Str, bytes: [u8], known: Places, now
     report = sheet.read(bytes)
     columns = layout.read(report)
     for reason in columns.left_out { @problems.push(Problem { file, reason }) }
-    @add_rows(file, report, columns, known, now)
+    @add_rows(file, report, columns, known, now, period)
   } catch e {
     @problems.push(Problem { file, reason: e.reason })
   }
