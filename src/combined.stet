@@ -3,7 +3,9 @@ import csv
 import ./counts
 import ./entries { Entry }
 import ./figures { Area, Figure, Measure }
+import ./history { History }
 import ./ledger { Ledger }
+import ./periods { Period }
 import ./places { Language, Places, is_listed }
 import ./reports { Findings, Problem }
 
@@ -212,7 +214,12 @@ fn Line.cells(self, known: Places, language: Language) -> List<Text> {
   cells
 }
 
-pub fn to_csv(findings: Findings, known: Places, language: Language) -> Text {
+pub fn to_csv(
+  findings: Findings,
+  known: Places,
+  language: Language,
+  period: Period = Period {},
+) -> Text {
   // A figure or a note about any other place would have no line to be in.
   proved require findings.fits_list(known)
 
@@ -221,7 +228,12 @@ pub fn to_csv(findings: Findings, known: Places, language: Language) -> Text {
   var writer = csv.Writer.for_people(',', line_ending: :lf)
   writer.write_row(columns.map(((heading, _)) => copy heading))
   writer.write_row(columns.map(((_, tag)) => copy tag))
-  for line in lines_of(Ledger(findings.figures), findings.problems, known, measures) {
+  for line in lines_of(
+    History(findings.figures, period).current,
+    findings.problems,
+    known,
+    measures,
+  ) {
     writer.write_row(line.cells(known, language))
   }
 

@@ -18,6 +18,7 @@ data Options {
   places: cli.File,          // the list of districts and divisions, with their spellings
   out: cli.File?,            // where to write the table, in place of standard output
   language: Language = :en,  // the language of the place names in the table
+  from: Text?,               // count only figures from this day or time on
   to: Text?,                 // skip rows dated after this day or time
 }
 
@@ -26,6 +27,7 @@ Options is cli.Cli {
   places as "-p --places",
   out as "-o --out",
   language as "-l --language",
+  from as "--from TIME",
   to as "--to TIME"
 }
 
@@ -72,12 +74,14 @@ fn read_reports(files: [cli.File], known: Places, period: Period) -> Findings {
 fn tell(message: Str) { Log.line("floodtable: {system.unquoted_line(message)}") }
 
 fn run(options: Options) -> Exit {
-  period = periods.read(options.to) catch e { fail Stopped { exit: :bad_input, message: e.reason } }
+  period = periods.read(options.from, options.to) catch e {
+    fail Stopped { exit: :bad_input, message: e.reason }
+  }
 
   refuse_to_overwrite_inputs(options)
   known = read_places(options.places)
   findings = read_reports(options.reports, known, period)
-  text = combined.to_csv(findings, known, options.language)
+  text = combined.to_csv(findings, known, options.language, period)
   io.save_or_print(options.out?.path(), add => add(text)) catch e {
     fail Stopped { exit: :output_lost, message: "couldn't write the table: {e.unquoted()}" }
   }

@@ -343,7 +343,15 @@ test "a column keeps its note, and so does a row whose date can't be trusted" wi
 test "no table is written for a time that can't be read" with scenarios {
   with_tool(() => {
     time = each("", "yesterday", "03/04/2025", "2017-05-28 08:00-17:00")
-    expect run_command("-p places.csv a.csv --to '{time}'")
-      == refused("--to: \"{time}\" isn't a date like 2025-11-28")
+    option = each("--from", "--to")
+    expect run_command("-p places.csv a.csv {option} '{time}'")
+      == refused("{option}: \"{time}\" isn't a date like 2025-11-28")
+  })
+}
+
+test "nor for a period that ends before it starts" with scenarios {
+  with_tool(() => {
+    expect run_command("-p places.csv --from 2025-11-29 --to 2025-11-28 a.csv")
+      == refused("the period ends before it starts")
   })
 }

@@ -141,7 +141,11 @@ fn When.last_minute(self) -> Int {
 }
 
 // The options on the command line.
-data Asked { to: When? = none }
+data Asked { from: When? = none, to: When? = none }
+
+fn Asked.is_backwards(self) -> Bool {
+  @from is some(start) and @to is some(end) and end.last_minute() < start.first_minute()
+}
 
 fn Said.is_skipped(self, asked: Asked) -> Bool {
   if @flaw is some(:too_wide | :bad_date | :future_date) { return false }
@@ -160,7 +164,7 @@ data Heard {
   who: Text,
   source: Text,
   place: Text,
-  day: Int,
+  day: Day,
   time: Time,
   cause: Cause,
   count: Int,
@@ -169,6 +173,10 @@ data Heard {
 fn Heard.minute(self) -> Int { 1440 * @day + @time.minute }
 
 fn Heard.date(self) -> Text { date(@day) + @time.shown }
+
+fn Heard.is_stale(self, asked: Asked) -> Bool {
+  asked.from is some(start) and When { day: @day, time: @time }.last_minute() < start.first_minute()
+}
 
 fn Heard.replaces(self, older: Heard) -> Bool {
   if @cause.meaning is some(cause) and older.cause.meaning != cause { return false }
@@ -333,7 +341,7 @@ fn output_from(files: [(Str, List<u8>)], period: Period = Period {}) -> Output {
   }
 
   Output {
-    rows: csv.rows(combined.to_csv(findings, known, :en), ','),
+    rows: csv.rows(combined.to_csv(findings, known, :en, period), ','),
     rows_after_period: findings.rows_after_period,
   }
 }
@@ -343,7 +351,12 @@ fn under(tag: Str, tags: [Text], row: [Text]) -> Text { row[tags.find(tag) else 
 fn unplaced_row(note: Note) -> List<Text> { ["left out", note.text] }
 
 fn check_against_model(all: [Said], asked: Asked = Asked {}) {
-  period = periods.read(asked.to?.written())
+  period = periods.read(asked.from?.written(), asked.to?.written()) catch _ {
+    expect asked.is_backwards()
+    return
+  }
+
+  expect not asked.is_backwards()
   output = output_from(File.all.map(file => (file.path, report_in(file, all))), period)
   expect output.rows_after_period == all.count(said => said.is_skipped(asked))
 
@@ -351,6 +364,7 @@ fn check_against_model(all: [Said], asked: Asked = Asked {}) {
   tags = rows[1]
   heard = heard_in(all, asked)
   kinds = Kind.all.filter(kind => not kind.is_displaced or heard.any(one => one.kind == kind))
+  current = heard.filter(one => not one.is_stale(asked))
   expect tags.size == 6 + 6 * kinds.size
 
   // After the places come only the notes that belong to none of them.
@@ -362,7 +376,7 @@ fn check_against_model(all: [Said], asked: Asked = Asked {}) {
     row = rows[2 + Int(spot)]
     expect under("#adm2+code", tags, row) == spot.district
     expect under("#adm3+code", tags, row) == spot.division
-    expect under("#status", tags, row) == expected_status(heard, notes, spot)
+    expect under("#status", tags, row) == expected_status(current, notes, spot)
     expect under("#meta+left_out", tags, row)
       == notes.filter(note => note.spot == spot).map(note => copy note.text).join("; ")
 
@@ -377,7 +391,7 @@ fn check_against_model(all: [Said], asked: Asked = Asked {}) {
         conflicts: conflicts.split_text("; ").filter(text => text != "").map(text => copy text),
       }
 
-      expect shown == expected_cells(heard, kind, spot)
+      expect shown == expected_cells(current, kind, spot)
       expect under("#{kind.tag}+{other}", tags, row) == ""
     }
   }
@@ -477,7 +491,17 @@ test "it agrees on a bad row of any kind, on either side of a period's ends" {
   }
 
   second_day = When { day: 2, time: :date_alone }
-  check_against_model([bad], Asked { to: second_day })
+  check_against_model([bad], Asked { from: second_day, to: second_day })
+}
+
+test "it agrees when a period cuts through one district's figures" (
+  rows: [(Agency, Update); 6],
+  from: When,
+  to: When?,
+) {
+  spots: [Spot] = [:mannar, :mannar, :mannar_town, :madhu, :madhu, :mannar_division]
+  all = List.filled_by(spots.size, at => Said { ..rows[at].1.about(spots[at]), agency: rows[at].0 })
+  check_against_model(all, Asked { from, to })
 }
 
 test "a damaged report still gives a whole table" (edits: List<(u8, u8?)>) {

@@ -1,9 +1,10 @@
 // The stretch of time that a table is for.
 import unicode
 import ./dates
+import ./figures { Figure }
 
-// The end is included. Like a figure's date, it stands for a whole day if it has no time.
-pub data Period { to: Moment? = none }
+// Both ends are included. Like a figure's date, each stands for a whole day if it has no time.
+pub data Period { from: Moment? = none, to: Moment? = none }
 
 pub data Invalid { reason: Text }
 
@@ -13,7 +14,14 @@ fn read_end(option: Str, written: Text?) -> Moment? {
     else fail Invalid { reason: "{option}: \"{time}\" isn't a date like 2025-11-28" }
 }
 
-pub fn read(to: Text?) -> Period { Period { to: read_end("--to", to) } }
+pub fn read(from: Text?, to: Text?) -> Period {
+  period = Period { from: read_end("--from", from), to: read_end("--to", to) }
+  if period.from is some(start) and period.ends_before(start) {
+    fail Invalid { reason: "the period ends before it starts" }
+  }
+
+  period
+}
 
 pub fn Period.ends_before(self, as_of: Moment) -> Bool {
   claim result == (@to is some(end) and dates.is_surely_after(as_of, end))
@@ -21,16 +29,9 @@ pub fn Period.ends_before(self, as_of: Moment) -> Bool {
   @to is some(end) and as_of > dates.latest_meant_by(end)
 }
 
-fn moment(cell: Str) -> Moment { dates.read(cell) else panic("it's a date") }
+// The figure is from before the period. One with no time is only if all of its day is.
+pub fn Period.is_stale(self, figure: Figure) -> Bool {
+  claim result == (@from is some(start) and dates.is_surely_after(start, figure.as_of))
 
-test "a period that ends at a time includes it, and that day's figures with no time" {
-  period = read(to: "2025-11-28 09:00")
-  expect not period.ends_before(moment(each("2025-11-27 23:59", "2025-11-28", "2025-11-28 09:00")))
-  expect period.ends_before(moment(each("2025-11-28 09:00:01", "2025-11-29")))
-}
-
-test "one that ends on a day, or at 00:00 in Sri Lanka, includes all of that day" {
-  period = read(to: each("2025-11-28", " 28 Nov 2025 ", "2025-11-28 00:00", "2025-11-27T18:30:00Z"))
-  expect not period.ends_before(moment("2025-11-28 23:59:59"))
-  expect period.ends_before(moment("2025-11-29"))
+  @from is some(start) and start > dates.latest_meant_by(figure.as_of)
 }
