@@ -39,13 +39,16 @@ spec fn Line.shows(self, all: Ledger, known: Places, measures: [Measure]) -> Boo
   }
 }
 
-fn entries_for(area: Area, all: Ledger, known: Places, measures: [Measure]) -> List<Entry> {
+fn entry_for(area: Area, all: History, known: Places, measure: Measure) -> Entry {
   if area.division is not none {
-    return measures.map(each => entries.for_division(all.choice(area, each)))
+    last = all.last_known_figure(area, measure).map(each => entries.last_known_for_division(each))
+    return entries.for_division(all.current.choice(area, measure)).with_last_known(last)
   }
 
   size = known.districts[area.district].divisions.size
-  measures.map(each => entries.for_district(all.total(area.district, size, each), size))
+  last = all.last_known_total(area.district, size, measure)
+    .map(each => entries.last_known_for_district(each, size))
+  entries.for_district(all.current.total(area.district, size, measure), size).with_last_known(last)
 }
 
 // Each district, followed by its divisions.
@@ -75,8 +78,8 @@ fn areas_in(known: Places) -> List<Area> {
   areas
 }
 
-fn lines_of(all: Ledger, problems: [Problem], known: Places, measures: [Measure]) -> List<Line> {
-  claim every line in result { line.shows(all, known, measures) }
+fn lines_of(all: History, problems: [Problem], known: Places, measures: [Measure]) -> List<Line> {
+  claim every line in result { line.shows(all.current, known, measures) }
 
   // Each place has one line, so adding up a column counts it once.
   claim every area: Area {
@@ -100,7 +103,7 @@ fn lines_of(all: Ledger, problems: [Problem], known: Places, measures: [Measure]
   by_area = problems.group_by(problem => problem.area)
   placed = areas_in(known).map(area => Line {
     area,
-    entries: entries_for(area, all, known, measures),
+    entries: measures.map(measure => entry_for(area, all, known, measure)),
     problems: by_area.get(area) else [],
   })
 
@@ -122,11 +125,13 @@ fn Line.status(self) -> Str {
   }
 
   claim (result == "not reported")
-    == (@problems.size == 0
-      and every entry in @entries { entry.count is none and entry.conflicts.size == 0 })
+    == (@problems.size == 0 and every entry in @entries {
+      entry.count is none and entry.conflicts.size == 0 and entry.last_known is none
+    })
 
   if @entries.any(entry => not entry.conflicts.is_empty()) { return "conflict" }
   if @entries.any(entry => entry.count is not none) { return "reported" }
+  if @entries.any(entry => entry.last_known is not none) { return "overdue" }
   if @problems.is_empty() { "not reported" } else { "left out" }
 }
 
@@ -139,8 +144,12 @@ spec fn has_tags(columns: [(Text, Text)], at: Int, measure: Measure) -> Bool {
 }
 
 // A heading and a tag for each column, in the order of `Line.cells`.
-fn columns_for(measures: [Measure], language: Language) -> List<(Text, Text)> {
-  claim result.size == 6 + 6 * measures.size
+fn columns_for(
+  measures: [Measure],
+  language: Language,
+  has_last_known: Bool,
+) -> List<(Text, Text)> {
+  claim result.size == 6 + if has_last_known { 7 * measures.size } else { 6 * measures.size }
   claim every at, measure in measures { has_tags(result, 5 + 2 * at, measure) }
 
   var columns: List<(Text, Text)> = [
@@ -152,7 +161,8 @@ fn columns_for(measures: [Measure], language: Language) -> List<(Text, Text)> {
   ]
   var details = List<(Text, Text)>()
   for done, measure in measures {
-    invariant columns.size == 5 + 2 * done and details.size == 4 * done
+    invariant columns.size == 5 + 2 * done
+    invariant details.size == if has_last_known { 5 * done } else { 4 * done }
     invariant every at in 0..done { has_tags(columns, 5 + 2 * at, measures[at]) }
 
     words = "{measure.topic.replace("+", " ")} {measure.unit.name}"
@@ -163,6 +173,9 @@ fn columns_for(measures: [Measure], language: Language) -> List<(Text, Text)> {
     details.push(("Source for {words}", "#meta+source+{tag}"))
     details.push(("Date for {words}", "#date+{tag}"))
     details.push(("Conflicts for {words}", "#meta+conflicts+{tag}"))
+    if has_last_known {
+      details.push(("Last known {words}", "#meta+last_known+{tag}"))
+    }
   }
 
   columns.append(details)
@@ -189,8 +202,8 @@ spec fn has_count(cells: [Text], at: Int, area: Area?, entry: Entry) -> Bool {
   }
 }
 
-fn Line.cells(self, known: Places, language: Language) -> List<Text> {
-  claim result.size == 6 + 6 * @entries.size
+fn Line.cells(self, known: Places, language: Language, has_last_known: Bool) -> List<Text> {
+  claim result.size == 6 + if has_last_known { 7 * @entries.size } else { 6 * @entries.size }
   claim result[4] == @status()
   claim every at, entry in @entries { has_count(result, 5 + 2 * at, @area, entry) }
 
@@ -208,6 +221,7 @@ fn Line.cells(self, known: Places, language: Language) -> List<Text> {
 
   for entry in @entries {
     cells.append([entry.basis, entry.source, entry.as_of, entry.conflicts.join("; ")])
+    if has_last_known { cells.push(entry.last_known_cell()) }
   }
 
   cells.push(@problems.map(problem => problem.describe()).join("; "))
@@ -224,17 +238,13 @@ pub fn to_csv(
   proved require findings.fits_list(known)
 
   measures = measures_in(findings.figures)
-  columns = columns_for(measures, language)
+  has_last_known = period.from is not none
+  columns = columns_for(measures, language, has_last_known)
   var writer = csv.Writer.for_people(',', line_ending: :lf)
   writer.write_row(columns.map(((heading, _)) => copy heading))
   writer.write_row(columns.map(((_, tag)) => copy tag))
-  for line in lines_of(
-    History(findings.figures, period).current,
-    findings.problems,
-    known,
-    measures,
-  ) {
-    writer.write_row(line.cells(known, language))
+  for line in lines_of(History(findings.figures, period), findings.problems, known, measures) {
+    writer.write_row(line.cells(known, language, has_last_known))
   }
 
   // Without a byte-order mark, Excel garbles Sinhala and Tamil.

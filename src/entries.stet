@@ -5,12 +5,16 @@ import ./dates
 import ./figures { Figure }
 import ./totals { Total }
 
+// A count that's wholly or partly from before the period. `details` has its date and source.
+pub data LastKnown { count: i128, details: Text }
+
 pub data Entry {
   count: i128? = none,
   basis: Text = "not reported",
   source: Text = "",
   as_of: Text = "",
   conflicts: List<Text> = [],
+  last_known: LastKnown? = none,
 }
 
 fn citation(figure: Figure) -> Text {
@@ -50,6 +54,11 @@ fn summed(total: Total, division_count: Size) -> Entry {
   }
 }
 
+// Returns none for a sum.
+fn own_figure(total: Total) -> Figure? {
+  if total.counted is [own] and own.area.division is none { own } else { none }
+}
+
 pub fn for_division(choice: Choice?) -> Entry {
   claim (result.count is none) == (choice is none)
   claim if choice is some(made) { result.count == i128(made.chosen.count) }
@@ -69,7 +78,7 @@ pub fn for_district(total: Total?, division_count: Size) -> Entry {
     }
 
   made = total else return Entry {}
-  var entry = if made.counted is [own] and own.area.division is none {
+  var entry = if own_figure(made) is some(own) {
     Entry { ..reported(own, made.conflicts), count: made.count }
   } else {
     summed(made, division_count)
@@ -77,4 +86,26 @@ pub fn for_district(total: Total?, division_count: Size) -> Entry {
 
   if made.conflicting_sum is some(sum) { entry.conflicts.push("its divisions add up to {sum}") }
   entry
+}
+
+pub fn last_known_for_division(figure: Figure) -> LastKnown {
+  LastKnown { count: figure.count, details: date_and_source(reported(figure, [])) }
+}
+
+pub fn last_known_for_district(total: Total, division_count: Size) -> LastKnown {
+  entry = for_district(total, division_count)
+  basis = if own_figure(total) is none { " ({entry.basis})" } else { "" }
+  LastKnown { count: total.count, details: date_and_source(entry) + basis }
+}
+
+fn date_and_source(entry: Entry) -> Text { "on {entry.as_of} from {entry.source}" }
+
+pub fn Entry.with_last_known(take self, last_known: LastKnown?) -> Entry {
+  if @count is none and last_known is not none { return Entry { basis: "overdue", last_known } }
+  Entry { ..self, last_known }
+}
+
+pub fn Entry.last_known_cell(self) -> Text {
+  last = @last_known else return ""
+  "{counts.write(last.count)} {last.details}"
 }

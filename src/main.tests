@@ -355,3 +355,143 @@ test "nor for a period that ends before it starts" with scenarios {
       == refused("the period ends before it starts")
   })
 }
+
+test "a division that has gone quiet is overdue, and keeps its last known figure" with scenarios {
+  report = """
+    #org,#date,#adm2,#adm3,#affected+hh
+    Relief Team,2025-11-27,Mannar,Madhu,650
+    DMC,2025-11-28 09:00,Mannar,Nanattan,400
+    DMC,2025-11-29 09:00,Mannar,Madhu,300
+    """
+  rows: [Str] = [
+    "Mannar,MAN,,,reported,300,,,,partial sum: 1 of 3 divisions,DMC,2025-11-29T09:00,,"
+      + "700 on 2025-11-28T09:00/2025-11-29T09:00 from DMC (partial sum: 2 of 3 divisions),"
+      + "not reported,,,,,",
+    "Mannar,MAN,Madhu,MAN3,reported,,300,,,reported,DMC (r.csv row 4),2025-11-29T09:00,,,"
+      + "not reported,,,,,",
+    "Mannar,MAN,Nanattan,MAN4,overdue,,,,,overdue,,,,"
+      + "400 on 2025-11-28T09:00 from DMC (r.csv row 3),not reported,,,,,",
+    "Mannar,MAN,Musali,MAN5,not reported,,,,,not reported,,,,,not reported,,,,,",
+  ]
+  expect_period("--from 2025-11-29", report, exit_code: 0, rows, told: [])
+}
+
+test "a district's stale figure is last known, beside a partial sum" with scenarios {
+  report = """
+    #org,#date,#adm2,#adm3,#affected+hh
+    DMC,2025-11-28 18:00,Mannar,Total,5000
+    Relief Team,2025-11-29,Mannar,Madhu,100
+    Red Cross,2025-11-29,Mannar,Madhu,90
+    """
+  rows: [Str] = [
+    "Mannar,MAN,,,reported,100,,,,partial sum: 1 of 3 divisions,Relief Team,2025-11-29,,"
+      + "5000 on 2025-11-28T18:00 from DMC (r.csv row 2),not reported,,,,,",
+    "Mannar,MAN,Madhu,MAN3,conflict,,100,,,reported,Relief Team (r.csv row 3),2025-11-29,"
+      + "90 on 2025-11-29 from Red Cross (r.csv row 4),,not reported,,,,,",
+    "Mannar,MAN,Nanattan,MAN4,not reported,,,,,not reported,,,,,not reported,,,,,",
+    "Mannar,MAN,Musali,MAN5,not reported,,,,,not reported,,,,,not reported,,,,,",
+  ]
+  expect_period("--from 2025-11-29", report, exit_code: 0, rows, told: [])
+}
+
+test "stale figures are no conflict, and no last known figure beside a newer total" with scenarios {
+  report = """
+    #org,#date,#adm2,#adm3,#affected+hh
+    DMC,2025-11-27,Mannar,Madhu,900
+    DMC,2025-11-27,Mannar,Nanattan,400
+    DMC,2025-11-29 09:00,Mannar,Madhu,500
+    DMC,2025-11-29 09:00,Mannar,Total,500
+    """
+  rows: [Str] = [
+    "Mannar,MAN,,,reported,500,,,,reported,DMC (r.csv row 5),2025-11-29T09:00,,,not reported,,,,,",
+    "Mannar,MAN,Madhu,MAN3,reported,,500,,,reported,DMC (r.csv row 4),2025-11-29T09:00,,,"
+      + "not reported,,,,,",
+    "Mannar,MAN,Nanattan,MAN4,overdue,,,,,overdue,,,,400 on 2025-11-27 from DMC (r.csv row 3),"
+      + "not reported,,,,,",
+    "Mannar,MAN,Musali,MAN5,not reported,,,,,not reported,,,,,not reported,,,,,",
+  ]
+  expect_period("--from '2025-11-29 09:00'", report, exit_code: 0, rows, told: [])
+}
+
+test "a figure with no time is in the period if any of its day is" with scenarios {
+  report = """
+    #org,#date,#adm2,#adm3,#affected+hh
+    DMC,2025-11-28,Mannar,Madhu,70
+    DMC,2025-11-28 06:00,Mannar,Madhu,60
+    DMC,2025-11-28 08:59,Mannar,Nanattan,0
+    DMC,2025-11-29,Mannar,Nanattan,800
+    DMC,2025-11-28 23:59,Mannar,Musali,5
+    """
+  rows: [Str] = [
+    "Mannar,MAN,,,reported,75,,,,partial sum: 2 of 3 divisions,DMC,2025-11-28/2025-11-28T23:59,,"
+      + "65 on 2025-11-28T06:00/2025-11-28T23:59 from DMC (sum: 3 of 3 divisions),not reported,,,"
+      + ",,",
+    "Mannar,MAN,Madhu,MAN3,reported,,70,,,reported,DMC (r.csv row 2),2025-11-28,,"
+      + "60 on 2025-11-28T06:00 from DMC (r.csv row 3),not reported,,,,,",
+    "Mannar,MAN,Nanattan,MAN4,overdue,,,,,overdue,,,,"
+      + "0 on 2025-11-28T08:59 from DMC (r.csv row 4),not reported,,,,,",
+    "Mannar,MAN,Musali,MAN5,reported,,5,,,reported,DMC (r.csv row 6),2025-11-28T23:59,,,"
+      + "not reported,,,,,",
+  ]
+  expect_period("--from '2025-11-28 09:00' --to 2025-11-28", report, exit_code: 0, rows, told: [
+    "rows after the period: 1",
+  ])
+}
+
+test "a kind of count that has only stale figures keeps its columns" with scenarios {
+  report = """
+    #org,#date,#adm2,#adm3,#affected+hh,#affected+ind,#affected+displaced+hh
+    DMC,2025-11-28,Mannar,Madhu,200,800,30
+    DMC,2025-11-29,Mannar,Madhu,250,,
+    """
+  rows: [Str] = [
+    "Mannar,MAN,,,reported,250,,,,,,partial sum: 1 of 3 divisions,DMC,2025-11-29,,,overdue,,,,"
+      + "800 on 2025-11-28 from DMC (partial sum: 1 of 3 divisions),overdue,,,,"
+      + "30 on 2025-11-28 from DMC (partial sum: 1 of 3 divisions),",
+    "Mannar,MAN,Madhu,MAN3,reported,,250,,,,,reported,DMC (r.csv row 3),2025-11-29,,,overdue,,,,"
+      + "800 on 2025-11-28 from DMC (r.csv row 2),overdue,,,,"
+      + "30 on 2025-11-28 from DMC (r.csv row 2),",
+    "Mannar,MAN,Nanattan,MAN4,not reported,,,,,,,not reported,,,,,not reported,,,,,not reported,,"
+      + ",,,",
+    "Mannar,MAN,Musali,MAN5,not reported,,,,,,,not reported,,,,,not reported,,,,,not reported,,,,"
+      + ",",
+  ]
+  expect_period("--from 2025-11-29", report, exit_code: 0, rows, told: [])
+}
+
+test "bad rows keep their notes, and an overdue place is still overdue" with scenarios {
+  report = """
+    #org,#date,#adm2,#adm3,#affected+hh
+    DMC,2025-11-28,Mannar,Madhu,900
+    DMC,2205-11-29,Mannar,Madhu,950
+    DMC,03/04/2025,Mannar,Nanattan,40
+    DMC,2025-11-27,Mannar,Musali,lots
+    """
+  rows: [Str] = [
+    "Mannar,MAN,,,overdue,,,,,overdue,,,,"
+      + "900 on 2025-11-28 from DMC (partial sum: 1 of 3 divisions),not reported,,,,,",
+    "Mannar,MAN,Madhu,MAN3,overdue,,,,,overdue,,,,900 on 2025-11-28 from DMC (r.csv row 2),"
+      + "not reported,,,,,r.csv row 3: 2205-11-29 is in the future",
+    "Mannar,MAN,Nanattan,MAN4,left out,,,,,not reported,,,,,not reported,,,,,"
+      + "r.csv row 4: 03/04/2025 isn't a date like 2025-11-28",
+    "Mannar,MAN,Musali,MAN5,left out,,,,,not reported,,,,,not reported,,,,,"
+      + "r.csv row 5: lots isn't a count for #affected+hh",
+  ]
+  expect_period("--from 2025-11-29 --to 2025-11-29", report, exit_code: 1, rows, told: [
+    "left out r.csv row 3: 2205-11-29 is in the future",
+    "left out r.csv row 4: 03/04/2025 isn't a date like 2025-11-28",
+    "left out r.csv row 5: lots isn't a count for #affected+hh",
+  ])
+}
+
+test "with --from, each kind's last known figure comes just after its conflicts" with scenarios {
+  with_tool(() => {
+    lines = run_command("-p places.csv --from 2017-05-01 a.csv").stdout.replace("\"", "").lines()
+    expect lines[0].contains(",Conflicts for affected families,Last known affected families,Basis ")
+    expect lines[0].ends_with(",Conflicts for affected people,Last known affected people,Left out")
+    expect lines[1].contains(",#meta+conflicts+affected+hh,#meta+last_known+affected+hh,#status+")
+    expect lines[1].ends_with(
+      "+conflicts+affected+ind,#meta+last_known+affected+ind,#meta+left_out"
+    )
+  })
+}

@@ -257,6 +257,7 @@ data Cells {
   source: Text = "",
   date: Text = "",
   conflicts: List<Text> = [],
+  last_known: Text = "",
 }
 
 fn conflict(heard: Heard) -> Text {
@@ -324,10 +325,35 @@ fn expected_cells(heard: [Heard], kind: Kind, spot: Spot) -> Cells {
   if spot.is_whole { expected_total(of_kind, spot) } else { expected_figure(of_kind, spot) }
 }
 
-fn expected_status(heard: [Heard], notes: [Note], spot: Spot) -> Str {
-  cells = Kind.all.map(kind => expected_cells(heard, kind, spot))
+// The figures that a place's count is made of.
+fn counted_for(all: [Heard], spot: Spot) -> List<Heard> {
+  own = best(all, spot)
+  if not spot.is_whole or expected_total(all, spot).basis == "reported" {
+    return if own is some(figure) { [figure] } else { [] }
+  }
+
+  divisions = Spot.all.filter(other => other.district == spot.district and not other.is_whole)
+  parts = divisions.filter_map(division => best(all, division))
+  parts.filter(part => part.minute() >= (own?.minute() else 0))
+}
+
+fn expected_for_period(heard: [Heard], asked: Asked, kind: Kind, spot: Spot) -> Cells {
+  var cells = expected_cells(heard.filter(one => not one.is_stale(asked)), kind, spot)
+  if counted_for(heard.filter(one => one.kind == kind), spot).any(one => one.is_stale(asked)) {
+    last = expected_cells(heard, kind, spot)
+    cells.last_known = "{last.count} on {last.date} from {last.source}"
+    if last.basis != "reported" { cells.last_known += " ({last.basis})" }
+    if cells.count == "" { cells.basis = "overdue" }
+  }
+
+  cells
+}
+
+fn expected_status(heard: [Heard], asked: Asked, notes: [Note], spot: Spot) -> Str {
+  cells = Kind.all.map(kind => expected_for_period(heard, asked, kind, spot))
   if cells.any(each => not each.conflicts.is_empty()) { return "conflict" }
   if cells.any(each => each.count != "") { return "reported" }
+  if cells.any(each => each.last_known != "") { return "overdue" }
   if notes.any(note => note.spot == spot) { "left out" } else { "not reported" }
 }
 
@@ -364,8 +390,7 @@ fn check_against_model(all: [Said], asked: Asked = Asked {}) {
   tags = rows[1]
   heard = heard_in(all, asked)
   kinds = Kind.all.filter(kind => not kind.is_displaced or heard.any(one => one.kind == kind))
-  current = heard.filter(one => not one.is_stale(asked))
-  expect tags.size == 6 + 6 * kinds.size
+  expect tags.size == 6 + kinds.size * if asked.from is none { 6 } else { 7 }
 
   // After the places come only the notes that belong to none of them.
   notes = notes_on(all, asked)
@@ -376,7 +401,7 @@ fn check_against_model(all: [Said], asked: Asked = Asked {}) {
     row = rows[2 + Int(spot)]
     expect under("#adm2+code", tags, row) == spot.district
     expect under("#adm3+code", tags, row) == spot.division
-    expect under("#status", tags, row) == expected_status(current, notes, spot)
+    expect under("#status", tags, row) == expected_status(heard, asked, notes, spot)
     expect under("#meta+left_out", tags, row)
       == notes.filter(note => note.spot == spot).map(note => copy note.text).join("; ")
 
@@ -389,9 +414,14 @@ fn check_against_model(all: [Said], asked: Asked = Asked {}) {
         source: under("#meta+source+{kind.tag}", tags, row),
         date: under("#date+{kind.tag}", tags, row),
         conflicts: conflicts.split_text("; ").filter(text => text != "").map(text => copy text),
+        last_known: if asked.from is none {
+          ""
+        } else {
+          under("#meta+last_known+{kind.tag}", tags, row)
+        },
       }
 
-      expect shown == expected_cells(current, kind, spot)
+      expect shown == expected_for_period(heard, asked, kind, spot)
       expect under("#{kind.tag}+{other}", tags, row) == ""
     }
   }
