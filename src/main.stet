@@ -9,6 +9,7 @@ import ./periods { Period }
 import ./places { Language, Places }
 import ./reports { Findings }
 import ./sheet
+import ./silence
 
 type Reports = List<cli.File> where it.size > 0
 
@@ -88,6 +89,7 @@ fn run(options: Options) -> Exit {
 
   for problem in findings.problems { tell("left out {problem.describe()}") }
   if findings.rows_after_period > 0 { tell("rows after the period: {findings.rows_after_period}") }
+  for last in silence.last_heard(findings.figures, period) { tell(silence.describe(last)) }
   if findings.problems.is_empty() { :all_used } else { :something_left_out }
 }
 

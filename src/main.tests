@@ -373,7 +373,9 @@ test "a division that has gone quiet is overdue, and keeps its last known figure
       + "400 on 2025-11-28T09:00 from DMC (r.csv row 3),not reported,,,,,",
     "Mannar,MAN,Musali,MAN5,not reported,,,,,not reported,,,,,not reported,,,,,",
   ]
-  expect_period("--from 2025-11-29", report, exit_code: 0, rows, told: [])
+  expect_period("--from 2025-11-29", report, exit_code: 0, rows, told: [
+    "nothing from Relief Team since 2025-11-27",
+  ])
 }
 
 test "a district's stale figure is last known, beside a partial sum" with scenarios {
@@ -391,7 +393,9 @@ test "a district's stale figure is last known, beside a partial sum" with scenar
     "Mannar,MAN,Nanattan,MAN4,not reported,,,,,not reported,,,,,not reported,,,,,",
     "Mannar,MAN,Musali,MAN5,not reported,,,,,not reported,,,,,not reported,,,,,",
   ]
-  expect_period("--from 2025-11-29", report, exit_code: 0, rows, told: [])
+  expect_period("--from 2025-11-29", report, exit_code: 0, rows, told: [
+    "nothing from DMC since 2025-11-28T18:00",
+  ])
 }
 
 test "stale figures are no conflict, and no last known figure beside a newer total" with scenarios {
@@ -481,6 +485,7 @@ test "bad rows keep their notes, and an overdue place is still overdue" with sce
     "left out r.csv row 3: 2205-11-29 is in the future",
     "left out r.csv row 4: 03/04/2025 isn't a date like 2025-11-28",
     "left out r.csv row 5: lots isn't a count for #affected+hh",
+    "nothing from DMC since 2025-11-28",
   ])
 }
 
@@ -493,5 +498,36 @@ test "with --from, each kind's last known figure comes just after its conflicts"
     expect lines[1].ends_with(
       "+conflicts+affected+ind,#meta+last_known+affected+ind,#meta+left_out"
     )
+  })
+}
+
+test "silent sources are listed once each, by their newest figure and then by name" with scenarios {
+  with_tool(() => {
+    write_file(
+      "c.csv",
+      """
+        #org,#date,#adm2,#affected+hh,#affected+ind
+        Relief Team,2017-05-27,Mannar,1,
+        RELIEF TEAM,2017-05-28,Vavuniya,,2
+        relief team,2017-05-26,Mannar,3,
+        army,2017-05-28,Mannar,4,
+        army,2017-05-29,Mannar,,
+        army,2017-05-30,Mannar,5,
+        Navy,2017-05-29 06:00,Mannar,6,
+        Navy,2017-05-29,Vavuniya,,7
+        Air Force,2017-05-29 06:00,Mannar,8,
+        ,2017-05-20,Mannar,9,
+        """,
+    )
+    result = run_command("-p places.csv --from 2017-05-29T09:00 --to 2017-05-29 a.csv b.csv c.csv")
+    expect result.exit_code == 0
+    expect result.stderr.lines() == [
+      "floodtable: rows after the period: 1",
+      "floodtable: nothing from c.csv since 2017-05-20",
+      "floodtable: nothing from army since 2017-05-28",
+      "floodtable: nothing from DMC since 2017-05-28",
+      "floodtable: nothing from RELIEF TEAM since 2017-05-28",
+      "floodtable: nothing from Air Force since 2017-05-29T06:00",
+    ]
   })
 }

@@ -6,6 +6,7 @@ import ./places
 import ./reports { Findings }
 import ./samples { place_list }
 import ./sheet
+import ./silence
 
 // In the order of the table's rows. `cells` is how a report names the place.
 table Spot        | district: Str | division: Str | is_whole: Bool | cells: Str {
@@ -357,7 +358,18 @@ fn expected_status(heard: [Heard], asked: Asked, notes: [Note], spot: Spot) -> S
   if notes.any(note => note.spot == spot) { "left out" } else { "not reported" }
 }
 
-data Output { rows: List<List<Text>>, rows_after_period: Int }
+fn expected_silent(heard: [Heard], asked: Asked) -> List<Text> {
+  newest = heard.filter(one => {
+    own = heard.filter(other => other.who == one.who)
+    own.all(other => other.is_stale(asked)) and own.sorted_by(other => -other.minute())[0] == one
+  })
+
+  newest
+    .sorted_by(one => (one.minute(), one.who[..]))
+    .map(one => "nothing from {one.source} since {one.date()}")
+}
+
+data Output { rows: List<List<Text>>, rows_after_period: Int, silent: List<Text> }
 
 fn output_from(files: [(Str, List<u8>)], period: Period = Period {}) -> Output {
   known = places.read(sheet.read(place_list))
@@ -369,6 +381,7 @@ fn output_from(files: [(Str, List<u8>)], period: Period = Period {}) -> Output {
   Output {
     rows: csv.rows(combined.to_csv(findings, known, :en, period), ','),
     rows_after_period: findings.rows_after_period,
+    silent: silence.last_heard(findings.figures, period).map(last => silence.describe(last)),
   }
 }
 
@@ -389,6 +402,8 @@ fn check_against_model(all: [Said], asked: Asked = Asked {}) {
   rows = output.rows
   tags = rows[1]
   heard = heard_in(all, asked)
+  expect output.silent == expected_silent(heard, asked)
+
   kinds = Kind.all.filter(kind => not kind.is_displaced or heard.any(one => one.kind == kind))
   expect tags.size == 6 + kinds.size * if asked.from is none { 6 } else { 7 }
 
