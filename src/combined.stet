@@ -219,7 +219,9 @@ fn Line.cells(self, known: Places, language: Language, has_last_known: Bool) -> 
     cells.push(counts.write(if is_division { entry.count } else { none }))
   }
 
-  for entry in @entries {
+  for done, entry in @entries {
+    invariant cells.size == 5 + 2 * @entries.size + if has_last_known { 5 * done } else { 4 * done }
+
     cells.append([entry.basis, entry.source, entry.as_of, entry.conflicts.join("; ")])
     if has_last_known { cells.push(entry.last_known_cell()) }
   }
@@ -236,6 +238,9 @@ pub fn to_csv(
 ) -> Text {
   // A figure or a note about any other place would have no line to be in.
   proved require findings.fits_list(known)
+
+  // Only stale figures are set apart here, so any from after the period would be counted.
+  proved require every figure in findings.figures { not period.ends_before(figure.as_of) }
 
   measures = measures_in(findings.figures)
   has_last_known = period.from is not none

@@ -60,6 +60,9 @@ fn read_places(file: cli.File) -> Places {
 // Goes by name, so that the table doesn't depend on the order of the command line.
 fn read_reports(files: [cli.File], known: Places, period: Period) -> Findings {
   claim if succeeds { result.fits_list(known) }
+  claim if succeeds {
+    every figure in result.figures { not period.ends_before(figure.as_of) }
+  }
 
   var in_order = files.sorted_by(file => file.text())
   in_order.dedup_by(file => copy file.text())

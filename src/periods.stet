@@ -14,7 +14,21 @@ fn read_end(option: Str, written: Text?) -> Moment? {
     else fail Invalid { reason: "{option}: \"{time}\" isn't a date like 2025-11-28" }
 }
 
+spec fn is_read_as(written: Text?, end: Moment?) -> Bool {
+  time = written else return end is none
+  end is not none and end == dates.read(unicode.trim(time))
+}
+
 pub fn read(from: Text?, to: Text?) -> Period {
+  claim if succeeds { is_read_as(from, result.from) and is_read_as(to, result.to) }
+
+  // No period is so backwards that a figure could be both before and after it.
+  claim if succeeds {
+    every figure: Figure {
+      not (result.is_stale(figure) and result.ends_before(figure.as_of))
+    }
+  }
+
   period = Period { from: read_end("--from", from), to: read_end("--to", to) }
   if period.from is some(start) and period.ends_before(start) {
     fail Invalid { reason: "the period ends before it starts" }

@@ -297,7 +297,9 @@ fn Findings.add_counts(edit self, file: Str, row: Row, columns: Layout, area: Ar
 
   claim every counted in columns.counts { @covers_cell(file, row, counted) }
   claim @keeps(old self)
-  claim every problem in @problems { (old @problems).has(problem) or problem.area == area }
+  claim every problem in @problems {
+    (old @problems).has(problem) or (problem.area == area and problem.row == row.number)
+  }
 
   origin = Origin { source: source_of(row, columns, file), file, row: row.number }
   source_key = name_key(origin.source)
@@ -363,6 +365,7 @@ fn Findings.add_row(
   }
 
   claim @covers_row(file, row, columns, known)
+  claim every problem in @problems { (old @problems).has(problem) or problem.row == row.number }
   claim @keeps(old self)
   claim if (old self).fits_list(known) { @fits_list(known) }
 
@@ -413,6 +416,17 @@ fn Findings.add_rows(
     is_after(period, report, row, columns, now) or @covers_row(file, row, columns, known)
   }
 
+  // A row after the period gets no note, and is counted instead.
+  claim every problem in @problems {
+    (old @problems).has(problem) or any row in report.rows {
+      problem.row == row.number and not is_after(period, report, row, columns, now)
+    }
+  }
+
+  claim @rows_after_period
+    == old @rows_after_period
+      + report.rows.count(row => is_after(period, report, row, columns, now))
+
   claim @keeps(old self)
   claim if (old self).fits_list(known) { @fits_list(known) }
 
@@ -435,6 +449,14 @@ fn Findings.add_rows(
       @add_row(file, report, row, columns, known, now)
     }
   }
+}
+
+fn Findings.add_column_notes(edit self, file: Str, columns: Layout) {
+  claim every reason in columns.left_out { @problems.has(Problem { file, reason }) }
+  claim @keeps(old self)
+  claim every problem in @problems { (old @problems).has(problem) or problem.area is none }
+
+  for reason in columns.left_out { @problems.push(Problem { file, reason }) }
 }
 
 pub fn Findings.add_report(
@@ -473,7 +495,7 @@ pub fn Findings.add_report(
   {
     report = sheet.read(bytes)
     columns = layout.read(report)
-    for reason in columns.left_out { @problems.push(Problem { file, reason }) }
+    @add_column_notes(file, columns)
     @add_rows(file, report, columns, known, now, period)
   } catch e {
     @problems.push(Problem { file, reason: e.reason })
