@@ -4,7 +4,6 @@ import ./counts
 import ./entries { Entry }
 import ./figures { Area, Figure, Measure }
 import ./history { History }
-import ./ledger { Ledger }
 import ./periods { Period }
 import ./places { Language, Places, is_listed }
 import ./reports { Findings, Problem }
@@ -23,23 +22,58 @@ fn measures_in(figures: [Figure]) -> List<Measure> {
   measures.keys().sorted_by(each => (each.topic != "affected", each.topic[..], Int(each.unit)))
 }
 
-// The line has the ledger's count for each measure in its area, and no count if there's none.
-spec fn Line.shows(self, all: Ledger, known: Places, measures: [Measure]) -> Bool {
-  if @entries.size != measures.size { return false }
-  area = @area else return every entry in @entries { entry.count is none }
-  is_listed(area, known.districts) and every at, measure in measures {
-    if area.division is none {
-      size = known.districts[area.district].divisions.size
-      @entries[at].count == all.total(area.district, size, measure)?.count
-    } else if all.choice(area, measure) is some(choice) {
-      @entries[at].count == i128(choice.chosen.count)
-    } else {
-      @entries[at].count is none
-    }
+// The entry has the period's count for its area and the last known one, where there are any.
+spec fn has_counts_for(
+  entry: Entry,
+  area: Area,
+  all: History,
+  known: Places,
+  measure: Measure,
+) -> Bool {
+  if area.division is none {
+    size = known.districts[area.district].divisions.size
+    return entry.count == all.current.total(area.district, size, measure)?.count
+      and entry.last_known?.count == all.last_known_total(area.district, size, measure)?.count
   }
+
+  entry.count == all.current.choice(area, measure).map(choice => i128(choice.chosen.count))
+    and entry.last_known?.count
+      == all.last_known_figure(area, measure).map(last => i128(last.count))
+}
+
+spec fn Line.shows(self, all: History, known: Places, measures: [Measure]) -> Bool {
+  if @entries.size != measures.size { return false }
+  area = @area
+    else return every entry in @entries { entry.count is none and entry.last_known is none }
+  is_listed(area, known.districts)
+    and every at, measure in measures { has_counts_for(@entries[at], area, all, known, measure) }
+}
+
+// The figure is for this area, or for one of its listed divisions.
+spec fn is_within(figure: Figure, area: Area, known: Places) -> Bool {
+  is_listed(figure.area, known.districts)
+    and (figure.area == area or (area.division is none and figure.area.district == area.district))
 }
 
 fn entry_for(area: Area, all: History, known: Places, measure: Measure) -> Entry {
+  claim has_counts_for(result, area, all, known, measure)
+
+  // A place that has gone quiet is never forgotten.
+  claim every figure in all.figures() {
+    if figure.measure == measure and is_within(figure, area, known) {
+      result.count is not none or (result.last_known is not none and result.basis == "overdue")
+    }
+  }
+
+  // Nor is it shown with a count, not even zero.
+  claim if result.count is not none and is_listed(area, known.districts) {
+    any figure in all.figures() {
+      figure.measure == measure
+        and is_within(figure, area, known)
+        and not all.period.is_stale(figure)
+    }
+  }
+
   if area.division is not none {
     last = all.last_known_figure(area, measure).map(each => entries.last_known_for_division(each))
     return entries.for_division(all.current.choice(area, measure)).with_last_known(last)
@@ -79,7 +113,7 @@ fn areas_in(known: Places) -> List<Area> {
 }
 
 fn lines_of(all: History, problems: [Problem], known: Places, measures: [Measure]) -> List<Line> {
-  claim every line in result { line.shows(all.current, known, measures) }
+  claim every line in result { line.shows(all, known, measures) }
 
   // Each place has one line, so adding up a column counts it once.
   claim every area: Area {
@@ -129,6 +163,10 @@ fn Line.status(self) -> Str {
       entry.count is none and entry.conflicts.size == 0 and entry.last_known is none
     })
 
+  claim (result == "overdue")
+    == ((any entry in @entries { entry.last_known is not none })
+      and every entry in @entries { entry.count is none and entry.conflicts.size == 0 })
+
   if @entries.any(entry => not entry.conflicts.is_empty()) { return "conflict" }
   if @entries.any(entry => entry.count is not none) { return "reported" }
   if @entries.any(entry => entry.last_known is not none) { return "overdue" }
@@ -142,6 +180,9 @@ spec fn has_tags(columns: [(Text, Text)], at: Int, measure: Measure) -> Bool {
     and columns[at].1 == "#{measure.topic}+{unit}+district"
     and columns[at + 1].1 == "#{measure.topic}+{unit}+division"
 }
+
+// It's the last of the five columns of details for the measure at `at`.
+spec fn last_known_column(at: Int, measure_count: Int) -> Int { 5 + 2 * measure_count + 5 * at + 4 }
 
 // A heading and a tag for each column, in the order of `Line.cells`.
 fn columns_for(
@@ -206,6 +247,11 @@ fn Line.cells(self, known: Places, language: Language, has_last_known: Bool) -> 
   claim result.size == 6 + if has_last_known { 7 * @entries.size } else { 6 * @entries.size }
   claim result[4] == @status()
   claim every at, entry in @entries { has_count(result, 5 + 2 * at, @area, entry) }
+  claim if has_last_known {
+    every at, entry in @entries {
+      result[last_known_column(at, @entries.size)] == entry.last_known_cell()
+    }
+  }
 
   var cells = place_cells(@area, known, language)
   cells.push(@status())
@@ -221,6 +267,11 @@ fn Line.cells(self, known: Places, language: Language, has_last_known: Bool) -> 
 
   for done, entry in @entries {
     invariant cells.size == 5 + 2 * @entries.size + if has_last_known { 5 * done } else { 4 * done }
+    invariant if has_last_known {
+      every at in 0..done {
+        cells[last_known_column(at, @entries.size)] == @entries[at].last_known_cell()
+      }
+    }
 
     cells.append([entry.basis, entry.source, entry.as_of, entry.conflicts.join("; ")])
     if has_last_known { cells.push(entry.last_known_cell()) }

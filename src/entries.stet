@@ -100,12 +100,28 @@ pub fn last_known_for_district(total: Total, division_count: Size) -> LastKnown 
 
 fn date_and_source(entry: Entry) -> Text { "on {entry.as_of} from {entry.source}" }
 
-pub fn Entry.with_last_known(take self, last_known: LastKnown?) -> Entry {
+pub fn Entry.with_last_known(self, last_known: LastKnown?) -> Entry {
+  claim result.count == @count and result.last_known == last_known
+  claim if @count is none and last_known is not none {
+    result.basis == "overdue"
+      and result.source == ""
+      and result.as_of == ""
+      and result.conflicts.is_empty()
+  } else {
+    result == Entry { ..self, last_known }
+  }
+
   if @count is none and last_known is not none { return Entry { basis: "overdue", last_known } }
   Entry { ..self, last_known }
 }
 
 pub fn Entry.last_known_cell(self) -> Text {
+  claim if @last_known is some(last) {
+    result.bytes.starts_with(signed_decimal(last.count) + [' '])
+  } else {
+    result == ""
+  }
+
   last = @last_known else return ""
   "{counts.write(last.count)} {last.details}"
 }

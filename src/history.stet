@@ -1,6 +1,6 @@
 // Keeps the period's figures apart from the stale ones, and finds a place's last known count.
 import ./figures { Area, Figure, Measure }
-import ./ledger { Ledger }
+import ./ledger { Ledger, is_in_district }
 import ./periods { Period }
 import ./totals { Total }
 
@@ -9,8 +9,20 @@ pub type History {
   pub readonly current: Ledger,  // All counts, totals and conflicts come from here.
   pub readonly whole: Ledger?,   // This has the stale figures too, if the period has a start.
 }
+  claim (@whole is none) == (@period.from is none)
+  claim every figure in @current.figures { not @period.is_stale(figure) }
+  claim if @whole is some(all) {
+    @current.figures == all.figures.filter(figure => not @period.is_stale(figure))
+  }
+
+// All of its figures, whether they're stale or not.
+pub spec fn History.figures(self) -> [Figure] {
+  if @whole is some(all) { all.figures } else { @current.figures }
+}
 
 pub fn History.new(figures: [Figure], period: Period) -> History {
+  claim result.period == period and result.figures() == figures
+
   if period.from is none {
     return History { period, current: Ledger(figures), whole: none }
   }
@@ -21,6 +33,20 @@ pub fn History.new(figures: [Figure], period: Period) -> History {
 
 // The figure that a division would show if the period had no start, if that's stale.
 pub fn History.last_known_figure(self, area: Area, measure: Measure) -> Figure? {
+  claim if @whole is some(all)
+      and all.choice(area, measure) is some(choice)
+      and @period.is_stale(choice.chosen) {
+    result == choice.chosen
+  } else {
+    result is none
+  }
+
+  // A division that has reported has a last known figure, or else one in the period.
+  claim if result is none
+      and any figure in @figures() { figure.area == area and figure.measure == measure } {
+    any figure in @current.figures { figure.area == area and figure.measure == measure }
+  }
+
   choice = try (try @whole).choice(area, measure)
   if @period.is_stale(choice.chosen) { choice.chosen } else { none }
 }
@@ -32,6 +58,23 @@ pub fn History.last_known_total(
   division_count: Size,
   measure: Measure,
 ) -> Total? {
+  claim if @whole is some(all)
+      and all.total(district, division_count, measure) is some(total)
+      and any figure in total.counted { @period.is_stale(figure) } {
+    result == total
+  } else {
+    result is none
+  }
+
+  // So has a district, if there's any figure for it or for one of its divisions.
+  claim if result is none and any figure in @figures() {
+    is_in_district(figure, district, division_count) and figure.measure == measure
+  } {
+    any figure in @current.figures {
+      is_in_district(figure, district, division_count) and figure.measure == measure
+    }
+  }
+
   total = try (try @whole).total(district, division_count, measure)
   if total.counted.any(figure => @period.is_stale(figure)) { total } else { none }
 }

@@ -64,6 +64,10 @@ spec fn Ledger.parts(self, district: Size, count: Size, measure: Measure) -> [Fi
   before + [last.chosen]
 }
 
+pub spec fn is_in_district(figure: Figure, district: Size, division_count: Size) -> Bool {
+  figure.area.district == district and if figure.area.division is some(at) { at < division_count }
+}
+
 pub fn Ledger.total(self, district: Size, division_count: Size, measure: Measure) -> Total? {
   claim if result is some(total) { total.count == sum_of(total.counted) }
 
@@ -101,6 +105,18 @@ pub fn Ledger.total(self, district: Size, division_count: Size, measure: Measure
 
   // No total, not even a zero, is made out of nothing.
   claim if result is some(total) { not total.counted.is_empty() }
+  claim if result is some(total) {
+    every figure in total.counted {
+      @figures.has(figure) and is_in_district(figure, district, division_count)
+    }
+  }
+
+  // And there is one if the district or any of its divisions has a figure.
+  claim every figure in @figures {
+    if is_in_district(figure, district, division_count) and figure.measure == measure {
+      result is not none
+    }
+  }
 
   // Nothing is counted that's older than a figure for the whole district, whoever sent either.
   claim if result is some(total) {
@@ -156,6 +172,7 @@ pub fn Ledger.total(self, district: Size, division_count: Size, measure: Measure
     }
   }
 
+  prove every figure in @figures { @about(figure.area, figure.measure).has(figure) }
   var parts = List<Figure>()
   for division in 0..division_count {
     invariant parts == @parts(district, division, measure)
@@ -176,6 +193,15 @@ pub fn Ledger.total(self, district: Size, division_count: Size, measure: Measure
     }
 
     if @choice(Area { district, division }, measure) is some(choice) { parts.push(choice.chosen) }
+  }
+
+  prove every figure in @figures {
+    if figure.area.district == district
+        and figure.measure == measure
+        and figure.area.division is some(at)
+        and at < division_count {
+      @about(Area { district, division: at }, measure).has(figure) and not parts.is_empty()
+    }
   }
 
   // The district's choice holds all of its figures that stand, and the total answers for each.
