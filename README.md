@@ -13,8 +13,38 @@ The example's figures and codes are made up. Without `--out`, the table is print
 or `--language ta` gives the place names in Sinhala or Tamil.
 
 The exit code is 0 if everything was used, and 1 if the table was written but something was left
-out. It's 2 for a wrong option, a file that can't be opened or a bad list of places, and 3 if the
-table couldn't be written.
+out. It's 2 for a wrong option or period, a file that can't be opened or a bad list of places, and 3
+if the table couldn't be written.
+
+## A daily run
+Give it all the reports so far, and the day that the table is for. Yesterday's table is remade the
+same way.
+
+    ../tmp/main --places places.csv --from 2025-11-30 --to 2025-11-30 dmc.csv relief.csv \
+      --out daily.csv
+
+In [example/daily.csv](example/daily.csv) Mannar is `overdue`, and standard error says whom to chase:
+
+    floodtable: nothing from DMC since 2025-11-29T09:00
+
+**A period's totals count nothing for overdue places,** so they can be far too low. Here Mannar's
+1,200 families are in no total. Check the "Last known" columns before you quote a sum, even in a row
+whose status is `reported`.
+
+- `--from` and `--to` work alone or together. Each is written as a report's date is, and both ends
+  are included. With no time, or 00:00 in Sri Lanka, `--from` is the start of that day and `--to` its
+  end. A figure with no time is in the period if any of its day is.
+- Counts, totals and conflicts come from the period's figures alone.
+- A row dated after the period is skipped, and standard error says how many were. A row with too many
+  cells, or whose date is unreadable or in the future, keeps its note. So do files, columns and bad
+  rows from before the period.
+- A figure from before the period is *stale*. With `--from`, each kind of count has a "Last known"
+  column. It gives the count that the place would show without `--from`, if that's a stale figure or
+  a sum with one in it. If there's no count beside it, the basis is `overdue`.
+- Each source that has stale figures and none in the period gets a line on standard error, with the
+  longest silent first. A report that names no source is a source of its own, so an old one is
+  listed by its file's name.
+- Skipped rows, overdue places and silent sources don't affect the exit code.
 
 ## The list of places
 It has a row for each division, as in [example/places.csv](example/places.csv). `#adm2+code` and
@@ -42,7 +72,7 @@ Each kind of count is chosen separately, and families are never converted to peo
    with no time, or with 00:00 in Sri Lanka, is replaced only by one from a later day. A figure with
    a cause replaces only those with the same cause, and one with no cause replaces any.
 2. Of those that remain, the newest is chosen, and in a tie the highest. Any that differ from it are
-   listed as conflicts. No agency outranks another, and figures don't expire.
+   listed as conflicts. No agency outranks another, and figures expire only by `--from`.
 3. A district's total is its own figure, or the sum of its divisions' figures if it has none.
 4. If it has one, a sum takes in only the divisions whose figures are at least as new, whoever sent
    them. That sum takes over if it's higher, or if it has every division and one of them is newer.
@@ -61,7 +91,8 @@ districts' column. "Basis" says whether a total was reported, or is a full or a 
 basis, source and date describe only the divisions in it, as in `partial sum: 1 of 3 divisions`.
 
 "Status" is `reported`, `conflict`, `not reported`, or `left out` if all that came for the place was
-unusable. The last column gives the file, row and reason for whatever was left out.
+unusable. It's `overdue` if the place has a last known figure and no count of any kind, even if
+something was left out. The last column gives the file, row and reason for whatever was left out.
 
 ## Limits
 A report can't settle these, so each can give a wrong or missing figure with no warning.
@@ -83,10 +114,14 @@ The proofs begin once a file has been split into rows and tagged columns, and en
 each row of the table. They cover every run that doesn't crash or run out of memory.
 
 **From rows to figures,** it's proved that:
-- Every cell of counts that isn't blank becomes a figure, or its row gets a "left out" note. The one
-  exception is a grand total, whose district is a word such as "Total" and which names no division.
-  A file that can't be used gets a note, and so does each column of counts that can't be. That two
-  such columns with the same tag get two notes is only tested.
+- Every cell of counts that isn't blank becomes a figure, or its row gets a "left out" note. The
+  only exceptions are a row after the period, and a grand total, whose district is a word such as
+  "Total" and which names no division. A file that can't be used gets a note, and so does each
+  column of counts that can't be. That two such columns with the same tag get two notes is only
+  tested.
+- A row is taken to be after the period just when its date is, unless that's in the future or the
+  row has too many cells. It gives no figure or note, and is counted. The points below are about the
+  other rows.
 - A row with no counts gets a note if it has a number in a district's or division's cell and its
   place can't be found. Any other gets one only if it has too many cells. None gives a figure, or a
   note beside a place.
@@ -106,7 +141,7 @@ each count's unit; that a file holds just one table; reading a date; when two sp
 name; the words for units, blanks and totals; and which commas a number may have, except that the
 last is followed by three digits. The [limits](#limits) above are reports that these can misread.
 
-**From figures to totals,** it's proved that:
+**From figures to totals,** where the figures are the period's if there is one, it's proved that:
 - A district's total is the exact sum of figures for areas that don't overlap, so its own figure is
   never added to its divisions'.
 - Those figures are all of that district, and of the same kind and unit, so families are never added
@@ -128,18 +163,34 @@ last is followed by three digits. The [limits](#limits) above are reports that t
 It's only tested that a figure which its source's divisions have replaced stays out of the conflicts,
 and that a count which several sources agreed on is listed once.
 
+**For a period,** it's proved that:
+- A figure is stale just when all the time that its date may mean is before the period's start.
+  Counts, totals and conflicts are worked out from all the figures in the period, and no others.
+- A last known count is the one that the place would have without `--from`, and it's given just when
+  that's a stale figure or a sum with one in it.
+- A place with only stale figures of a kind has a last known figure and the basis `overdue`, and no
+  count, not even zero. A district's figures include its divisions'.
+- A source is found to be silent just when it has figures and all are stale, and the one that's
+  given for it is its newest.
+
+It's only tested that a period is refused just when it's unreadable or backwards, and that the silent
+sources are listed once each and in order.
+
 **From totals to the table,** it's proved that:
 - Each place in the list has one row, with its own count of each kind. Each note is given to its
   place's row, or to an extra row if it has no place.
 - A count is written as that number, under its own tag, in the districts' column or the divisions'
   and never both. An area with no figures gets no count, and so an empty cell.
-- A row's status is `conflict` just when it has one, and `not reported` just when it has no count,
-  conflict or note. It's never `reported` without a count. That the conflicts which were found reach
-  their row is only tested.
+- A last known count is written as that number, at the start of its cell.
+- A row's status is `conflict` just when it has one, `overdue` just when it has a last known figure
+  and no count or conflict, and `not reported` just when it has none of those and no note. It's never
+  `reported` without a count. That the conflicts which were found reach their row is only tested.
 
 The rest is only tested: the order of the rows; the cells for names, codes, basis, source, date,
-conflicts and notes; which place a note is about; the code that passes each stage's results to the
-next, and writes the CSV; the exit codes; and saving the table whole or not at all. Seven tests
+conflicts and notes; a last known figure's date, source, basis and column heading and tag; the lines
+on standard error; which place a note is about; the code that passes each stage's results to the
+next, and writes the CSV; the exit codes; and saving the table whole or not at all. Ten tests
 compare the table with a plain model's, on reports that have three files, four kinds of count,
-times, causes and thirteen kinds of bad row. Another runs 225,000 figures in 300 files, which takes
-under a second and about 120 MB. None of the rules depends on a check at run time.
+times, causes, periods and thirteen kinds of bad row. Another runs 225,000 figures in 300 files,
+which takes under a second and about 120 MB, or up to 180 MB with `--from`. None of the rules
+depends on a check at run time.

@@ -24,3 +24,15 @@ awk 'BEGIN {
 sums=$(awk -F, 'NR > 2 { a += $6; b += $7; c += $8; d += $9 } END { print a, b, c, d }' table)
 [ "$sums" = "10500 10500 42000 42000" ] || { echo "wrong sums: $sums"; exit 1; }
 [ "$(grep -c ',conflict,' table)" = 0 ] || { echo "replaced figures show as conflicts"; exit 1; }
+
+# The table for one day has that day's figures once, however many came before and after.
+"$PROGRAM" --places places --from 2025-11-20 --to 2025-11-20 ./*.csv > table 2> told
+sums=$(awk -F, 'NR > 2 { a += $6; b += $7; c += $8; d += $9 } END { print a, b, c, d }' table)
+[ "$sums" = "7000 7000 28000 28000" ] || { echo "wrong sums for a day: $sums"; exit 1; }
+[ "$(cat told)" = "floodtable: rows after the period: 37500" ] || { cat told; exit 1; }
+
+# Once the reports stop, every place is overdue and every agency is silent.
+"$PROGRAM" --places places --from 2025-12-01 ./*.csv > table 2> told
+overdue=$(grep -c ',overdue,,,,,overdue,,,,[0-9]* on 2025-11-30 ' table)
+[ "$overdue" = 375 ] || { echo "$overdue places are overdue"; exit 1; }
+[ "$(grep -c 'nothing from Agency .* since 2025-11-30$' told)" = 10 ] || { cat told; exit 1; }
