@@ -58,6 +58,15 @@ spec fn is_within(figure: Figure, area: Area, known: Places) -> Bool {
 fn entry_for(area: Area, all: History, known: Places, measure: Measure) -> Entry {
   claim has_counts_for(result, area, all, known, measure)
 
+  // Its conflicts are those among the period's figures, so none is with a stale one.
+  claim if area.division is none {
+    size = known.districts[area.district].divisions.size
+    result.conflicts
+      == entries.for_district(all.current.total(area.district, size, measure), size).conflicts
+  } else {
+    result.conflicts == entries.for_division(all.current.choice(area, measure)).conflicts
+  }
+
   // A place that has gone quiet is never forgotten.
   claim every figure in all.figures() {
     if figure.measure == measure and is_within(figure, area, known) {
