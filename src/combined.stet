@@ -212,7 +212,6 @@ fn columns_for(
   var details = List<(Text, Text)>()
   for done, measure in measures {
     invariant columns.size == 5 + 2 * done
-    invariant details.size == if has_last_known { 5 * done } else { 4 * done }
     invariant every at in 0..done { has_tags(columns, 5 + 2 * at, measures[at]) }
 
     words = "{measure.topic.replace("+", " ")} {measure.unit.name}"

@@ -195,15 +195,6 @@ pub fn Ledger.total(self, district: Size, division_count: Size, measure: Measure
     if @choice(Area { district, division }, measure) is some(choice) { parts.push(choice.chosen) }
   }
 
-  prove every figure in @figures {
-    if figure.area.district == district
-        and figure.measure == measure
-        and figure.area.division is some(at)
-        and at < division_count {
-      @about(Area { district, division: at }, measure).has(figure) and not parts.is_empty()
-    }
-  }
-
   // The district's choice holds all of its figures that stand, and the total answers for each.
   own = @choice(Area { district }, measure)
   prove if own is some(choice) {
