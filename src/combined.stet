@@ -182,6 +182,28 @@ fn Line.status(self) -> Str {
   if @problems.is_empty() { "not reported" } else { "left out" }
 }
 
+// All that it has to say is zero. A place that hasn't reported or has gone quiet may still need
+// help, and so may one with a conflict or a note.
+fn Line.is_clear(self) -> Bool {
+  @problems.is_empty()
+    and @entries.any(entry => entry.count is not none)
+    and @entries.all(entry => {
+      entry.count is none | some(0) and entry.conflicts.is_empty() and entry.last_known is none
+    })
+}
+
+// The lines that aren't clear, and those of their districts.
+fn active_lines(lines: [Line]) -> List<Line> {
+  var districts = Set<Area>()
+  for line in lines {
+    if line.area is some(area) and not line.is_clear() {
+      districts.add(Area { district: area.district })
+    }
+  }
+
+  lines.filter(line => not line.is_clear() or (line.area is some(area) and districts.has(area)))
+}
+
 // The columns at `at` and after it are tagged for districts' and for divisions' counts.
 spec fn has_tags(columns: [(Text, Text)], at: Int, measure: Measure) -> Bool {
   unit = if measure.unit is :families { "hh" } else { "ind" }
@@ -289,12 +311,15 @@ fn Line.cells(self, known: Places, language: Language, has_last_known: Bool) -> 
   cells
 }
 
+pub data Written { text: Text, rows_hidden: Size }
+
 pub fn to_csv(
   findings: Findings,
   known: Places,
   language: Language,
   period: Period = Period {},
-) -> Text {
+  active_only: Bool = false,
+) -> Written {
   // A figure or a note about any other place would have no line to be in.
   proved require findings.fits_list(known)
 
@@ -307,10 +332,13 @@ pub fn to_csv(
   var writer = csv.Writer.for_people(',', line_ending: :lf)
   writer.write_row(columns.map(((heading, _)) => copy heading))
   writer.write_row(columns.map(((_, tag)) => copy tag))
-  for line in lines_of(History(findings.figures, period), findings.problems, known, measures) {
+  var lines = lines_of(History(findings.figures, period), findings.problems, known, measures)
+  full_size = lines.size
+  if active_only { lines = active_lines(lines) }
+  for line in lines {
     writer.write_row(line.cells(known, language, has_last_known))
   }
 
   // Without a byte-order mark, Excel garbles Sinhala and Tamil.
-  "\u{feff}{writer.take_text()}"
+  Written { text: "\u{feff}{writer.take_text()}", rows_hidden: full_size - lines.size }
 }

@@ -7,7 +7,7 @@ fn shown(tags: [Str], language: Language = :en) -> List<Text> {
   known = places.read(sheet.read(place_list))
   var findings = Findings {}
   findings.add_report("r.csv", report, known, dates.read("2026-01-01") else panic("it's a date"))
-  output = sheet.read(to_csv(findings, known, language))
+  output = sheet.read(to_csv(findings, known, language).text)
   columns = tags.map(tag => {
     copy output.columns.first_where(column => column.tag() == tag) else panic("no {tag}")
   })

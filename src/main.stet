@@ -21,6 +21,7 @@ data Options {
   language: Language = :en,  // the language of the place names in the table
   from: Text?,               // count only figures from this day or time on
   to: Text?,                 // skip rows dated after this day or time
+  active_only: Bool,         // hide places that report only zeros, with nothing in doubt
 }
 
 Options is cli.Cli {
@@ -85,14 +86,15 @@ fn run(options: Options) -> Exit {
   refuse_to_overwrite_inputs(options)
   known = read_places(options.places)
   findings = read_reports(options.reports, known, period)
-  text = combined.to_csv(findings, known, options.language, period)
-  io.save_or_print(options.out?.path(), add => add(text)) catch e {
+  written = combined.to_csv(findings, known, options.language, period, options.active_only)
+  io.save_or_print(options.out?.path(), add => add(written.text)) catch e {
     fail Stopped { exit: :output_lost, message: "couldn't write the table: {e.unquoted()}" }
   }
 
   for problem in findings.problems { tell("left out {problem.describe()}") }
   if findings.rows_after_period > 0 { tell("rows after the period: {findings.rows_after_period}") }
   for last in silence.last_heard(findings.figures, period) { tell(silence.describe(last)) }
+  if written.rows_hidden > 0 { tell("rows hidden: {written.rows_hidden}") }
   if findings.problems.is_empty() { :all_used } else { :something_left_out }
 }
 

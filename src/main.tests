@@ -1,4 +1,5 @@
 // These tests run the real main on a simulated machine.
+import csv
 import server/scenarios { CommandResult, check_all_or_nothing, read_file, run_command, write_file }
 import ./samples { mannar, place_list }
 
@@ -530,4 +531,154 @@ test "silent sources are listed once each, by their newest figure and then by na
       "floodtable: nothing from Air Force since 2017-05-29T06:00",
     ]
   })
+}
+
+// Expects --active-only to leave just the rows for the places `kept`, and to change nothing else. A
+// place is given by its code, and a note that has no place by "".
+fn expect_active(report: Str, kept: [Text], hidden: Int, options: Str = "", list: Str = mannar) {
+  files: [(Str, [u8])] = [("places.csv", list), ("r.csv", report)]
+  scenarios.run(main, autostart: false, files: files, () => {
+    command = "--places places.csv {options} r.csv"
+    full = run_command(command)
+    lines = full.stdout.lines()
+    rows = lines[2..].filter(line => kept.has(code_in(line)))
+    expect rows.map(row => code_in(row)) == kept
+
+    told = if hidden == 0 { "" } else { "floodtable: rows hidden: {hidden}\n" }
+    expected = CommandResult {
+      ..full,
+      stdout: "\u{feff}" + (lines[..2] + rows).join("\n") + "\n",
+      stderr: full.stderr + told,
+    }
+
+    expect run_command("--active-only {command}") == expected
+    expect run_command("--active-only -o out.csv {command}")
+      == CommandResult { ..expected, stdout: "" }
+    expect read_file("out.csv") == expected.stdout
+  })
+}
+
+fn code_in(row: Str) -> Text {
+  cells = csv.rows(row, ',')[0]
+  if cells[3] == "" { cells[1] } else { cells[3] }
+}
+
+test "a division of zeros is hidden, and still counts in its district's basis" with scenarios {
+  report = """
+    #org,#date,#adm2,#adm3,#affected+hh,#affected+ind
+    DMC,2025-12-08,Mannar,Madhu,0,0
+    DMC,2025-12-08,Mannar,Nanattan,300,1100
+    DMC,2025-12-08,Mannar,Musali,0,0
+    """
+  expect_active(report, kept: ["MAN", "MAN4"], hidden: 2)
+  expect_table(report, exit_code: 0, [
+    "Mannar,MAN,,,reported,300,,1100,,sum: 3 of 3 divisions,DMC,2025-12-08,,"
+      + "sum: 3 of 3 divisions,DMC,2025-12-08,,",
+    "Mannar,MAN,Madhu,MAN3,reported,,0,,0,reported,DMC (r.csv row 2),2025-12-08,,"
+      + "reported,DMC (r.csv row 2),2025-12-08,,",
+    "Mannar,MAN,Nanattan,MAN4,reported,,300,,1100,reported,DMC (r.csv row 3),2025-12-08,,"
+      + "reported,DMC (r.csv row 3),2025-12-08,,",
+    "Mannar,MAN,Musali,MAN5,reported,,0,,0,reported,DMC (r.csv row 4),2025-12-08,,"
+      + "reported,DMC (r.csv row 4),2025-12-08,,",
+  ])
+}
+
+test "a district is hidden along with all of its divisions" with scenarios {
+  list = "{mannar}\nKIL,Kilinochchi,KIL1,Karachchi\nKIL,Kilinochchi,KIL3,Poonakary"
+  report = """
+    #org,#date,#adm2,#adm3,#affected+hh
+    DMC,2025-12-08,Kilinochchi,Total,0
+    DMC,2025-12-08,Kilinochchi,Karachchi,0
+    DMC,2025-12-08,Kilinochchi,Poonakary,0
+    DMC,2025-12-08,Mannar,Madhu,1
+    DMC,2025-12-08,Mannar,Nanattan,0
+    DMC,2025-12-08,Mannar,Musali,40
+    """
+  expect_active(report, kept: ["MAN", "MAN3", "MAN5"], hidden: 4, list: list)
+}
+
+test "any kind of count above zero keeps its row" with scenarios {
+  report = """
+    #org,#date,#adm2,#adm3,#affected+hh,#affected+ind,#inneed+ind
+    DMC,2025-12-08,Mannar,Madhu,0,3,0
+    DMC,2025-12-08,Mannar,Nanattan,0,0,0
+    DMC,2025-12-08,Mannar,Musali,0,0,12
+    """
+  expect_active(report, kept: ["MAN", "MAN3", "MAN5"], hidden: 1)
+}
+
+test "a district whose total is zero stays if one of its divisions does" with scenarios {
+  report = """
+    #org,#date,#adm2,#adm3,#affected+hh,#affected+ind
+    DMC,2025-12-07,Mannar,Madhu,400,1500
+    DMC,2025-12-07,Mannar,Nanattan,0,0
+    DMC,2025-12-07,Mannar,Musali,0,0
+    DMC,2025-12-08,Mannar,Total,0,0
+    """
+  expect_active(report, kept: ["MAN", "MAN3"], hidden: 2)
+}
+
+test "rows are hidden by the period's counts" with scenarios {
+  report = """
+    #org,#date,#adm2,#adm3,#affected+hh,#affected+ind
+    DMC,2025-12-07,Mannar,Madhu,400,1500
+    DMC,2025-12-07,Mannar,Nanattan,0,0
+    DMC,2025-12-08,Mannar,Madhu,0,0
+    DMC,2025-12-08,Mannar,Nanattan,50,180
+    DMC,2025-12-08,Mannar,Musali,0,0
+    DMC,2025-12-09,Mannar,Musali,900,3200
+    """
+  expect_active(report, kept: ["MAN", "MAN4"], hidden: 2, "--from 2025-12-08 --to 2025-12-08")
+}
+
+test "if no row stays, the table still has all of its headings and hashtags" with scenarios {
+  report = """
+    #org,#date,#adm2,#adm3,#affected+hh,#affected+ind,#inneed+ind
+    DMC,2025-12-07,Mannar,Madhu,20,70,70
+    DMC,2025-12-08,Mannar,Madhu,0,0,0
+    DMC,2025-12-08,Mannar,Nanattan,0,0,0
+    DMC,2025-12-08,Mannar,Musali,0,0,0
+    """
+  expect_active(report, kept: [], hidden: 4)
+}
+
+test "a place that hasn't reported isn't hidden, even if its district says zero" with scenarios {
+  report = """
+    #org,#date,#adm2,#adm3,#affected+hh
+    DMC,2025-12-08,Mannar,Total,0
+    DMC,2025-12-08,Mannar,Madhu,0
+    DMC,2025-12-08,Mannar,Nanattan,
+    """
+  expect_active(report, kept: ["MAN", "MAN4", "MAN5"], hidden: 1)
+  expect_active(report, kept: ["M", "M1", "M3", "V", "V1"], hidden: 1, "-l ta", place_list)
+}
+
+test "nor is a disputed zero, or a note on what was left out" with scenarios {
+  report = """
+    #org,#date,#adm2,#adm3,#affected+hh
+    Red Cross,2025-12-07,Mannar,Madhu,250
+    DMC,2025-12-08,Mannar,Madhu,0
+    DMC,2025-12-07,Mannar,Nanattan,0
+    DMC,2025-12-08,Mannar,Nanattan,about 200
+    DMC,2025-12-08,Mannar,Musali,0
+    DMC,2025-12-08,Mannar,Nowhere,60
+    """
+  expect_active(report, kept: ["MAN", "MAN3", "MAN4", ""], hidden: 1)
+}
+
+test "nor is a place that has gone quiet, about all kinds of count or one" with scenarios {
+  last = each(0, 400)
+  report = """
+    #org,#date,#adm2,#adm3,#affected+hh,#affected+ind
+    Red Cross,2025-12-07,Mannar,Madhu,{last},
+    DMC,2025-12-07,Mannar,Nanattan,0,{last}
+    DMC,2025-12-08,Mannar,Nanattan,0,
+    DMC,2025-12-08,Mannar,Musali,0,0
+    """
+  expect_active(report, kept: ["MAN", "MAN3", "MAN4"], hidden: 1, "--from 2025-12-08")
+}
+
+test "if no row is hidden, standard error says nothing about it" with scenarios {
+  report = "#org,#date,#adm2,#affected+hh\nDMC,2025-12-08,Mannar,5"
+  expect_active(report, kept: ["MAN", "MAN3", "MAN4", "MAN5"], hidden: 0)
 }

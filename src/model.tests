@@ -379,7 +379,7 @@ fn output_from(files: [(Str, List<u8>)], period: Period = Period {}) -> Output {
   }
 
   Output {
-    rows: csv.rows(combined.to_csv(findings, known, :en, period), ','),
+    rows: csv.rows(combined.to_csv(findings, known, :en, period).text, ','),
     rows_after_period: findings.rows_after_period,
     silent: silence.last_heard(findings.figures, period).map(last => silence.describe(last)),
   }

@@ -15,7 +15,7 @@ fn rows_from(files: [(Str, Str)], count_tags: Str = "#affected+hh") -> List<Text
     findings.add_report(name, "#org,#date,#adm2,#adm3,{count_tags}\n{rows}", known, now)
   }
 
-  text = combined.to_csv(findings, known, :en)
+  text = combined.to_csv(findings, known, :en).text
   text.lines()[2..].map(line => line.replace("\"", ""))
 }
 
