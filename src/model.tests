@@ -358,6 +358,21 @@ fn expected_status(heard: [Heard], asked: Asked, notes: [Note], spot: Spot) -> S
   if notes.any(note => note.spot == spot) { "left out" } else { "not reported" }
 }
 
+// With --active-only, whether a place's row stays for its own sake.
+fn needs_attention(heard: [Heard], asked: Asked, notes: [Note], spot: Spot) -> Bool {
+  cells = Kind.all.map(kind => expected_for_period(heard, asked, kind, spot))
+  expected_status(heard, asked, notes, spot) != "reported"
+    or notes.any(note => note.spot == spot)
+    or cells.any(each => (each.count != "" and each.count != "0") or each.last_known != "")
+}
+
+fn expected_hidden(heard: [Heard], asked: Asked, notes: [Note]) -> List<Spot> {
+  needy = Spot.all.filter(spot => needs_attention(heard, asked, notes, spot))
+  Spot.all.filter(spot => {
+    not needy.any(other => other == spot or (spot.is_whole and other.district == spot.district))
+  })
+}
+
 fn expected_silent(heard: [Heard], asked: Asked) -> List<Text> {
   newest = heard.filter(one => {
     own = heard.filter(other => other.who == one.who)
@@ -369,17 +384,23 @@ fn expected_silent(heard: [Heard], asked: Asked) -> List<Text> {
     .map(one => "nothing from {one.source} since {one.date()}")
 }
 
-data Output { rows: List<List<Text>>, rows_after_period: Int, silent: List<Text> }
+data Output { rows: List<List<Text>>, rows_hidden: Int, rows_after_period: Int, silent: List<Text> }
 
-fn output_from(files: [(Str, List<u8>)], period: Period = Period {}) -> Output {
+fn output_from(
+  files: [(Str, List<u8>)],
+  period: Period = Period {},
+  active_only: Bool = false,
+) -> Output {
   known = places.read(sheet.read(place_list))
   var findings = Findings {}
   for (name, bytes) in files {
     findings.add_report(name, bytes, known, Moment.epoch() + 24h * 365 * 60, period)
   }
 
+  written = combined.to_csv(findings, known, :en, period, active_only)
   Output {
-    rows: csv.rows(combined.to_csv(findings, known, :en, period).text, ','),
+    rows: csv.rows(written.text, ','),
+    rows_hidden: written.rows_hidden,
     rows_after_period: findings.rows_after_period,
     silent: silence.last_heard(findings.figures, period).map(last => silence.describe(last)),
   }
@@ -396,7 +417,8 @@ fn check_against_model(all: [Said], asked: Asked = Asked {}) {
   }
 
   expect not asked.is_backwards()
-  output = output_from(File.all.map(file => (file.path, report_in(file, all))), period)
+  files = File.all.map(file => (file.path, report_in(file, all)))
+  output = output_from(files, period)
   expect output.rows_after_period == all.count(said => said.is_skipped(asked))
 
   rows = output.rows
@@ -440,6 +462,13 @@ fn check_against_model(all: [Said], asked: Asked = Asked {}) {
       expect under("#{kind.tag}+{other}", tags, row) == ""
     }
   }
+
+  // --active-only takes whole rows out of that table, and changes nothing else.
+  hidden = expected_hidden(heard, asked, notes).map(spot => copy rows[2 + Int(spot)])
+  kept = rows.filter(row => not hidden.has(row))
+  expect output.rows_hidden == 0
+  expect output_from(files, period, active_only: true)
+    == Output { ..output, rows: kept, rows_hidden: hidden.size }
 }
 
 test "the table agrees with the model" (all: List<Said>) {
@@ -547,6 +576,20 @@ test "it agrees when a period cuts through one district's figures" (
   spots: [Spot] = [:mannar, :mannar, :mannar_town, :madhu, :madhu, :mannar_division]
   all = List.filled_by(spots.size, at => Said { ..rows[at].1.about(spots[at]), agency: rows[at].0 })
   check_against_model(all, Asked { from, to })
+}
+
+// Drawn counts are seldom all zero, so this starts from zeros for every division, and adds a few
+// rows.
+test "it agrees on which rows are hidden as the water goes down" (
+  others: [(Said, Bool); 2],
+  from: When?,
+) {
+  zeros = Spot.all.filter(spot => not spot.is_whole).map(spot => {
+    Said { file: :wide, agency: :dmc, day: 2, spot, kind: :families, count: 0 }
+  })
+
+  added = others.map(((said, is_zero)) => if is_zero { Said { ..said, count: 0 } } else { said })
+  check_against_model(zeros + added, Asked { from })
 }
 
 test "a damaged report still gives a whole table" (edits: List<(u8, u8?)>) {
