@@ -185,6 +185,8 @@ fn Line.status(self) -> Str {
 // All that it has to say is zero. A place that hasn't reported or has gone quiet may still need
 // help, and so may one with a conflict or a note.
 fn Line.is_clear(self) -> Bool {
+  claim result == not @needs_attention()
+
   @problems.is_empty()
     and @entries.any(entry => entry.count is not none)
     and @entries.all(entry => {
@@ -192,10 +194,57 @@ fn Line.is_clear(self) -> Bool {
     })
 }
 
+spec fn Line.needs_attention(self) -> Bool {
+  @problems.size > 0 or (every entry in @entries { entry.count is none }) or any entry in @entries {
+    (entry.count else 0) != 0 or entry.conflicts.size > 0 or entry.last_known is not none
+  }
+}
+
+// The line is for this district, or for one of its divisions.
+spec fn Line.is_in(self, district: Area?) -> Bool {
+  @area is some(area) and district == Area { district: area.district }
+}
+
+spec fn Line.stays_among(self, lines: [Line]) -> Bool {
+  @needs_attention() or any other in lines { other.is_in(@area) and other.needs_attention() }
+}
+
+// What the line adds to the districts' or the divisions' column for the measure at `at`.
+spec fn Line.adds_to(self, at: Int, of_divisions: Bool) -> Int {
+  is_division = @area is some(area) and area.division is not none
+  if is_division == of_divisions and 0 <= at < @entries.size {
+    @entries[at].count else 0
+  } else {
+    0
+  }
+}
+
 // The lines that aren't clear, and those of their districts.
 fn active_lines(lines: [Line]) -> List<Line> {
+  claim result == lines.filter(line => line.stays_among(lines))
+
+  // Nobody who needs help drops out of the table, or out of a column's sum.
+  claim every line in lines {
+    if any entry in line.entries { (entry.count else 0) > 0 } { result.has(line) }
+  }
+
+  claim every at: Int, of_divisions: Bool {
+    result.sum(line => line.adds_to(at, of_divisions))
+      == lines.sum(line => line.adds_to(at, of_divisions))
+  }
+
+  // Silence, a dispute or an unusable row is never taken for good news.
+  claim every line in lines {
+    result.has(line) or (line.status() == "reported" and line.problems.is_empty())
+  }
+
   var districts = Set<Area>()
-  for line in lines {
+  for done, line in lines {
+    invariant every district: Area {
+      districts.has(district)
+        == any other in lines[..done] { other.is_in(district) and other.needs_attention() }
+    }
+
     if line.area is some(area) and not line.is_clear() {
       districts.add(Area { district: area.district })
     }
