@@ -46,6 +46,23 @@ whose status is `reported`.
   listed by its file's name.
 - Skipped rows, overdue places and silent sources don't affect the exit code.
 
+## A shorter table
+`--active-only` hides the places that report only zeros, and works with all the other options.
+
+    ../tmp/main --places places.csv --active-only dmc.csv relief.csv
+
+Here that's Nanattan, and the last line on standard error counts it:
+
+    floodtable: rows hidden: 1
+
+- A row stays if any of its counts is above zero, in families or in people. With `--from` or `--to`,
+  those are the period's counts. A row with 0 families and a blank for people is hidden.
+- **A place that isn't known to be clear stays too.** That's a row with no count at all, or with a
+  conflict, a last known figure or a note on what was left out. So does a note that has no place.
+- A district's row stays whenever one of its divisions' rows does.
+- The columns, the rows that stay and the exit code are as without the option. A hidden division
+  still counts in its district's basis, as in `sum: 3 of 3 divisions`.
+
 ## The list of places
 It has a row for each division, as in [example/places.csv](example/places.csv). `#adm2+code` and
 `#adm3+code` identify the district and the division. Every other `#adm2` or `#adm3` column is a
@@ -177,20 +194,23 @@ It's only tested that a period is refused just when it's unreadable or backwards
 sources are listed once each and in order.
 
 **From totals to the table,** it's proved that:
-- Each place in the list has one row, with its own count of each kind. Each note is given to its
-  place's row, or to an extra row if it has no place.
+- In the full table, each place in the list has one row, with its own count of each kind. Each note
+  is given to its place's row, or to an extra row if it has no place.
 - A count is written as that number, under its own tag, in the districts' column or the divisions'
   and never both. An area with no figures gets no count, and so an empty cell.
 - A last known count is written as that number, at the start of its cell.
 - A row's status is `conflict` just when it has one, `overdue` just when it has a last known figure
   and no count or conflict, and `not reported` just when it has none of those and no note. It's never
   `reported` without a count. That the conflicts which were found reach their row is only tested.
+- `--active-only` keeps just the rows that [A shorter table](#a-shorter-table) says, unchanged and
+  in the same order. No count above zero is hidden, and each column of counts adds up to the same.
+  A row that's hidden has the status `reported`, and no note.
 
 The rest is only tested: the order of the rows; the cells for names, codes, basis, source, date,
 conflicts and notes; a last known figure's date, source, basis and column heading and tag; the lines
 on standard error; which place a note is about; the code that passes each stage's results to the
-next, and writes the CSV; the exit codes; and saving the table whole or not at all. Ten tests
-compare the table with a plain model's, on reports that have three files, four kinds of count,
-times, causes, periods and thirteen kinds of bad row. Another runs 225,000 figures in 300 files,
-which takes under a second and about 120 MB, or up to 180 MB with `--from`. None of the rules
-depends on a check at run time.
+next, and writes the CSV; the exit codes; and saving the table whole or not at all. Eleven tests
+compare the table with a plain model's, with and without `--active-only`, on reports that have three
+files, four kinds of count, times, causes, periods and thirteen kinds of bad row. Another runs
+225,000 figures in 300 files, which takes under a second and about 120 MB, or up to 180 MB with
+`--from`. None of the rules depends on a check at run time.

@@ -36,3 +36,19 @@ sums=$(awk -F, 'NR > 2 { a += $6; b += $7; c += $8; d += $9 } END { print a, b, 
 overdue=$(grep -c ',overdue,,,,,overdue,,,,[0-9]* on 2025-11-30 ' table)
 [ "$overdue" = 375 ] || { echo "$overdue places are overdue"; exit 1; }
 [ "$(grep -c 'nothing from Agency .* since 2025-11-30$' told)" = 10 ] || { cat told; exit 1; }
+
+# A day later the water has gone, except from one division in each of five districts.
+awk 'BEGIN {
+  print "#org,#date,#adm2,#adm3,#affected+hh,#affected+ind"
+  for (agency = 1; agency <= 10; agency++) for (d = 1; d <= 25; d++) {
+    start = "Agency " agency ",2025-12-01,District " d ","
+    counts = d <= 5 ? "2,8" : "0,0"
+    print start "Total," counts
+    for (v = 1; v <= 14; v++) print start "Division " v "," (v == 1 ? counts : "0,0")
+  }
+}' > receded.csv
+"$PROGRAM" --places places --active-only ./*.csv > table 2> told
+sums=$(awk -F, 'NR > 2 { a += $6; b += $7; c += $8; d += $9 } END { print a, b, c, d }' table)
+[ "$sums" = "10 10 40 40" ] || { echo "wrong sums for the active places: $sums"; exit 1; }
+[ "$(grep -c '^District [1-5],' table)" = 10 ] || { cat table; exit 1; }
+[ "$(cat told)" = "floodtable: rows hidden: 365" ] || { cat told; exit 1; }
