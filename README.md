@@ -56,12 +56,16 @@ Here that's Nanattan, and the last line on standard error counts it:
     floodtable: rows hidden: 1
 
 - A row stays if any of its counts is above zero, in families or in people. With `--from` or `--to`,
-  those are the period's counts. A row with 0 families and a blank for people is hidden.
-- **A place that isn't known to be clear stays too.** That's a row with no count at all, or with a
-  conflict, a last known figure or a note on what was left out. So does a note that has no place.
+  those are the period's counts.
+- A row also stays if it has no count at all, or has a conflict, a last known figure or a note on
+  what was left out. So does a note that has no place.
 - A district's row stays whenever one of its divisions' rows does.
 - The columns, the rows that stay and the exit code are as without the option. A hidden division
   still counts in its district's basis, as in `sum: 3 of 3 divisions`.
+
+**A hidden place may still need help.** One zero of any kind is enough to hide a row whose other
+counts are blank, even "0 reached" or "0 killed". Nor is it kept by a note that has no place, such as
+one on a misspelled district or a whole file.
 
 ## The list of places
 It has a row for each division, as in [example/places.csv](example/places.csv). `#adm2+code` and
@@ -81,7 +85,7 @@ Files are UTF-8, with commas, semicolons or tabs. Anything above the hashtags is
 | `#population` | Left out with a note, since it isn't a flood figure. |
 | `#date` | When the figure was true, as in `2025-11-28`, `28 Nov 2025` or `2025-11-28 18:00`. Required. |
 | `#org` or `#meta+source` | Who says so. Without it, the file's name is the source. |
-| `#cause` | Optional. What the count is for, such as a flood or a landslide. Causes are never added up. |
+| `#cause` | Optional. What the count is for, such as a flood or a landslide. One place's causes are never added up, but a district's sum may mix them. |
 
 ## How a figure is chosen
 Each kind of count is chosen separately, and families are never converted to people.
@@ -127,36 +131,40 @@ A report can't settle these, so each can give a wrong or missing figure with no 
   their `#org`. So one's figure can replace the other's.
 
 ## What's proved, and what's tested
-The proofs begin once a file has been split into rows and tagged columns, and end at the cells of
-each row of the table. They cover every run that doesn't crash or run out of memory.
+The proofs cover each stage below, in every run that doesn't crash or run out of memory. None of the
+rules depends on a check at run time.
+
+**Reading a file is only tested,** so a report that's misread can give a wrong or missing figure in
+spite of them. [Limits](#limits) and [REVIEWS.md](REVIEWS.md) have the known cases. Reading covers:
+- splitting the CSV, finding its row of hashtags, and noticing a second table
+- which columns hold counts and of what kind, and which give the date, source, village or unit
+- what a date means, in a report or in `--from` and `--to`
+- when two spellings are the same name, and the words for units, blanks and totals
+- where a number may have commas, except that three digits follow the last
 
 **From rows to figures,** it's proved that:
-- Every cell of counts that isn't blank becomes a figure, or its row gets a "left out" note. The
-  only exceptions are a row after the period, and a grand total, whose district is a word such as
-  "Total" and which names no division. A file that can't be used gets a note, and so does each
-  column of counts that can't be. That two such columns with the same tag get two notes is only
-  tested.
-- A row is taken to be after the period just when its date is, unless that's in the future or the
-  row has too many cells. It gives no figure or note, and is counted. The points below are about the
-  other rows.
-- A row with no counts gets a note if it has a number in a district's or division's cell and its
-  place can't be found. Any other gets one only if it has too many cells. None gives a figure, or a
-  note beside a place.
+- A row is skipped as after the period just when its date is, unless that's in the future or the row
+  has too many cells. It gives no figure or note, and is counted as skipped. The points below are
+  about the other rows.
+- Every cell of counts that isn't blank becomes a figure, or its row gets a "left out" note. The one
+  exception is a grand total, whose district is a word such as "Total" and which names no division.
+- A file that can't be used gets a note, and so does each column of counts that can't be. That two
+  such columns with the same tag get two notes is only tested.
+- A row with no counts gives no figure, and no note beside a place. It gets a note if a district's
+  or division's cell holds a number and its place can't be found. Otherwise it gets one only if it
+  has too many cells.
 - A figure has the place, time, unit, source and cause that its row and column give, and cites that
-  file and row. A source that's named is the same source in every file. No figure is made up, and
-  none that a sound row gives is refused. None comes from a `#population` column.
-- A row goes to a place just when that's the only one that fits all of its names that the list knows.
-  The names known for a place are those in the list's rows with its codes, apart from marks such as
-  "n/a". No two districts have the same code, whatever its case, and nor do two divisions of one
-  district. That a list which puts a division in two districts is refused is only tested.
-- A count is the number in its cell, and a cell of plain digits is read, up to 2^63 - 1. No count
-  comes from a cell without a digit, and no cell with one is taken for a blank.
-
-These proofs take some things as they find them, which are only tested: splitting CSV and reading
-hashtags; which columns hold counts, and their topics; which give the date, the source, a village or
-each count's unit; that a file holds just one table; reading a date; when two spellings are the same
-name; the words for units, blanks and totals; and which commas a number may have, except that the
-last is followed by three digits. The [limits](#limits) above are reports that these can misread.
+  file and row. A source that's named is the same source in every file.
+- No figure is made up, and none that a sound row gives is refused. None comes from `#population`.
+- A row goes to a place just when exactly one place fits its names and codes. A name that the list
+  doesn't know is passed over, but only if the row also has a known one for that same district or
+  division. So a misspelled district with no code leaves a row out, even if its division is right.
+- The names known for a place are those in the list's rows with its codes, apart from marks such as
+  "n/a".
+- No two districts have the same code, whatever its case, and nor do two divisions of one district.
+  Refusing a list that puts a division in two districts is only tested.
+- A count is the number in its cell, and plain digits are always read, up to 2^63 - 1. A cell with
+  no digit is never a count, and a cell with a digit is never a blank.
 
 **From figures to totals,** where the figures are the period's if there is one, it's proved that:
 - A district's total is the exact sum of figures for areas that don't overlap, so its own figure is
@@ -165,30 +173,30 @@ last is followed by three digits. The [limits](#limits) above are reports that t
   to people.
 - A total never includes a division's figure that's older than the district's own, and a sum leaves
   out no other division that has a figure.
-- A sum takes over from a district's own figure exactly when step 4 above says. So divisions that
-  haven't reported can't take a total below that figure.
-- Of the figures reported for one area, the one chosen is the newest, and in a tie the highest. One
-  that its source has replaced is never chosen or a conflict, and every other that differs is one.
-- A figure counts as replaced just when step 1 above says. So it's never replaced by one that may be
-  no newer, or that counts only another cause.
-- Any count for a whole district that differs from its total is among its conflicts, unless the
-  source has replaced it, with one for the district or with each figure in the sum. Each figure
-  that's listed does differ, and hasn't been replaced by one for the whole district.
+- A sum takes over from a district's own figure just when [step 4](#how-a-figure-is-chosen) says. So
+  divisions that haven't reported can't take a total below that figure.
+- A figure is replaced just when [step 1](#how-a-figure-is-chosen) says. So it's never replaced by
+  one that may be no newer, or that counts only another cause.
+- Of the figures for one area, the newest is chosen, and in a tie the highest. A replaced figure is
+  never chosen or a conflict. Every other figure that differs is a conflict.
+- A count for a whole district that differs from its total is a conflict, unless its source has
+  replaced it, with a figure for the district or with every figure in the sum. That a count which
+  was replaced in the second way is left off is only tested.
+- No conflict is made up: each figure that's listed does differ, and hasn't been replaced by one for
+  the same area. That a count which several sources agreed on is listed once is only tested.
 - The sum of all the divisions is a conflict just when it's higher than the total, or when all have
   reported and it's lower.
 
-It's only tested that a figure which its source's divisions have replaced stays out of the conflicts,
-and that a count which several sources agreed on is listed once.
-
 **For a period,** it's proved that:
-- A figure is stale just when all the time that its date may mean is before the period's start.
-  Counts, totals and conflicts are worked out from all the figures in the period, and no others.
-- A last known count is the one that the place would have without `--from`, and it's given just when
-  that's a stale figure or a sum with one in it.
+- A figure is stale just when it's from before the period's start. One with no time is stale only if
+  its whole day is.
+- Counts, totals and conflicts are worked out from all the figures in the period, and no others.
+- A last known count is the one that the place would have without `--from`. It's given just when
+  that's a stale figure or a sum with one in it. So once a division has a newer figure, its row
+  doesn't show the stale one, even if that's from another source or for another cause.
 - A place with only stale figures of a kind has a last known figure and the basis `overdue`, and no
   count, not even zero. A district's figures include its divisions'.
-- A source is found to be silent just when it has figures and all are stale, and the one that's
-  given for it is its newest.
+- A source is silent just when it has figures and all are stale, and its newest figure is given.
 
 It's only tested that a period is refused just when it's unreadable or backwards, and that the silent
 sources are listed once each and in order.
@@ -197,20 +205,26 @@ sources are listed once each and in order.
 - In the full table, each place in the list has one row, with its own count of each kind. Each note
   is given to its place's row, or to an extra row if it has no place.
 - A count is written as that number, under its own tag, in the districts' column or the divisions'
-  and never both. An area with no figures gets no count, and so an empty cell.
+  and never both. An area with no figures gets an empty cell.
 - A last known count is written as that number, at the start of its cell.
-- A row's status is `conflict` just when it has one, `overdue` just when it has a last known figure
-  and no count or conflict, and `not reported` just when it has none of those and no note. It's never
-  `reported` without a count. That the conflicts which were found reach their row is only tested.
+- A row's status is `conflict` just when it has one, and `overdue` just when it has a last known
+  figure and no count or conflict. It's `not reported` just when it has no count, conflict, last
+  known figure or note. It's never `reported` without a count.
 - `--active-only` keeps just the rows that [A shorter table](#a-shorter-table) says, unchanged and
   in the same order. No count above zero is hidden, and each column of counts adds up to the same.
-  A row that's hidden has the status `reported`, and no note.
+  A hidden row has the status `reported`, and no note of its own.
 
-The rest is only tested: the order of the rows; the cells for names, codes, basis, source, date,
-conflicts and notes; a last known figure's date, source, basis and column heading and tag; the lines
-on standard error; which place a note is about; the code that passes each stage's results to the
-next, and writes the CSV; the exit codes; and saving the table whole or not at all. Eleven tests
-compare the table with a plain model's, with and without `--active-only`, on reports that have three
-files, four kinds of count, times, causes, periods and thirteen kinds of bad row. Another runs
-225,000 figures in 300 files, which takes under a second and about 120 MB, or up to 180 MB with
-`--from`. None of the rules depends on a check at run time.
+It's only tested that the conflicts which were found reach their row, and that a note is about the
+right place. A row's status, and whether it's hidden, depend on both.
+
+**The rest is only tested:**
+- the code that passes the options, and each stage's results, to the next stage
+- the order of the rows, and the cells for names, codes, basis, source, date, conflicts and notes
+- a last known figure's date, source and basis, and its column's heading and tag
+- writing the CSV, and saving it whole or not at all
+- the exit codes, and the lines on standard error
+
+Eleven tests compare the table with a plain model's, with and without `--active-only`. Their reports
+have three files, four kinds of count, times, causes, periods and thirteen kinds of bad row. Another
+runs 225,000 figures in 300 files, which takes under a second and about 120 MB, or up to 180 MB with
+`--from`.
