@@ -1,5 +1,73 @@
 # Reviews
 
+## 2027-01-09, second review, at c07a5c1
+Two more bugs, both in reading input. The code is as the review below found it, so its two bugs are
+still there. Cases were run on the built program, with `--places example/places.csv`.
+
+Tried, with nothing else found: 5,000 runs on randomly damaged reports and lists of places, with no
+panic or ragged table; short years, week dates and dotted times; joined files; row numbers after
+blank lines and cells of several lines; named pipes, closed outputs and another time zone; and
+14,000 divisions, 100,000 sources, 16,384 columns and 200,000 stray quotes, each in under a second.
+
+### Bug 1: rows with another separator than their hashtags' are lost in silence
+
+    #org,#date,#adm2,#adm3,#affected+hh
+    DMC,2025-11-28,Mannar,Madhu,0
+    DMC;2025-11-29;Mannar;Madhu;900
+
+That's what comes of pasting in rows from another spreadsheet, or of typing a row of hashtags above
+an agency's export.
+
+**Right:** Madhu has 900, or else there's a "left out" note and exit code 1. By NOTES.md's rule 6, a
+row that couldn't be used is in the table. Its line on skipping a row with no counts doesn't fit a
+row that has a place, a date and a count. The file does get a note if the hashtags are repeated, with
+semicolons, above that row.
+
+**Seen:** Madhu is `reported` with 0, with exit code 0 and no note or message. `--active-only` hides
+it, and `--from 2025-11-29` says `nothing from DMC since 2025-11-28`. If all the rows are like that,
+the whole report vanishes. The same happens with tabs, with commas under hashtags that have
+semicolons, and with a row that's in one pair of quotes, as `"DMC,2025-11-29,Mannar,Madhu,900"`.
+
+### Bug 2: a row whose unit is "Individual" is added to families
+
+    #org,#date,#adm3,#affected+hh,#unit
+    DMC,2025-11-28,Musali,40,Family
+    DMC,2025-11-28,Madhu,3100,Individual
+
+**Right:** Mannar has 40 families, and Madhu's row gets a note, with exit code 1, as it does for
+"Individuals" or "Person". By SPEC.md, families and people are never summed together. NOTES.md lets a
+column's tag settle it when columns of units disagree, but here there's one, and it says people.
+
+**Seen:** Madhu has 3,100 families and Mannar 3,140, with exit code 0 and no note. The same happens
+with "No. of people", "நபர்" and "Houses". Under a plain `#affected`, "Individual" gets a note.
+
+### For the owner to decide
+None of these clearly breaks a written rule, but each could hurt. All give exit code 0 and no note.
+1. **Should `--out` replace a file that's a report?** If the output's name is forgotten, as in
+   `--out dmc.csv relief.csv` or `--out *.csv`, the table overwrites dmc.csv, and its figures are gone.
+2. **Should a report with no rows under its hashtags get a note?** Sorting a sheet by its counts can
+   put the hashtags last, since numbers go before text. All its figures are then ignored.
+3. **Should a total's row be checked when the cells above were filled down into it?** Under
+   `#adm2,#adm3,#affected+hh`, the rows `Kilinochchi,Karachchi,900`, `Mannar,Madhu,40` and
+   `Mannar,Grand total,940` give Mannar 940, so the districts add up to 1,840. And a division "Total"
+   of 940 with the code `MAN5` beside it goes to Musali, and is added to Madhu's 900. Musali's own 40
+   is a conflict, but Mannar is `reported` with 1,840.
+4. **Should a code with two names in one language be refused?** If the list gives Musali Madhu's code
+   by mistake, Musali has no row, and its 40 on the 29th replaces Madhu's 900 on the 28th.
+5. **Should each count have its own source?** With `#meta+source+affected` and then
+   `#meta+source+reached`, the first is the source of both. So Red Cross's 100 reached and
+   Sarvodaya's later 20 are both called DMC's, and the 100 is replaced with no conflict.
+6. **Should the first `#org` or `#cause` column always win?** Two agencies that each put `1` under
+   `#org+code`, ahead of `#org+name`, are one source. "Natural" under `#cause+type`, ahead of
+   `#cause+name`, makes a flood and a landslide one cause. Either way, a 10 wipes out an older 900.
+7. **Should `#date+reported` win over a plain `#date`?** A 10 for the 26th that's sent on the 30th
+   replaces the same source's 900 for the 29th, and is shown as of the 30th.
+8. **Should two causes show in more places?** 50 for a flood and 50 for a landslide on one day give
+   50, with no conflict. With 900 and then 10, Madhu has a conflict, but Mannar is `reported` with 10.
+9. **Should any column with a unit be a flood figure?** A lone `#meta+population+ind` or
+   `#capacity+ind` makes a silent division `reported`. And where `#unit` says "Families",
+   `#affected+women` is shown as "affected women families".
+
 ## 2027-01-09, at 297c889
 Two bugs, both in reading input. Every case here was run on the built program, with
 `--places example/places.csv`.
