@@ -116,11 +116,23 @@ test "one agency's figure never hides another's, however their names are given" 
   })
 }
 
-// Combines one report, and expects these rows below the tags. They're given without their quotes.
-fn expect_table(report: Str, exit_code: Int, rows: [Str], list: Str = mannar) {
+// Combines a report or two, and expects these rows below the tags, given without their quotes.
+fn expect_table(
+  report: Str,
+  exit_code: Int,
+  rows: [Str],
+  list: Str = mannar,
+  second_report: Str? = none,
+) {
   files: [(Str, [u8])] = [("places.csv", list), ("r.csv", report)]
   scenarios.run(main, autostart: false, files: files, () => {
-    result = run_command("--places places.csv r.csv")
+    var command = "--places places.csv r.csv"
+    if second_report is some(text) {
+      write_file("s.csv", text)
+      command += " s.csv"
+    }
+
+    result = run_command(command)
     expect result.stdout.replace("\"", "").lines()[2..] == rows
     expect result.exit_code == exit_code
   })
@@ -681,4 +693,42 @@ test "nor is a place that has gone quiet, about all kinds of count or one" with 
 test "if no row is hidden, standard error says nothing about it" with scenarios {
   report = "#org,#date,#adm2,#affected+hh\nDMC,2025-12-08,Mannar,5"
   expect_active(report, kept: ["MAN", "MAN3", "MAN4", "MAN5"], hidden: 0)
+}
+
+test "people and houses aren't added to families" with scenarios {
+  report = """
+    #org,#date,#adm3,#affected+hh,#unit
+    DMC,2025-11-28,Musali,40,Family
+    DMC,2025-11-28,Madhu,3100,Individual
+    DMC,2025-11-28,Nanattan,75,Houses
+    """
+  expect_table(report, exit_code: 1, [
+    "Mannar,MAN,,,reported,40,,,,partial sum: 1 of 3 divisions,DMC,2025-11-28,,not reported,,,,",
+    "Mannar,MAN,Madhu,MAN3,left out,,,,,not reported,,,,not reported,,,,"
+      + "r.csv row 3: the row says people, but its column is #affected+hh",
+    "Mannar,MAN,Nanattan,MAN4,left out,,,,,not reported,,,,not reported,,,,"
+      + "r.csv row 4: Houses isn't families or people",
+    "Mannar,MAN,Musali,MAN5,reported,,40,,,reported,DMC (r.csv row 2),2025-11-28,,not reported,,,,",
+  ])
+}
+
+test "a tag settles the unit if the row's is for another count, or is only a mark" with scenarios {
+  report = """
+    #org,#date,#adm3,#affected,#affected+killed,#unit
+    DMC,2025-11-28,Madhu,3100,2,Individual
+    DMC,2025-11-28,Musali,40,1,Families
+    """
+  second_report = "#org,#date,#adm3,#affected+hh,#unit\nDMC,2025-11-28,Nanattan,75,n/a\n"
+  rows: [Str] = [
+    "Mannar,MAN,,,reported,115,,3100,,3,,partial sum: 2 of 3 divisions,DMC,2025-11-28,,"
+      + "partial sum: 1 of 3 divisions,DMC,2025-11-28,,"
+      + "partial sum: 2 of 3 divisions,DMC,2025-11-28,,",
+    "Mannar,MAN,Madhu,MAN3,reported,,,,3100,,2,not reported,,,,"
+      + "reported,DMC (r.csv row 2),2025-11-28,,reported,DMC (r.csv row 2),2025-11-28,,",
+    "Mannar,MAN,Nanattan,MAN4,reported,,75,,,,,reported,DMC (s.csv row 2),2025-11-28,,"
+      + "not reported,,,,not reported,,,,",
+    "Mannar,MAN,Musali,MAN5,reported,,40,,,,1,reported,DMC (r.csv row 3),2025-11-28,,"
+      + "not reported,,,,reported,DMC (r.csv row 3),2025-11-28,,",
+  ]
+  expect_table(report, exit_code: 0, rows, second_report: second_report)
 }
