@@ -18,10 +18,9 @@ table Spot        | district: Str | division: Str | is_whole: Bool | cells: Str 
   vavuniya_town   | "V"           | "V1"          | false          | "V,Town"
 }
 
-// In the order that they're read. One has a column for each unit, and the others a unit in each
-// row.
+// In the order that they're read. Each row gives a unit, and in the wide file so does each tag.
 table File | path: Str   | count_tags: Str {
-  wide     | "wide.csv"  | "#affected+hh,#affected+ind,#affected+displaced+hh,#affected+ind+displaced"
+  wide     | "wide.csv"  | "#affected+hh,#affected+ind,#affected+displaced+hh,#affected+ind+displaced,#unit"
   long     | "long.csv"  | "#affected,#affected+displaced,#unit"
   later    | "later.csv" | "#affected+total,#affected+displaced,#meta+unit"
 }
@@ -110,9 +109,9 @@ fn Said.row(self) -> Text {
   counts = if @file is :wide {
     Kind.all.map(kind => if kind == @kind { count } else { "" }).join(",")
   } else if @kind.is_displaced {
-    ",{count},{unit}"
+    ",{count}"
   } else {
-    "{count},,{unit}"
+    "{count},"
   }
 
   day = match @flaw {
@@ -124,11 +123,8 @@ fn Said.row(self) -> Text {
   place = @flaw?.place else @spot.cells
   village = if @flaw == Flaw.village { "Camp" } else { "" }
   extra = if @flaw == Flaw.too_wide { ",200" } else { "" }
-  "{@org()},{day},{place},{village},{@cause.cells},{counts}{extra}\n"
+  "{@org()},{day},{place},{village},{@cause.cells},{counts},{unit}{extra}\n"
 }
-
-// The wide file has no column of units to get wrong.
-fn Said.is_sound(self) -> Bool { @flaw is none or (@flaw == Flaw.bad_unit and @file is :wide) }
 
 // One end of a period.
 data When { day: Day, time: Time }
@@ -190,7 +186,7 @@ fn heard_in(all: [Said], asked: Asked) -> List<Heard> {
   var heard = List<Heard>()
   for file in File.all {
     for at, said in all.filter(each => each.file == file) {
-      if not said.is_sound() or said.is_skipped(asked) { continue }
+      if said.flaw is not none or said.is_skipped(asked) { continue }
       count = said.count else continue
       is_named = said.agency is not :unnamed
       heard.push(Heard {
@@ -219,7 +215,7 @@ fn notes_on(all: [Said], asked: Asked) -> List<Note> {
   for file in File.all {
     for at, said in all.filter(each => each.file == file) {
       flaw = said.flaw else continue
-      if said.is_sound() or flaw is :grand_total or said.is_skipped(asked) { continue }
+      if flaw is :grand_total or said.is_skipped(asked) { continue }
       if said.count is none and flaw is not :bad_count and flaw is not :too_wide { continue }
       var text = "{file.path} row {at + 2}: {flaw.reason}"
       if flaw is :bad_count {

@@ -179,20 +179,31 @@ spec fn says_unit(row: Row, counted: CountColumn, unit: Unit) -> Bool {
   }
 }
 
-// A count has its column's unit, or else its row's. A row's unit can differ from the column's only
-// if there's another column for it to be about.
+// Any word gives a unit, known or not, and so does "%". A blank or a mark such as "n/a" doesn't.
+fn gives_unit(cell: Str) -> Bool { not is_placeholder(cell) or cell.has('%') }
+
+// A count has its column's unit, or else its row's. If the row gives units, one of them has to be
+// the column's, unless there's another column for them to be about.
 spec fn is_unit_of(unit: Unit, row: Row, columns: Layout, counted: CountColumn) -> Bool {
   tagged = counted.unit else return says_unit(row, counted, unit)
   unit == tagged
     and ((any other in columns.counts { other.unit is none and other.units == counted.units })
-      or every said: Unit {
-        if says_unit(row, counted, said) { said == unit }
+      or (every column in counted.units { not gives_unit(row.cell(column)) })
+      or any column in counted.units {
+        gives_unit(row.cell(column)) and unit_named(row.cell(column)) == unit
       })
 }
 
 fn unit_of(row: Row, columns: Layout, counted: CountColumn) -> Unit {
   claim every unit: Unit {
     is_unit_of(unit, row, columns, counted) == (succeeds and result == unit)
+  }
+
+  // A count never goes against its row's only unit, unless another count needs that unit.
+  claim if succeeds and counted.units is [only] and gives_unit(row.cell(only)) {
+    unit_named(row.cell(only)) == result or any other in columns.counts {
+      other != counted and other.unit is none and other.units.has(only)
+    }
   }
 
   words = names_in(row, counted.units)

@@ -112,6 +112,57 @@ test "a row may give its own unit, but not against its column's" {
     == ["r.csv row 2: the row says families, but its column is #affected+ind"]
 }
 
+// The claims take the meaning of these words from the code, so only these tests check it.
+table Word   | cell: Str       | is_mark: Bool | unit: Unit? {
+  blank      | ""              | true          | none
+  dash       | "–"             | true          | none
+  n_a        | "N/A"           | true          | none
+  unknown    | "Unknown"       | true          | none
+  family     | "Family"        | false         | :families
+  households | "households"    | false         | :families
+  individual | "Individual"    | false         | :people
+  tamil      | "நபர்கள்"         | false         | :people
+  houses     | "Houses"        | false         | none
+  phrase     | "No. of people" | false         | none
+  percent    | "%"             | false         | none
+  share      | "Families (%)"  | false         | none
+}
+
+test "a tagged count is used just when its row gives its unit, or gives none" {
+  (tag, unit, other) = each(
+    ("#affected+hh", Unit.families, "people"),
+    ("#reached+ind", Unit.people, "families"),
+    ("#affected+killed", Unit.people, "families"),
+  )
+  words = [each(Word.all), each(Word.all)]
+  lines =
+    lines_from("#date,#adm2,{tag},#unit,#unit\n2025-11-28,M,5,{words[0].cell},{words[1].cell}")
+
+  given = words.filter(word => not word.is_mark)
+  expect lines == [
+    if given.is_empty() or given.any(word => word.unit == unit) {
+      "M 5 {unit.name} r.csv"
+    } else if given.first_where(word => word.unit is none) is some(word) {
+      "r.csv row 2: \"{word.cell}\" isn't families or people"
+    } else {
+      "r.csv row 2: the row says {other}, but its column is {tag}"
+    },
+  ]
+}
+
+test "a unit that another count needs is that count's alone" {
+  word = each(Word.all)
+  lines = lines_from("#date,#adm2,#affected+hh,#reached,#unit\n2025-11-28,M,5,70,{word.cell}")
+  expect lines == [
+    "M 5 families r.csv",
+    if word.unit is some(unit) {
+      "M 70 {unit.name} r.csv"
+    } else {
+      "r.csv row 2: \"{word.cell}\" isn't families or people"
+    },
+  ]
+}
+
 test "a count doesn't take its unit from the first of several columns that differ" {
   report = "#date,#adm2,#affected,#affected+unit,#inneed,#inneed+unit\n2025-11-28,M"
   problem = `r.csv row 2: "families / people" don't all mean families, or all mean people`
