@@ -13,7 +13,8 @@ With `--from` or `--to`, rules 1 to 8 are about the period's figures alone.
    and two reports about one place are never added together.
 2. A newer running total replaces the same source's older one, even if it's lower. A figure is never
    taken as replaced by one that may be no newer, or that counts only another cause.
-3. Families and people are never summed together.
+3. Families and people are never summed together. A count never goes under either when its row's
+   only unit says otherwise, unless that unit is for another count.
 4. A blank never becomes zero, and a place that hasn't reported is shown as such. So is one for
    which only its population came.
 5. A figure never goes to a place that was only guessed.
@@ -62,8 +63,10 @@ With `--from` or `--to`, rules 1 to 8 are about the period's figures alone.
   says `+hh`. A column such as `+new`, `+daily`, `+today`, `+pct` or `+percentage` isn't a running
   total, so it's left out.
 - `#unit` is about every count, and `#reached+unit` only about those with `reached` in their tag. A
-  count goes by the columns of units that name it most exactly, and those that are filled in have to
-  agree. Otherwise it's left out, unless its own tag gives a unit.
+  count goes by the columns of units that name it most exactly. If its tag gives no unit, those that
+  hold anything but "-" have to agree on one, or it's left out.
+- A unit with "%" in it, such as "Families (%)", isn't families or people. If a row gives several
+  units and none is its tag's, the note is on the first unknown word, if there is one.
 - A row with more cells than there are columns is left out, since an unquoted comma may have shifted
   them. A file with broken quotes, even in a title, is left out whole. So is one with a second table
   that has other hashtags or another separator. A row starts a second table if it has `#adm2` or

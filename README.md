@@ -87,6 +87,11 @@ Files are UTF-8, with commas, semicolons or tabs. Anything above the hashtags is
 | `#org` or `#meta+source` | Who says so. Without it, the file's name is the source. |
 | `#cause` | Optional. What the count is for, such as a flood or a landslide. One place's causes are never added up, but a district's sum may mix them. |
 
+A count whose tag gives its unit is left out if its row gives units for it and none is that one. So
+under `#affected+hh`, a `#unit` of "Individual" or "Houses" gets a note. A blank, or a mark such as
+"n/a", gives no unit. The tag settles it if another count, such as a plain `#reached`, needs that
+column of units.
+
 ## How a figure is chosen
 Each kind of count is chosen separately, and families are never converted to people.
 1. A source's newer figure for a place replaces its older one. A blank replaces nothing. A figure

@@ -42,10 +42,13 @@ const describing_hashtags: [Str] = [
 
 // Reads an attribute, or a cell in a column of units.
 pub fn unit_named(word: Str) -> Unit? {
+  // "Families (%)" is a share, but its key has no "%".
+  if word.has('%') { return none }
+
   match name_key(word)[..] {
     "hh" | "household" | "households" | "family" | "families" => :families
     "පවුල්" | "குடும்பங்கள்" => :families
-    "ind" | "individuals" | "people" | "person" | "persons" => :people
+    "ind" | "individual" | "individuals" | "people" | "person" | "persons" => :people
     "පුද්ගලයින්" | "පුද්ගලයන්" | "நபர்கள்" => :people
     else => none
   }

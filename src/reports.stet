@@ -172,6 +172,12 @@ fn why_no_unit(words: [Text]) -> Text {
   "{said} isn't families or people"
 }
 
+fn why_not_tagged_unit(words: [Text], column: Column) -> Text {
+  word = words.first_where(each => unit_named(each) is none) else words[0]
+  unit = unit_named(word) else return why_no_unit([word])
+  "the row says {unit.name}, but its column is {column.tag()}"
+}
+
 // The row gives a unit, and no other word in this count's columns of units.
 spec fn says_unit(row: Row, counted: CountColumn, unit: Unit) -> Bool {
   (any column in counted.units { is_filled(row.cell(column)) }) and every column in counted.units {
@@ -206,18 +212,17 @@ fn unit_of(row: Row, columns: Layout, counted: CountColumn) -> Unit {
     }
   }
 
-  words = names_in(row, counted.units)
-  row_unit = agreed_unit(words)
-  column_unit = counted.unit else return row_unit else fail Rejected { reason: why_no_unit(words) }
-
-  // Unless another column needs the row's unit, it can only be about this one.
-  if row_unit is some(unit) and unit != column_unit {
-    if columns.counts.all(each => each.unit is not none or each.units != counted.units) {
-      fail Rejected { reason: "the row says {unit.name}, but its column is {counted.column.tag()}" }
-    }
+  tagged = counted.unit else {
+    words = names_in(row, counted.units)
+    return agreed_unit(words) else fail Rejected { reason: why_no_unit(words) }
   }
 
-  column_unit
+  given = counted.units.map(column => copy row.cell(column)).filter(word => gives_unit(word))
+  if given.is_empty() or given.any(word => unit_named(word) == tagged) { return tagged }
+
+  // Unless another column needs the row's unit, it can only be about this one.
+  if columns.counts.any(each => each.unit is none and each.units == counted.units) { return tagged }
+  fail Rejected { reason: why_not_tagged_unit(given, counted.column) }
 }
 
 // Returns none for a blank cell.
