@@ -732,3 +732,42 @@ test "a tag settles the unit if the row's is for another count, or is only a mar
   ]
   expect_table(report, exit_code: 0, rows, second_report: second_report)
 }
+
+test "pasted rows get a note, and their file's other rows are used" with scenarios {
+  report = """
+    #org,#date,#adm2,#adm3,#affected+hh
+    DMC,2025-11-28,Mannar,Madhu,0
+    DMC;2025-11-29;Mannar;Madhu;900
+    DMC\t2025-11-29\tMannar\tMusali\t40
+    "DMC,2025-11-29,Mannar,Nanattan,75"
+    """
+  second_report = "#org;#date;#adm2;#adm3;#affected+hh\nRelief Team,2025-11-29,Mannar,Musali,55\n"
+  rows: [Str] = [
+    "Mannar,MAN,,,reported,0,,,,partial sum: 1 of 3 divisions,DMC,2025-11-28,,not reported,,,,",
+    "Mannar,MAN,Madhu,MAN3,reported,,0,,,reported,DMC (r.csv row 2),2025-11-28,,not reported,,,,",
+    "Mannar,MAN,Nanattan,MAN4,not reported,,,,,not reported,,,,not reported,,,,",
+    "Mannar,MAN,Musali,MAN5,not reported,,,,,not reported,,,,not reported,,,,",
+    ",,,,left out,,,,,,,,,,,,,r.csv row 3: its cells may have run together",
+    ",,,,left out,,,,,,,,,,,,,r.csv row 4: its cells may have run together",
+    ",,,,left out,,,,,,,,,,,,,r.csv row 5: its cells may have run together",
+    ",,,,left out,,,,,,,,,,,,,s.csv row 2: its cells may have run together",
+  ]
+  expect_table(report, exit_code: 1, rows, second_report: second_report)
+}
+
+test "titles, remarks and a footnote aren't taken for pasted rows or tables" with scenarios {
+  report = """
+    #FloodSL
+    "Situation report 4, Mannar, 28 Nov 2025"
+    #org,#date,#adm3,#affected+hh,#description
+    DMC,2025-11-28,Madhu,900,
+    DMC,2025-11-28,Musali,,"Roads A14, A32, B403 closed"
+    "Prepared at Mannar, 28 Nov 2025"
+    """
+  expect_table(report, exit_code: 0, [
+    "Mannar,MAN,,,reported,900,,,,partial sum: 1 of 3 divisions,DMC,2025-11-28,,not reported,,,,",
+    "Mannar,MAN,Madhu,MAN3,reported,,900,,,reported,DMC (r.csv row 4),2025-11-28,,not reported,,,,",
+    "Mannar,MAN,Nanattan,MAN4,not reported,,,,,not reported,,,,not reported,,,,",
+    "Mannar,MAN,Musali,MAN5,not reported,,,,,not reported,,,,not reported,,,,",
+  ])
+}
