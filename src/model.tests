@@ -67,6 +67,7 @@ table Flaw            | place: Str?     | reason: Str {
   wrong_district      | "V,Madhu"       | `"Madhu" isn't a division of "V"`
   no_place            | ",Total"        | "it names no place"
   too_wide            | none            | "it has more cells than there are columns"
+  pasted              | none            | "its cells may have run together"
   village             | none            | `it counts only "Camp", and not a whole district or division`
   bad_date            | none            | `"03/04/2025" isn't a date like 2025-11-28`
   future_date         | none            | "2052-11-01 is in the future"
@@ -123,7 +124,8 @@ fn Said.row(self) -> Text {
   place = @flaw?.place else @spot.cells
   village = if @flaw == Flaw.village { "Camp" } else { "" }
   extra = if @flaw == Flaw.too_wide { ",200" } else { "" }
-  "{@org()},{day},{place},{village},{@cause.cells},{counts},{unit}{extra}\n"
+  row = "{@org()},{day},{place},{village},{@cause.cells},{counts},{unit}{extra}\n"
+  if @flaw == Flaw.pasted { row.replace(",", ";") } else { row }
 }
 
 // One end of a period.
@@ -145,7 +147,7 @@ fn Asked.is_backwards(self) -> Bool {
 }
 
 fn Said.is_skipped(self, asked: Asked) -> Bool {
-  if @flaw is some(:too_wide | :bad_date | :future_date) { return false }
+  if @flaw is some(:too_wide | :pasted | :bad_date | :future_date) { return false }
   asked.to is some(end) and When { day: @day, time: @time }.first_minute() > end.last_minute()
 }
 
@@ -216,14 +218,14 @@ fn notes_on(all: [Said], asked: Asked) -> List<Note> {
     for at, said in all.filter(each => each.file == file) {
       flaw = said.flaw else continue
       if flaw is :grand_total or said.is_skipped(asked) { continue }
-      if said.count is none and flaw is not :bad_count and flaw is not :too_wide { continue }
+      if said.count is none and flaw is not :bad_count | :too_wide | :pasted { continue }
       var text = "{file.path} row {at + 2}: {flaw.reason}"
       if flaw is :bad_count {
         column = if file is :wide { Int(said.kind) } else if said.kind.is_displaced { 1 } else { 0 }
         text += file.count_tags.split(',').list()[column]
       }
 
-      is_placed = flaw.place is none and flaw is not :too_wide
+      is_placed = flaw.place is none and flaw is not :too_wide | :pasted
       notes.push(Note { spot: if is_placed { said.spot } else { none }, text })
     }
   }

@@ -281,11 +281,28 @@ spec fn has_stray_number(row: Row, columns: Layout, known: Places) -> Bool {
     and every area: Area { not is_area_of(area, row, columns, known) }
 }
 
-// Only a grand total may be passed over in silence.
+spec fn has_no_counts(row: Row, columns: Layout) -> Bool {
+  every counted in columns.counts { counts.read(row.cell(counted.column)) is :blank }
+}
+
+// The row has no counts and no place, but one of its cells could hold both.
+spec fn may_be_pasted(row: Row, columns: Layout, known: Places) -> Bool {
+  has_no_counts(row, columns)
+    and (every area: Area { not is_area_of(area, row, columns, known) })
+    and any cell in row.cells {
+      cell.bytes.any(byte => byte.is_digit())
+        and (cell.bytes.count(byte => byte == ',') >= 2
+          or cell.bytes.count(byte => byte == ';') >= 2
+          or cell.bytes.count(byte => byte == '\t') >= 2)
+    }
+}
+
+// Only a grand total's counts may be passed over in silence.
 spec fn Findings.covers_row(self, file: Str, row: Row, columns: Layout, known: Places) -> Bool {
-  is_grand_total(row, columns)
-    or ((every counted in columns.counts { @covers_cell(file, row, counted) })
-      and (not has_stray_number(row, columns, known) or @has_note(file, row.number)))
+  (is_grand_total(row, columns)
+      or ((every counted in columns.counts { @covers_cell(file, row, counted) })
+        and (not has_stray_number(row, columns, known) or @has_note(file, row.number))))
+    and (not may_be_pasted(row, columns, known) or @has_note(file, row.number))
 }
 
 // Nothing that was in `earlier` has been dropped.
@@ -371,13 +388,14 @@ fn Findings.add_row(
   }
 
   // A row with no counts never makes its place look as if it had reported. It has a note only if
-  // its cells may have shifted.
-  claim if every counted in columns.counts { counts.read(row.cell(counted.column)) is :blank } {
+  // its cells may have shifted or run together.
+  claim if has_no_counts(row, columns) {
     @figures == old @figures
       and (every problem in @problems { (old @problems).has(problem) or problem.area is none })
       and (@problems == old @problems
         or row.cells.size > report.width
-        or has_stray_number(row, columns, known))
+        or has_stray_number(row, columns, known)
+        or may_be_pasted(row, columns, known))
   }
 
   claim @covers_row(file, row, columns, known)

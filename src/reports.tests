@@ -79,6 +79,36 @@ test "other rows with no counts are skipped, even if their places' codes are num
   expect lines_from("#date,#adm2,#adm3,#gn,#affected+hh\n{row}", list).is_empty()
 }
 
+test "however a row is separated, its count is used or the row gets one note" (count: Size) {
+  (tags, cells) = each(
+    ("#org,#date,#adm2,#adm3,#affected+hh", "DMC,2025-11-28,Mannar,Madhu,{count}"),
+    ("#date,#adm3,#affected+hh", "28 Nov 2025,Madhu,{count}"),
+    ("#adm3,#affected+hh,#date", "Madhu,{count},2025-11-28"),
+    ("#affected+hh,#date,#adm3", "{count},2025-11-28,Madhu"),
+    (",#date,#adm3,#affected+hh", ",2025-11-28,Madhu,{count}"),
+  )
+  (own, pasted, quote) = (each(",", ";", "\t"), each(",", ";", "\t"), each("", "\""))
+  [line] = lines_from("{tags.replace(",", own)}\n{quote}{cells.replace(",", pasted)}{quote}")
+    else panic("the row should give one line")
+  expect line.starts_with(
+    if own == pasted and quote == "" { "M2 {count} " } else { "r.csv row 2: " }
+  )
+}
+
+test "a cell looks pasted if it has a digit and two of one separator, and its row has no place" {
+  cell = each("1,2,3", "a;b;9", "9\t\t")
+  place = each(",", "Total,", "Mannar,Madhoo", ",Town")
+  expect lines_from_row("\"{cell}\",,{place}") == ["r.csv row 2: its cells may have run together"]
+  expect lines_from_row("\"{cell}\",,Mannar,{each("", "Madhu")}").is_empty()
+  expect lines_from_row(each("\"a,b,c\",9", "\"1,2;3\t4\"", "1;2,3;4")).is_empty()
+}
+
+test "a pasted row that has another note keeps that one alone" {
+  expect lines_from_row("1;2;3,,,,,,") == ["r.csv row 2: it has more cells than there are columns"]
+  expect lines_from_row("1;2;3,,Mannar,900") == [`r.csv row 2: unknown division "900"`]
+  expect lines_from_row("1;2;3,,,,900") == ["r.csv row 2: it names no place"]
+}
+
 test "a date may be up to a day ahead" {
   expect lines_from_row("2025-12-01 12:00,DMC,Mannar,,5") == ["M 5 families DMC"]
   expect lines_from_row("2025-12-01 12:01,DMC,Mannar,,5")
