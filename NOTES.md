@@ -19,6 +19,7 @@ With `--from` or `--to`, rules 1 to 8 are about the period's figures alone.
    which only its population came.
 5. A figure never goes to a place that was only guessed.
 6. No figure is lost in silence: a disagreement, or a row that couldn't be used, is in the table.
+   That includes a pasted row whose cells have run together.
 7. A district's total never includes a division's figure that's older than the district's own.
 8. A sum leaves out no other division that has a figure.
 9. A figure from outside the period is never a count, part of a total or a conflict, and never
@@ -40,6 +41,8 @@ With `--from` or `--to`, rules 1 to 8 are about the period's figures alone.
   others are passed over. A name that fits several places is left out.
 - A row with no counts is skipped without a word, unless its place can't be found and a district's
   or division's cell holds a number, written as a count would be. Then it gets its place's note.
+  Failing that, it gets one if it looks pasted, as README.md says. For that, any cell will do, even
+  an untagged one, a digit is 0 to 9, and a grand total has no place.
 - A grand total is skipped too: a row that names no division, and whose district is "Total", "Grand
   total" or "All", or "total" in Sinhala or Tamil. With a division, such a row gets a note. So does
   a "Subtotal" or "District total" that names no district.

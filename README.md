@@ -92,6 +92,10 @@ under `#affected+hh`, a `#unit` of "Individual" or "Houses" gets a note. A blank
 "n/a", gives no unit. The tag settles it if another count, such as a plain `#reached`, needs that
 column of units.
 
+A row that was pasted in with another separator, or in one pair of quotes, isn't guessed at. If a row
+has no counts and no place that can be found, and one cell has a digit and at least two commas, two
+semicolons or two tabs, it gets the note `its cells may have run together`, unless it has another.
+
 ## How a figure is chosen
 Each kind of count is chosen separately, and families are never converted to people.
 1. A source's newer figure for a place replaces its older one. A blank replaces nothing. A figure

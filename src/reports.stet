@@ -98,6 +98,13 @@ fn area_of(row: Row, columns: Layout, known: Places) -> Area? {
   }
 }
 
+fn has_place(row: Row, columns: Layout, known: Places) -> Bool {
+  claim result == any area: Area { is_area_of(area, row, columns, known) }
+
+  area = area_of(row, columns, known) catch _ { return false }
+  area is not none
+}
+
 spec fn is_time_of(as_of: Moment, row: Row, columns: Layout, now: Moment) -> Bool {
   dates.read(row.cell(columns.date)) == as_of and as_of <= now + 24h
 }
@@ -413,6 +420,10 @@ fn Findings.add_row(
       // A missing cell can put the count under a place's tag, so it has to be a code that's known.
       if has_number(row, columns.district) or has_number(row, columns.division) {
         _ = area_of(row, columns, known)
+      }
+
+      if row.has_cells_run_together() and not has_place(row, columns, known) {
+        fail Rejected { reason: "its cells may have run together" }
       }
 
       return

@@ -68,6 +68,14 @@ fn is_hashtag_row(cells: [Text]) -> Bool {
 const separators: [csv.Separator] = [',', ';', '\t']
 const quotes_and_spaces = ascii_set("\" ")
 
+// A row that was pasted in with another separator, or in one pair of quotes, is read as one cell.
+pub fn Row.has_cells_run_together(self) -> Bool {
+  @cells.any(cell => {
+    cell.bytes.any(byte => byte.is_digit())
+      and separators.any(separator => cell.bytes.count(byte => byte == separator) >= 2)
+  })
+}
+
 // The separator that splits `line` into a row of hashtags, if any does.
 fn hashtag_separator(line: Str) -> csv.Separator? {
   if not line.has('#') { return none }
