@@ -771,3 +771,13 @@ test "titles, remarks and a footnote aren't taken for pasted rows or tables" wit
     "Mannar,MAN,Musali,MAN5,not reported,,,,,not reported,,,,not reported,,,,",
   ])
 }
+
+test "a place that nobody has counted isn't hidden by another zero" with scenarios {
+  report = """
+    #org,#date,#adm3,#affected+hh,#affected+ind,#reached+hh
+    DMC,2025-11-28,Madhu,unknown,,0
+    DMC,2025-11-28,Nanattan,0,,0
+    DMC,2025-11-28,Musali,,0,
+    """
+  expect_active(report, kept: ["MAN", "MAN3"], hidden: 2)
+}
