@@ -184,8 +184,9 @@ fn Line.status(self) -> Str {
 
 // All that it has to say is zero. A place that hasn't reported or has gone quiet may still need
 // help, and so may one with a conflict or a note.
-fn Line.is_clear(self) -> Bool {
-  claim result == not @needs_attention()
+fn Line.is_clear(self, measures: [Measure]) -> Bool {
+  proved require @entries.size == measures.size
+  claim result == not @needs_attention(measures)
 
   @problems.is_empty()
     and @entries.any(entry => entry.count is not none)
@@ -194,8 +195,15 @@ fn Line.is_clear(self) -> Bool {
     })
 }
 
-spec fn Line.needs_attention(self) -> Bool {
-  @problems.size > 0 or (every entry in @entries { entry.count is none }) or any entry in @entries {
+// Its affected families or its affected people are 0. A narrower count has a longer topic.
+spec fn Line.has_nobody_affected(self, measures: [Measure]) -> Bool {
+  any at, entry in @entries {
+    at < measures.size and measures[at].topic == "affected" and entry.count is some(0)
+  }
+}
+
+spec fn Line.needs_attention(self, measures: [Measure]) -> Bool {
+  @problems.size > 0 or not @has_nobody_affected(measures) or any entry in @entries {
     (entry.count else 0) != 0 or entry.conflicts.size > 0 or entry.last_known is not none
   }
 }
@@ -205,8 +213,9 @@ spec fn Line.is_in(self, district: Area?) -> Bool {
   @area is some(area) and district == Area { district: area.district }
 }
 
-spec fn Line.stays_among(self, lines: [Line]) -> Bool {
-  @needs_attention() or any other in lines { other.is_in(@area) and other.needs_attention() }
+spec fn Line.stays_among(self, lines: [Line], measures: [Measure]) -> Bool {
+  @needs_attention(measures)
+    or any other in lines { other.is_in(@area) and other.needs_attention(measures) }
 }
 
 // What the line adds to the districts' or the divisions' column for the measure at `at`.
@@ -220,8 +229,9 @@ spec fn Line.adds_to(self, at: Int, of_divisions: Bool) -> Int {
 }
 
 // The lines that aren't clear, and those of their districts.
-fn active_lines(lines: [Line]) -> List<Line> {
-  claim result == lines.filter(line => line.stays_among(lines))
+fn active_lines(lines: [Line], measures: [Measure]) -> List<Line> {
+  proved require every line in lines { line.entries.size == measures.size }
+  claim result == lines.filter(line => line.stays_among(lines, measures))
 
   // Nobody who needs help drops out of the table, or out of a column's sum.
   claim every line in lines {
@@ -238,19 +248,28 @@ fn active_lines(lines: [Line]) -> List<Line> {
     result.has(line) or (line.status() == "reported" and line.problems.is_empty())
   }
 
+  // Nor is a place where nobody has counted the affected, whatever else is zero.
+  claim every line in lines {
+    result.has(line) or any at, measure in measures {
+      measure.topic == "affected" and line.entries[at].count is not none
+    }
+  }
+
   var districts = Set<Area>()
   for done, line in lines {
     invariant every district: Area {
       districts.has(district)
-        == any other in lines[..done] { other.is_in(district) and other.needs_attention() }
+        == any other in lines[..done] { other.is_in(district) and other.needs_attention(measures) }
     }
 
-    if line.area is some(area) and not line.is_clear() {
+    if line.area is some(area) and not line.is_clear(measures) {
       districts.add(Area { district: area.district })
     }
   }
 
-  lines.filter(line => not line.is_clear() or (line.area is some(area) and districts.has(area)))
+  lines.filter(
+    line => not line.is_clear(measures) or (line.area is some(area) and districts.has(area))
+  )
 }
 
 // The columns at `at` and after it are tagged for districts' and for divisions' counts.
@@ -383,7 +402,7 @@ pub fn to_csv(
   writer.write_row(columns.map(((_, tag)) => copy tag))
   var lines = lines_of(History(findings.figures, period), findings.problems, known, measures)
   full_size = lines.size
-  if active_only { lines = active_lines(lines) }
+  if active_only { lines = active_lines(lines, measures) }
   for line in lines {
     writer.write_row(line.cells(known, language, has_last_known))
   }

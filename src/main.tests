@@ -781,3 +781,17 @@ test "a place that nobody has counted isn't hidden by another zero" with scenari
     """
   expect_active(report, kept: ["MAN", "MAN3"], hidden: 2)
 }
+
+test "a zero hides its place only if it's for all the affected families or people" with scenarios {
+  (tag, hides) = each(
+    ("#affected+hh", true),
+    ("#affected+individual+total", true),
+    ("#affected+killed", false),
+    ("#affected+displaced+hh", false),
+    ("#affected+f", false),
+    ("#inneed+ind", false),
+  )
+  rows = ["Madhu", "Nanattan", "Musali"].map(place => "DMC,2025-11-28,Mannar,{place},0\n").join("")
+  kept: List<Text> = if hides { [] } else { ["MAN", "MAN3", "MAN4", "MAN5"] }
+  expect_active("#org,#date,#adm2,#adm3,{tag}\n{rows}", kept, hidden: 4 - kept.size)
+}

@@ -360,6 +360,7 @@ fn expected_status(heard: [Heard], asked: Asked, notes: [Note], spot: Spot) -> S
 fn needs_attention(heard: [Heard], asked: Asked, notes: [Note], spot: Spot) -> Bool {
   cells = Kind.all.map(kind => expected_for_period(heard, asked, kind, spot))
   expected_status(heard, asked, notes, spot) != "reported"
+    or (cells[Int(Kind.families)].count != "0" and cells[Int(Kind.people)].count != "0")
     or notes.any(note => note.spot == spot)
     or cells.any(each => (each.count != "" and each.count != "0") or each.last_known != "")
 }
@@ -579,11 +580,12 @@ test "it agrees when a period cuts through one district's figures" (
 // Drawn counts are seldom all zero, so this starts from zeros for every division, and adds a few
 // rows.
 test "it agrees on which rows are hidden as the water goes down" (
+  kind: Kind,
   others: [(Said, Bool); 2],
   from: When?,
 ) {
   zeros = Spot.all.filter(spot => not spot.is_whole).map(spot => {
-    Said { file: :wide, agency: :dmc, day: 2, spot, kind: :families, count: 0 }
+    Said { file: :wide, agency: :dmc, day: 2, spot, kind, count: 0 }
   })
 
   added = others.map(((said, is_zero)) => if is_zero { Said { ..said, count: 0 } } else { said })
