@@ -1,11 +1,7 @@
 # Notes
 
 ## Open questions about the spec
-- **Should `--active-only` also hide rows that aren't known to be clear?** Its ticket hides "each row
-  that has no count above zero". That would take in places that haven't reported or have gone quiet,
-  disputed zeros, and the notes on what was left out. Rules 4, 6 and 10 below keep those in the
-  table, and the ticket doesn't set them aside, so those rows stay. Hiding them would shorten the
-  table further, but a place that's cut off would then look like one that needs no help.
+None.
 
 ## Rules that must always hold
 With `--from` or `--to`, rules 1 to 8 are about the period's figures alone.
@@ -29,6 +25,7 @@ With `--from` or `--to`, rules 1 to 8 are about the period's figures alone.
 11. `--active-only` hides no count above zero, so each column of counts adds up to the same with it
     as without it.
 12. A row that's shown with `--active-only` is exactly as it is in the full table.
+13. `--active-only` never hides a place whose affected families and people are both unknown.
 
 ## Other rules that a user would notice
 - Names of places, sources and causes match whatever their case, spaces, punctuation or invisible
@@ -90,8 +87,7 @@ With `--from` or `--to`, rules 1 to 8 are about the period's figures alone.
   were left out or have no counts don't break its silence.
 - In the lines on silent sources, a date alone is the start of its day, and names are ordered without
   their case, spaces or punctuation. Of equally new figures, the first that's read gives the spelling.
-- `--active-only` hides a row only if it has a count, all of its counts are zero, and it has no
-  conflict, last known figure or note. A blank for another kind of count doesn't keep it.
+- A blank for another kind of count doesn't keep a row that `--active-only` would hide.
 - Any last known figure keeps its row, even if it's zero or has a count beside it. A division that
   hasn't reported stays even if its district's own figure is zero, and so the district stays too.
 - The table starts with a byte-order mark, for Excel, and a cell that could run as a formula gets a '.

@@ -47,7 +47,7 @@ whose status is `reported`.
 - Skipped rows, overdue places and silent sources don't affect the exit code.
 
 ## A shorter table
-`--active-only` hides the places that report only zeros, and works with all the other options.
+`--active-only` hides the places that report nobody affected, and works with all the other options.
 
     ../tmp/main --places places.csv --active-only dmc.csv relief.csv
 
@@ -57,15 +57,16 @@ Here that's Nanattan, and the last line on standard error counts it:
 
 - A row stays if any of its counts is above zero, in families or in people. With `--from` or `--to`,
   those are the period's counts.
-- A row also stays if it has no count at all, or has a conflict, a last known figure or a note on
-  what was left out. So does a note that has no place.
+- A row stays unless its affected families or its affected people are 0. One of the two is enough,
+  but a zero for a narrower count or another one, such as the displaced or the reached, isn't.
+- A row also stays if it has a conflict, a last known figure or a note on what was left out. So does
+  a note that has no place.
 - A district's row stays whenever one of its divisions' rows does.
 - The columns, the rows that stay and the exit code are as without the option. A hidden division
   still counts in its district's basis, as in `sum: 3 of 3 divisions`.
 
-**A hidden place may still need help.** One zero of any kind is enough to hide a row whose other
-counts are blank, even "0 reached" or "0 killed". Nor is it kept by a note that has no place, such as
-one on a misspelled district or a whole file.
+**A hidden place may still need help.** It isn't kept by a note that has no place, such as one on a
+misspelled district, a pasted row or a whole file.
 
 ## The list of places
 It has a row for each division, as in [example/places.csv](example/places.csv). `#adm2+code` and

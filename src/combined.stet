@@ -182,14 +182,14 @@ fn Line.status(self) -> Str {
   if @problems.is_empty() { "not reported" } else { "left out" }
 }
 
-// All that it has to say is zero. A place that hasn't reported or has gone quiet may still need
-// help, and so may one with a conflict or a note.
+// Nobody is affected, and all else that it has to say is zero. A place that nobody has counted or
+// that has gone quiet may still need help, and so may one with a conflict or a note.
 fn Line.is_clear(self, measures: [Measure]) -> Bool {
   proved require @entries.size == measures.size
   claim result == not @needs_attention(measures)
 
   @problems.is_empty()
-    and @entries.any(entry => entry.count is not none)
+    and (any at, measure in measures { measure.topic == "affected" and @entries[at].count == 0 })
     and @entries.all(entry => {
       entry.count is none | some(0) and entry.conflicts.is_empty() and entry.last_known is none
     })

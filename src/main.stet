@@ -21,7 +21,7 @@ data Options {
   language: Language = :en,  // the language of the place names in the table
   from: Text?,               // count only figures from this day or time on
   to: Text?,                 // skip rows dated after this day or time
-  active_only: Bool,         // hide places that report only zeros, with nothing in doubt
+  active_only: Bool,         // hide places with 0 affected, only zeros and nothing in doubt
 }
 
 Options is cli.Cli {
