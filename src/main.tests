@@ -795,3 +795,30 @@ test "a zero hides its place only if it's for all the affected families or peopl
   kept: List<Text> = if hides { [] } else { ["MAN", "MAN3", "MAN4", "MAN5"] }
   expect_active("#org,#date,#adm2,#adm3,{tag}\n{rows}", kept, hidden: 4 - kept.size)
 }
+
+test "a period that ends at 24:00 doesn't take in the next day" with scenarios {
+  with_tool(() => {
+    option = each("--to", "--from")
+    expect run_command("-p places.csv {option} '2025-11-28 24:00' a.csv")
+      == refused("{option}: \"2025-11-28 24:00\" isn't a date like 2025-11-28")
+  })
+}
+
+test "nor does a row that's dated 24:00 or 23:59:60" with scenarios {
+  report = """
+    #org,#date,#adm3,#affected+hh
+    DMC,2025-11-28 24:00,Madhu,900
+    DMC,2025-11-28 23:59:60,Nanattan,75
+    DMC,2025-11-28 23:59,Musali,40
+    """
+  expect_table(report, exit_code: 1, [
+    "Mannar,MAN,,,reported,40,,,,partial sum: 1 of 3 divisions,DMC,2025-11-28T23:59,"
+      + ",not reported,,,,",
+    "Mannar,MAN,Madhu,MAN3,left out,,,,,not reported,,,,not reported,,,,"
+      + "r.csv row 2: 2025-11-28 24:00 isn't a date like 2025-11-28",
+    "Mannar,MAN,Nanattan,MAN4,left out,,,,,not reported,,,,not reported,,,,"
+      + "r.csv row 3: 2025-11-28 23:59:60 isn't a date like 2025-11-28",
+    "Mannar,MAN,Musali,MAN5,reported,,40,,,reported,DMC (r.csv row 4),2025-11-28T23:59,"
+      + ",not reported,,,,",
+  ])
+}
