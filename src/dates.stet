@@ -112,3 +112,45 @@ test "a time that a program wrote is read with its offset" (hour: Hour, zone_hou
   expect read("2025-11-28{each(" ", "T")}{start}{each("", ":00")}")
     == time.parse("2025-11-28T{start}:00")
 }
+
+// The date is day 60 of 2024, so that it has a 24 and a 60 which are no part of the time.
+const forms_with_seconds: [Str] = [
+  "2024-02-29 hh:mm:ss",
+  "2024-02-29Thh:mm:ss.000",
+  "2024-02-29thh:mm:ss,0+05:30",
+  "2024-060 hh:mm:ss +0530",
+  "2024-W09-4Thh:mm:ss+05:30[Asia/Colombo]",
+  "20240229Thhmmss+05:30[GMT+05:30][u-ca=iso8601]",
+  "2024-2-29 hh:mm:ss",
+  "2024/02/29 hh:mm:ss",
+  "2024.02.29 hh:mm:ss",
+  "29 Feb 2024 hh:mm:ss",
+  "29-Feb-2024 hh:mm:ss",
+]
+
+test "a time is read as the day and time that it says, or refused if a clock never shows it" {
+  (hour, minute, second) = (each(0, 6, 23, 24, 25), each(0, 24, 59, 60), each(0, 24, 59, 60, 61))
+  is_on_clock = hour < 24 and minute < 60 and second < 60
+  expected = time.parse("2024-02-29T00:00:00+05:30")
+    .map(midnight => midnight + 1h * hour + 1m * minute + 1s * second)
+  for form in forms_with_seconds {
+    cell = form
+      .replace("hh", hour.zero_pad(2))
+      .replace("mm", minute.zero_pad(2))
+      .replace("ss", second.zero_pad(2))
+    expect read(cell) == if is_on_clock { expected } else { none }
+  }
+}
+
+test "the same goes for shorter forms, and for any offset" (hour: Hour) {
+  (start, end) = each(
+    ("2025-11-24 ", ""),
+    ("2025-11-24T", ":00"),
+    ("2025-11-24T", "+0600"),
+    ("2025-11-24T", ":00Z"),
+    ("2025-11-24T", ":00:00-06:00"),
+    ("2025328T", "-05"),
+  )
+  expect read("{start}{hour.zero_pad(2)}{end}") is not none
+  expect read("{start}24{end}") is none
+}
