@@ -84,7 +84,7 @@ Files are UTF-8, with commas, semicolons or tabs. Anything above the hashtags is
 | `#affected+hh`, `#affected+ind` | A running total of families, or of people. A plain `#affected` needs a `#unit` column that says which. |
 | `#affected+displaced+ind`, `#inneed+hh`, … | Other counts, each of which gets its own columns in the table. |
 | `#population` | Left out with a note, since it isn't a flood figure. |
-| `#date` | When the figure was true, as in `2025-11-28`, `28 Nov 2025` or `2025-11-28 18:00`. Required. |
+| `#date` | When the figure was true, as in `2025-11-28`, `28 Nov 2025` or `2025-11-28 18:00`. Required. An hour of 24 or a second of 60 is unreadable, so write `23:59`. |
 | `#org` or `#meta+source` | Who says so. Without it, the file's name is the source. |
 | `#cause` | Optional. What the count is for, such as a flood or a landslide. One place's causes are never added up, but a district's sum may mix them. |
 

@@ -18,11 +18,29 @@ fn may_be_span_of_hours(cell: Str) -> Bool {
   start.size > "2025-11-28".size and start.count(":") < 2
 }
 
+const before_time = ascii_set("Tt ")
+const digits = ascii_set("0123456789")
+
+// Its hour is 24 or its second is 60. The colons may be left out, and an offset may follow.
+fn overruns_clock(iso_date: Str) -> Bool {
+  (_, some(rest)) = iso_date.cut_in(before_time) else return false
+  numbers = rest.replace(":", "")
+  hhmmss = numbers.first_bytes(numbers.bytes.skip(0, digits))
+  hhmmss.starts_with("24") or hhmmss.slice(4, 6) == "60"
+}
+
+// `zone` carries 24:00 and 23:59:60 over to 00:00, which here would mean all of the next day. So an
+// hour of 24 and a second of 60 are refused.
 fn parse(cell: Str) -> zone.ParsedTime? {
   if may_be_span_of_hours(cell) { return none }
 
   // ISO 8601 also has forms of digits alone, which could be any number.
-  if cell.has('-') and zone.parse_iso8601(cell) is some(parsed) { return parsed }
+  if cell.has('-') and zone.parse_iso8601(cell) is some(parsed) {
+    return if overruns_clock(cell) { none } else { parsed }
+  }
+
+  // No pattern allows an hour of 24, and any seconds come last.
+  if cell.ends_with(":60") { return none }
   for date_pattern in date_patterns {
     for time_pattern in time_patterns {
       if zone.parse(date_pattern + time_pattern, cell) is some(parsed) { return parsed }
