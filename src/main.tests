@@ -822,3 +822,22 @@ test "nor does a row that's dated 24:00 or 23:59:60" with scenarios {
       + ",not reported,,,,",
   ])
 }
+
+test "a file is left out whole if its first table has no #adm2 or #adm3" with scenarios {
+  report = """
+    #org,#date,#loc,#affected+hh
+    DMC,2025-11-28,Madhu,900
+    #org,#date,#adm3,#affected+hh
+    DMC,2025-11-28,Musali,40
+    """
+  second_report = "#org,#date,#adm3,#affected+hh\nDMC,2025-11-28,Nanattan,75\n"
+  rows: [Str] = [
+    "Mannar,MAN,,,reported,75,,,,partial sum: 1 of 3 divisions,DMC,2025-11-28,,not reported,,,,",
+    "Mannar,MAN,Madhu,MAN3,not reported,,,,,not reported,,,,not reported,,,,",
+    "Mannar,MAN,Nanattan,MAN4,reported,,75,,,reported,DMC (s.csv row 2),2025-11-28,"
+      + ",not reported,,,,",
+    "Mannar,MAN,Musali,MAN5,not reported,,,,,not reported,,,,not reported,,,,",
+    ",,,,left out,,,,,,,,,,,,,r.csv: row 3 starts a second table with other hashtags",
+  ]
+  expect_table(report, exit_code: 1, rows, second_report: second_report)
+}
