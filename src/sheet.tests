@@ -60,11 +60,49 @@ fn table_with(separator: Str, quote: Str) -> Text {
   lines.map(cells => cells.map(cell => "{quote}{cell}{quote}").join(separator) + "\n").join("")
 }
 
-test "a title never changes how the table under it is read" (words: List<u8>) {
+fn second_table(row: Int) -> Text { "row {row} starts a second table with other hashtags" }
+
+// A spreadsheet may have padded a row that has another separator than the file's `own`.
+fn looks_like_table(title: Str, own: Str) -> Bool {
+  [",", ";", "\t"].any(by => {
+    line = if by == own { title } else { title.trim_chars(ascii_set(",;\t ")) }
+    cells = line.split_text(by).map(cell => cell.trim()).filter(cell => cell != "")
+    tags = cells.count(cell => {
+      cell.strip_prefix("#") is some(word) and word.bytes.all(byte => byte.is_letter())
+    })
+
+    tags >= 2 and 2 * tags > cells.size
+  })
+}
+
+test "a title never changes how a table is read, unless it's mostly hashtags" (words: List<u8>) {
   pieces = ["#admin", "see #adm2 ", "#adm", "floods", ",", ";", "\t", " "]
-  title = words.map(word => copy pieces[Int(word) % pieces.size]).join("")
-  body = table_with(each(",", ";", "\t"), each("", "\""))
-  expect read("Title {title}\n{body}").rows == read("Title\n{body}").rows
+  title = "Title " + words.map(word => copy pieces[Int(word) % pieces.size]).join("")
+  own = each(",", ";", "\t")
+  body = table_with(own, each("", "\""))
+  if looks_like_table(title, own) {
+    expect refusal("{title}\n{body}") == second_table(2)
+  } else {
+    expect read("{title}\n{body}").rows == read("Title\n{body}").rows
+  }
+}
+
+test "an earlier table is never taken for titles, however it's tagged and separated" {
+  tags = each(
+    "#loc|#affected+hh",
+    "#org|#date|#district|#affected",
+    "Place, or camp|#gn| #Reached +HH||",
+  )
+  (by, own) = (each(",", ";", "\t"), each(",", ";", "\t"))
+  row = tags.replace(by, "").replace("|", by)
+  written = each("{row}", "\"{row}\"", "{row}{own}{own}")
+  expect refusal("Title\n{written}\nMadhu{by}900\n{table_with(own, "")}") == second_table(4)
+}
+
+test "a title with one hashtag, or with no more hashtags than other cells, is ignored" {
+  title =
+    each("#FloodSL,,", "#FloodSL #Mannar", "#a;#b;Floods;2025", `Floods,"#a,#b,#c"`, "#,#1,#2")
+  expect refusal("{title}\n{table_with(",", "")}") == "accepted"
 }
 
 test "of two tables in one file, both are read or the file is refused" {
