@@ -15,7 +15,7 @@ With `--from` or `--to`, rules 1 to 8 are about the period's figures alone.
    which only its population came.
 5. A figure never goes to a place that was only guessed.
 6. No figure is lost in silence: a disagreement, or a row that couldn't be used, is in the table.
-   That includes a pasted row whose cells have run together.
+   That includes a pasted row whose cells have run together, and a table above the hashtags.
 7. A district's total never includes a division's figure that's older than the district's own.
 8. A sum leaves out no other division that has a figure.
 9. A figure from outside the period is never a count, part of a total or a conflict, and never
@@ -69,8 +69,12 @@ With `--from` or `--to`, rules 1 to 8 are about the period's figures alone.
   units and none is its tag's, the note is on the first unknown word, if there is one.
 - A row with more cells than there are columns is left out, since an unquoted comma may have shifted
   them. A file with broken quotes, even in a title, is left out whole. So is one with a second table
-  that has other hashtags or another separator. A row starts a second table if it has `#adm2` or
-  `#adm3`, or is mostly hashtags and has at least two.
+  that has other hashtags or another separator. Below the hashtags, a row starts a second table if
+  it has `#adm2` or `#adm3` with any separator, or is mostly hashtags with the file's own and has at
+  least two. The rows of any other table with another separator get the note for pasted rows.
+- An earlier table's hashtags count even if their row is in one pair of quotes. The note names the
+  first row with `#adm2` or `#adm3`, however many tables are above it. A list of places with an
+  earlier table is refused.
 - A file is also left out if it has tables side by side, which is when a place's tag comes twice,
   with some of the counts between the two and some not.
 - A district's own figure isn't a conflict if every figure in the sum replaces it, by README.md's

@@ -76,7 +76,9 @@ column, or a row with the same codes. List all of a district's divisions, since 
 program knows whether all have reported.
 
 ## A report
-Files are UTF-8, with commas, semicolons or tabs. Anything above the hashtags is ignored.
+Files are UTF-8, with commas, semicolons or tabs. The hashtags are in the first row with `#adm2` or
+`#adm3`, and titles above it are ignored. But a row above it that's mostly hashtags and has at least
+two, whatever its separator, starts another table. A file with two different tables is left out whole.
 
 | Tag | Meaning |
 |-|-|

@@ -76,23 +76,44 @@ pub fn Row.has_cells_run_together(self) -> Bool {
   })
 }
 
+fn cells_in(line: Str, separator: csv.Separator) -> List<Text> {
+  line.split(separator).map(cell => copy cell.trim_chars(quotes_and_spaces))
+}
+
 // The separator that splits `line` into a row of hashtags, if any does.
 fn hashtag_separator(line: Str) -> csv.Separator? {
   if not line.has('#') { return none }
-  separators.first_where(separator => {
-    is_hashtag_row(line.split(separator).map(cell => copy cell.trim_chars(quotes_and_spaces)))
+  separators.first_where(separator => is_hashtag_row(cells_in(line, separator)))
+}
+
+fn count_filled(cells: [Text]) -> Int { cells.count(cell => not unicode.trim(cell).is_empty()) }
+
+// Another table needn't name districts or divisions, but a remark such as #urgent isn't one.
+fn is_mostly_hashtags(cells: [Text]) -> Bool {
+  tags = cells.count(cell => parse_tag(0, cell) is not none)
+  tags >= 2 and tags > count_filled(cells) - tags
+}
+
+fn starts_table(cells: [Text]) -> Bool {
+  // If it has another separator, its hashtags are all in one cell.
+  cells.any(cell => hashtag_separator(cell) is not none) or is_mostly_hashtags(cells)
+}
+
+const padding = ascii_set(",;\t ")
+
+// The row was split at the file's `own` separator, but may have another, or be in one pair of
+// quotes.
+fn starts_earlier_table(cells: [Text], own: csv.Separator) -> Bool {
+  line = cells.join("{Char(own)}")
+  is_one_cell = count_filled(cells) == 1
+  is_mostly_hashtags(cells) or separators.any(separator => {
+    (separator != own or is_one_cell)
+      and is_mostly_hashtags(cells_in(line.trim_chars(padding), separator))
   })
 }
 
-// A second table needn't name districts or divisions, but a remark such as #urgent isn't one.
-fn starts_table(cells: [Text]) -> Bool {
-  // If it has another separator, its hashtags are all in one cell.
-  if cells.any(cell => hashtag_separator(cell) is not none) { return true }
-
-  tags = cells.count(cell => parse_tag(0, cell) is not none)
-  if tags == 0 { return false }
-  filled = cells.count(cell => not unicode.trim(cell).is_empty())
-  tags >= 2 and tags > filled - tags
+fn second_table_at(row: Row) -> Unusable {
+  Unusable { reason: "row {row.number} starts a second table with other hashtags" }
 }
 
 fn parse_columns(row: Row) -> List<Column> {
@@ -118,8 +139,7 @@ fn separator_of(text: Str) -> csv.Separator {
   ','
 }
 
-fn parse_rows(text: Str) -> List<Row> {
-  separator = separator_of(text)
+fn parse_rows(text: Str, separator: csv.Separator) -> List<Row> {
   leniency = csv.Leniency { quotes: :allow_bare, trim_around_quotes: true, allow_lone_cr: true }
   repaired = csv.repair(text, separator, leniency)
   var reader = csv.reader(repaired, separator), rows = List<Row>()
@@ -132,9 +152,14 @@ fn parse_rows(text: Str) -> List<Row> {
 
 pub fn read(bytes: [u8]) -> Sheet {
   text = bytes.utf8() else fail Unusable { reason: "it isn't UTF-8, so save it as CSV UTF-8" }
-  var above = parse_rows(text) catch e { fail Unusable { reason: "{e}" } }
+  separator = separator_of(text)
+  var above = parse_rows(text, separator) catch e { fail Unusable { reason: "{e}" } }
   at = above.find_where(row => is_hashtag_row(row.cells))
     else fail Unusable { reason: "it has no row of hashtags with #adm2 or #adm3" }
+  if above[..at].any(row => starts_earlier_table(row.cells, separator)) {
+    fail second_table_at(above[at])
+  }
+
   below = above.split_off(at + 1)
   columns = parse_columns(above[at])
 
@@ -145,7 +170,7 @@ pub fn read(bytes: [u8]) -> Sheet {
   for row in take below {
     if starts_table(row.cells) {
       if parse_columns(row) == columns { continue }
-      fail Unusable { reason: "row {row.number} starts a second table with other hashtags" }
+      fail second_table_at(row)
     }
 
     if row.cells.any(cell => not unicode.trim(cell).is_empty()) { rows.push(row) }
