@@ -1,7 +1,9 @@
 # Notes
 
 ## Open questions about the spec
-None.
+- **Should "n/a" in one column of units be passed over for a count whose tag gives no unit?** A mark
+  gives no unit to a tagged count. But a plain `#affected` with "families" in one `#unit` column and
+  "n/a" in another is left out with a note, since the mark may mean that nobody knows its unit.
 
 ## Rules that must always hold
 With `--from` or `--to`, rules 1 to 8 are about the period's figures alone.

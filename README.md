@@ -141,6 +141,24 @@ A report can't settle these, so each can give a wrong or missing figure with no 
   only that is listed, and `team1-11.csv` and `team11-1.csv` are one source if they name none.
 - **Two agencies that give the same `#meta+source`,** such as "survey", are one source, whatever
   their `#org`. So one's figure can replace the other's.
+- **A unit that's only punctuation or symbols,** such as "?" or "$", is a mark, so the count's tag
+  settles it. "%" is the exception.
+- **A unit that another count needs** says nothing of a tagged count, even in a row where that other
+  count is blank.
+- **A pasted row is still skipped** if no cell has a digit and two of one separator, as when spaces
+  or `|` separate it, or if its place can be found in a cell of its own.
+- **An earlier table is still taken for titles** if it has only one hashtag, or if half or more of
+  that row's filled cells aren't hashtags.
+
+These get a note, and exit code 1, though the report may be sound.
+- **A `#unit` that's meant for supplies,** such as "kg", leaves out its row's tagged counts. Tag it
+  `#item+unit` instead. A wording that isn't known, such as "No. of families", does the same.
+- **A footnote that looks like a pasted row,** such as "Roads A14, A32, B403 closed" in one cell of a
+  row with no place, gets that note. Nothing else is left out for it.
+- **A title that's mostly hashtags,** such as `#FloodSL, #Mannar`, leaves out its whole file. Put
+  spaces alone between them.
+- **Pasted rows or tables that start with a quoted cell,** such as `"DMC";"Madhu";900` under commas,
+  have broken quotes, so their whole file is left out with that note.
 
 ## What's proved, and what's tested
 The proofs cover each stage below, in every run that doesn't crash or run out of memory. None of the
@@ -148,10 +166,10 @@ rules depends on a check at run time.
 
 **Reading a file is only tested,** so a report that's misread can give a wrong or missing figure in
 spite of them. [Limits](#limits) and [REVIEWS.md](REVIEWS.md) have the known cases. Reading covers:
-- splitting the CSV, finding its row of hashtags, and noticing a second table
+- splitting the CSV, finding its row of hashtags, and noticing another table above or below it
 - which columns hold counts and of what kind, and which give the date, source, village or unit
 - what a date means, in a report or in `--from` and `--to`
-- when two spellings are the same name, and the words for units, blanks and totals
+- when two spellings are the same name, and the words and marks for units, blanks and totals
 - where a number may have commas, except that three digits follow the last
 
 **From rows to figures,** it's proved that:
@@ -162,11 +180,14 @@ spite of them. [Limits](#limits) and [REVIEWS.md](REVIEWS.md) have the known cas
   exception is a grand total, whose district is a word such as "Total" and which names no division.
 - A file that can't be used gets a note, and so does each column of counts that can't be. That two
   such columns with the same tag get two notes is only tested.
-- A row with no counts gives no figure, and no note beside a place. It gets a note if a district's
-  or division's cell holds a number and its place can't be found. Otherwise it gets one only if it
-  has too many cells.
+- A row with no counts gives no figure, and no note beside a place. If its place can't be found, it
+  gets a note when a district's or division's cell holds a number, or when any cell has a digit and
+  two commas, two semicolons or two tabs. Otherwise it gets one only if it has too many cells. Which
+  note it gets is only tested.
 - A figure has the place, time, unit, source and cause that its row and column give, and cites that
   file and row. A source that's named is the same source in every file.
+- If a row gives units for a count, the count goes under one of them or is left out, unless another
+  count needs those units and this one's tag gives its own.
 - No figure is made up, and none that a sound row gives is refused. None comes from `#population`.
 - A row goes to a place just when exactly one place fits its names and codes. A name that the list
   doesn't know is passed over, but only if the row also has a known one for that same district or
@@ -224,7 +245,7 @@ sources are listed once each and in order.
   known figure or note. It's never `reported` without a count.
 - `--active-only` keeps just the rows that [A shorter table](#a-shorter-table) says, unchanged and
   in the same order. No count above zero is hidden, and each column of counts adds up to the same.
-  A hidden row has the status `reported`, and no note of its own.
+  A hidden row has the status `reported`, 0 affected families or people, and no note of its own.
 
 It's only tested that the conflicts which were found reach their row, and that a note is about the
 right place. A row's status, and whether it's hidden, depend on both.
@@ -237,6 +258,6 @@ right place. A row's status, and whether it's hidden, depend on both.
 - the exit codes, and the lines on standard error
 
 Eleven tests compare the table with a plain model's, with and without `--active-only`. Their reports
-have three files, four kinds of count, times, causes, periods and thirteen kinds of bad row. Another
+have three files, four kinds of count, times, causes, periods and fourteen kinds of bad row. Another
 runs 225,000 figures in 300 files, which takes under a second and about 120 MB, or up to 180 MB with
 `--from`.

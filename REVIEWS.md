@@ -1,4 +1,6 @@
 # Reviews
+The four bugs below have since been fixed. The first review's questions 1 and 4, on `--active-only`,
+are settled as README.md says. The other questions are still open.
 
 ## 2027-01-09, second review, at c07a5c1
 Two more bugs, both in reading input. The code is as the review below found it, so its two bugs are
