@@ -1,12 +1,10 @@
-import ./dates
-import ./samples { place_list }
+import ./samples { ambiguous_places, findings_in, places_in }
 import ./sheet
 
 // Combines `report`, and returns the cells under these tags for each row of the table.
 fn shown(tags: [Str], language: Language = :en) -> List<Text> {
-  known = places.read(sheet.read(place_list))
-  var findings = Findings {}
-  findings.add_report("r.csv", report, known, dates.read("2026-01-01") else panic("it's a date"))
+  known = places_in(ambiguous_places)
+  findings = findings_in([("r.csv", report)], known)
   output = sheet.read(to_csv(findings, known, language).text)
   columns = tags.map(tag => {
     copy output.columns.first_where(column => column.tag() == tag) else panic("no {tag}")

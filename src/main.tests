@@ -1,11 +1,11 @@
 // These tests run the real main on a simulated machine.
 import csv
 import server/scenarios { CommandResult, check_all_or_nothing, read_file, run_command, write_file }
-import ./samples { mannar, place_list }
+import ./samples { plain_places, ambiguous_places }
 
 fn with_tool(scene: fn()) {
   files: [(Str, [u8])] = [
-    ("places.csv", place_list),
+    ("places.csv", ambiguous_places),
     ("a.csv", "#date,#org,#adm2,#affected+hh\n2017-05-28,DMC,Mannar,100\n"),
     ("b.csv", "#adm3,#affected+ind,#org,#date\nமடு,35,NGO,2017-05-29\n"),
   ]
@@ -121,7 +121,7 @@ fn expect_table(
   report: Str,
   exit_code: Int,
   rows: [Str],
-  list: Str = mannar,
+  list: Str = plain_places,
   second_report: Str? = none,
 ) {
   files: [(Str, [u8])] = [("places.csv", list), ("r.csv", report)]
@@ -294,7 +294,7 @@ test "each column that can't be used has a note of its own" with scenarios {
 // Runs one report with these options. `rows` are the table's below its tags, and `told` is standard
 // error's lines. Both are given without their quotes.
 fn expect_period(options: Str, report: Str, exit_code: Int, rows: [Str], told: [Str]) {
-  files: [(Str, [u8])] = [("places.csv", mannar), ("r.csv", report)]
+  files: [(Str, [u8])] = [("places.csv", plain_places), ("r.csv", report)]
   scenarios.run(main, autostart: false, files: files, () => {
     result = run_command("--places places.csv {options} r.csv")
     expect result.stdout.replace("\"", "").lines()[2..] == rows
@@ -547,7 +547,13 @@ test "silent sources are listed once each, by their newest figure and then by na
 
 // Expects --active-only to leave just the rows for the places `kept`, and to change nothing else. A
 // place is given by its code, and a note that has no place by "".
-fn expect_active(report: Str, kept: [Text], hidden: Int, options: Str = "", list: Str = mannar) {
+fn expect_active(
+  report: Str,
+  kept: [Text],
+  hidden: Int,
+  options: Str = "",
+  list: Str = plain_places,
+) {
   files: [(Str, [u8])] = [("places.csv", list), ("r.csv", report)]
   scenarios.run(main, autostart: false, files: files, () => {
     command = "--places places.csv {options} r.csv"
@@ -596,7 +602,7 @@ test "a division of zeros is hidden, and still counts in its district's basis" w
 }
 
 test "a district is hidden along with all of its divisions" with scenarios {
-  list = "{mannar}\nKIL,Kilinochchi,KIL1,Karachchi\nKIL,Kilinochchi,KIL3,Poonakary"
+  list = "{plain_places}\nKIL,Kilinochchi,KIL1,Karachchi\nKIL,Kilinochchi,KIL3,Poonakary"
   report = """
     #org,#date,#adm2,#adm3,#affected+hh
     DMC,2025-12-08,Kilinochchi,Total,0
@@ -662,7 +668,7 @@ test "a place that hasn't reported isn't hidden, even if its district says zero"
     DMC,2025-12-08,Mannar,Nanattan,
     """
   expect_active(report, kept: ["MAN", "MAN4", "MAN5"], hidden: 1)
-  expect_active(report, kept: ["M", "M1", "M3", "V", "V1"], hidden: 1, "-l ta", place_list)
+  expect_active(report, kept: ["M", "M1", "M3", "V", "V1"], hidden: 1, "-l ta", ambiguous_places)
 }
 
 test "nor is a disputed zero, or a note on what was left out" with scenarios {

@@ -2,10 +2,7 @@
 import csv
 import ./combined
 import ./periods { Period }
-import ./places
-import ./reports { Findings }
-import ./samples { place_list }
-import ./sheet
+import ./samples { ambiguous_places, findings_in, places_in }
 import ./silence
 
 // In the order of the table's rows. `cells` is how a report names the place.
@@ -390,12 +387,8 @@ fn output_from(
   period: Period = Period {},
   active_only: Bool = false,
 ) -> Output {
-  known = places.read(sheet.read(place_list))
-  var findings = Findings {}
-  for (name, bytes) in files {
-    findings.add_report(name, bytes, known, Moment.epoch() + 24h * 365 * 60, period)
-  }
-
+  known = places_in(ambiguous_places)
+  findings = findings_in(files.map(((name, bytes)) => (name, bytes[..])), known, period)
   written = combined.to_csv(findings, known, :en, period, active_only)
   Output {
     rows: csv.rows(written.text, ','),

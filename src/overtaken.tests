@@ -1,20 +1,12 @@
 // Whole tables for a district whose own figure is newer than some of its divisions' figures.
 import ./combined
-import ./dates
-import ./places
-import ./reports { Findings }
-import ./samples { mannar }
-import ./sheet
+import ./samples { findings_in, places_in, plain_places }
 
 // The table's rows, below its tags, for reports that are given by their names and their rows.
 fn rows_from(files: [(Str, Str)], count_tags: Str = "#affected+hh") -> List<Text> {
-  known = places.read(sheet.read(mannar))
-  now = dates.read("2026-01-01") else panic("it's a date")
-  var findings = Findings {}
-  for (name, rows) in files {
-    findings.add_report(name, "#org,#date,#adm2,#adm3,{count_tags}\n{rows}", known, now)
-  }
-
+  known = places_in(plain_places)
+  reports = files.map(((name, rows)) => (name, "#org,#date,#adm2,#adm3,{count_tags}\n{rows}"))
+  findings = findings_in(reports.map(((name, text)) => (name, text.bytes)), known)
   text = combined.to_csv(findings, known, :en).text
   text.lines()[2..].map(line => line.replace("\"", ""))
 }

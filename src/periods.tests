@@ -1,6 +1,4 @@
-import ./samples { figure }
-
-fn moment(cell: Str) -> Moment { dates.read(cell) else panic("it's a date") }
+import ./samples { figure, moment }
 
 fn dated(cell: Str) -> Figure {
   Figure { ..figure("dmc", day: 0, count: 1), as_of: moment(cell) }

@@ -1,7 +1,7 @@
-import ./samples { place_list }
+import ./samples { ambiguous_places, places_in }
 
 fn found(district: [Text], division: [Text] = []) -> Text {
-  places = read(sheet.read(place_list))
+  places = places_in(ambiguous_places)
   area = places.resolve(district, division) catch e { return e.reason }
   places.place(area).code
 }
@@ -35,7 +35,7 @@ test "nothing is guessed" {
 }
 
 test "a place is shown in the language asked for, or else as well as it can be" {
-  places = read(sheet.read(place_list))
+  places = places_in(ambiguous_places)
   expect places.districts.map(district => district.divisions.size) == [3, 1]
   madhu = places.place(Area { district: 0, division: 1 })
   expect madhu.name(:ta) == "மடு" and madhu.name(:en) == "Madhu" and madhu.name(:si) == "Madhu"

@@ -1,11 +1,9 @@
-import ./samples { place_list }
+import ./samples { ambiguous_places, findings_in, places_in }
 
 // Returns a line for each figure in the report, and then one for each problem.
-fn lines_from(report: Str, list: Str = place_list) -> List<Text> {
-  known = places.read(sheet.read(list))
-  now = dates.read("2025-11-30 12:00") else panic("that's a date")
-  var findings = Findings {}
-  findings.add_report("r.csv", report, known, now)
+fn lines_from(report: Str, list: Str = ambiguous_places) -> List<Text> {
+  known = places_in(list)
+  findings = findings_in([("r.csv", report)], known)
   findings.figures.map(each => {
     "{known.place(each.area).code} {each.count} {each.measure.unit.name} {each.origin.source}"
   }) + findings.problems.map(problem => problem.describe())
