@@ -467,7 +467,7 @@ test "the table agrees with the model" (all: List<Said>) {
   check_against_model(all.map(said => Said { ..said, flaw: none }))
 }
 
-test "it agrees when bad rows are mixed with good ones" (all: List<Said>) {
+test "the model agrees when bad rows are mixed with good ones" (all: List<Said>) {
   check_against_model(all)
 }
 
@@ -479,7 +479,7 @@ test "a bad row of any kind replaces nothing, and is noted where it belongs" {
 }
 
 // Figures drawn for any place and unit seldom crowd into one district, so this draws just one's.
-test "it agrees when a district and its divisions all report" (
+test "the model agrees when a district and its divisions all report" (
   for_district: [(File, Agency, Day, Small); 2],
   for_divisions: [(File, Agency, Day, Small?); 3],
 ) {
@@ -496,7 +496,7 @@ test "it agrees when a district and its divisions all report" (
   check_against_model(all)
 }
 
-test "it agrees when one place is reported again and again, in several files" (
+test "the model agrees when one place is reported again and again, in several files" (
   spot: Spot,
   kind: Kind,
   rows: [(File, Agency, Day, Small?); 4],
@@ -523,12 +523,14 @@ fn Update.about(self, spot: Spot) -> Said {
   }
 }
 
-test "it agrees on which of a source's figures for a place are replaced" (updates: [Update; 4]) {
+test "the model agrees on which of a source's figures for a place are replaced" (
+  updates: [Update; 4],
+) {
   spot: Spot = each(:mannar, :madhu)
   check_against_model(updates.map(update => update.about(spot)))
 }
 
-test "it agrees on whether a source's divisions replace its figures for the district" (
+test "the model agrees on whether a source's divisions replace its figures for the district" (
   for_district: [Update; 2],
   for_divisions: [Update; 3],
 ) {
@@ -537,14 +539,14 @@ test "it agrees on whether a source's divisions replace its figures for the dist
   check_against_model(for_district.map(update => update.about(:mannar)) + parts)
 }
 
-test "it agrees for any period" (all: List<Said>, asked: Asked, has_bad_rows: Bool) {
+test "the model agrees for any period" (all: List<Said>, asked: Asked, has_bad_rows: Bool) {
   check_against_model(
     if has_bad_rows { all } else { all.map(said => Said { ..said, flaw: none }) },
     asked,
   )
 }
 
-test "it agrees on a bad row of any kind, on either side of a period's ends" {
+test "the model agrees on a bad row of any kind, on either side of a period's ends" {
   flaw = each(Flaw.all)
   bad = Said {
     file: :long,
@@ -560,7 +562,7 @@ test "it agrees on a bad row of any kind, on either side of a period's ends" {
   check_against_model([bad], Asked { from: second_day, to: second_day })
 }
 
-test "it agrees when a period cuts through one district's figures" (
+test "the model agrees when a period cuts through one district's figures" (
   rows: [(Agency, Update); 6],
   from: When,
   to: When?,
@@ -572,7 +574,7 @@ test "it agrees when a period cuts through one district's figures" (
 
 // Drawn counts are seldom all zero, so this starts from zeros for every division, and adds a few
 // rows.
-test "it agrees on which rows are hidden as the water goes down" (
+test "the model agrees on which rows are hidden as the water goes down" (
   kind: Kind,
   others: [(Said, Bool); 2],
   from: When?,

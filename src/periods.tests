@@ -10,7 +10,7 @@ test "a period that ends at a time includes it, and that day's figures with no t
   expect period.ends_before(moment(each("2025-11-28 09:00:01", "2025-11-29")))
 }
 
-test "so does one that starts at a time" {
+test "a period that starts at a time includes it, and that day's figures with no time" {
   period = read(from: "2025-11-28 09:00", to: none)
   expect not period.is_stale(dated(each("2025-11-28", "2025-11-28 09:00", "9999-12-31")))
   expect period.is_stale(dated(each("2025-11-28 08:59:59", "2025-11-27", "0000-01-01")))

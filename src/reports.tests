@@ -71,7 +71,7 @@ test "whichever cell a row lacks, its count isn't lost in silence" (count: Size)
     == ["r.csv row 2: unknown {level} \"{number}\""]
 }
 
-test "other rows with no counts are skipped, even if their places' codes are numbers" {
+test "a row with no counts is skipped, even if its place's code is a number" {
   list = "#adm2+code,#adm3+code\n41,4103"
   row = each(",41,,", ",41,4103,Palampiddy", "2025-11-28,,Madhoo 2", "7,As of 28 Nov,,9")
   expect lines_from("#date,#adm2,#adm3,#gn,#affected+hh\n{row}", list).is_empty()

@@ -34,19 +34,19 @@ test "a district's figure stands if it agrees with its divisions, or covers more
   expect district_total(Choice { chosen: whole(), conflicts: [] }, [], 0) == own_total()
 }
 
-test "it stands against divisions that haven't all overtaken it, with their sum as a conflict" {
+test "a district's figure stands until all its divisions overtake it, with their sum as a conflict" {
   expect total_with(parts_of([(1, 500)])) == own_total(conflicting_sum: 500)
   expect total_with(parts_of([(2, 30), (2, 40)])) == own_total(conflicting_sum: 70)
   expect total_with(parts_of([(1, 30), (3, 40)])) == own_total(conflicting_sum: 70)
 }
 
-test "it gives way to divisions that show it to be too low" {
+test "a district's figure gives way to divisions that show it to be too low" {
   parts = parts_of([(each(2, 3), 101)])
   expect total_with(parts)
     == Total { count: 101, counted: parts, conflicts: [whole()], conflicting_sum: none }
 }
 
-test "it gives way once all of its divisions have overtaken it, even to a lower sum" {
+test "a district's figure gives way once all its divisions overtake it, even to a lower sum" {
   parts = parts_of([(2, 30), (3, 40)])
   expect total_with(parts)
     == Total { count: 70, counted: parts, conflicts: [whole()], conflicting_sum: none }
