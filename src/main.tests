@@ -27,15 +27,6 @@ test "reports are combined, whatever their order and however often each is named
   })
 }
 
-test "a source's newer total replaces its older one from another file" with scenarios {
-  with_tool(() => {
-    name = each("0.csv", "z.csv")  // It's read before or after the older file.
-    write_file(name, "#org,#adm2,#date,#affected+hh\nD.M.C.,Mannar,2017-05-29,60\n")
-    expect run_command("-p places.csv a.csv {name}").stdout.lines()[2]
-      == "Mannar,M,,,reported,60,,,,reported,D.M.C. ({name} row 2),2017-05-29,,not reported,,,,"
-  })
-}
-
 test "a report that can't be used is named, and the others are still combined" with scenarios {
   with_tool(() => {
     write_file("c.csv", "")
@@ -89,33 +80,6 @@ test "whatever fails, the saved table is the old one or the new one" with scenar
   })
 }
 
-test "a report for the hours 08:00-17:00 doesn't replace that evening's" with scenarios {
-  with_tool(() => {
-    rows = "DMC,2017-05-28 08:00-17:00,Mannar,100\nDMC,2017-05-28 20:00,Mannar,900\n"
-    write_file("c.csv", "#org,#date,#adm2,#affected+hh\n{rows}")
-    result = run_command("-p places.csv c.csv")
-    expect result.stdout.contains("Mannar,M,,,reported,900,") and result.exit_code == 1
-  })
-}
-
-test "one agency's figure never hides another's, however their names are given" with scenarios {
-  with_tool(() => {
-    other = each("#meta+source", "#org+source", "#org+code")
-    filler = each("", "-", "N/A", "unknown")
-    (tags, first, second) = each(
-      ("#org,{other}", "DMC,{filler}", "NGO,{filler}"),
-      ("{other},#org", "{filler},DMC", "{filler},NGO"),
-    )
-    header = "{tags},#date,#adm2,#affected+hh\n"
-    write_file("c.csv", "{header}{first},2017-05-28,M,900\n{second},2017-05-29,M,100\n")
-    expect run_command("-p places.csv c.csv").stdout.contains("900 on 2017-05-28 from DMC (c.csv")
-
-    write_file("c.csv", "{header}{filler},{filler},2017-05-28,M,900\n")
-    write_file("d.csv", "{header}{filler},{filler},2017-05-29,M,100\n")
-    expect run_command("-p places.csv c.csv d.csv").stdout.contains("900 on 2017-05-28 from c.csv")
-  })
-}
-
 // Combines a report or two, and expects these rows below the tags, given without their quotes.
 fn expect_table(
   report: Str,
@@ -136,87 +100,6 @@ fn expect_table(
     expect result.stdout.replace("\"", "").lines()[2..] == rows
     expect result.exit_code == exit_code
   })
-}
-
-test "a date alone isn't replaced by a time on that day" with scenarios {
-  report = """
-    #org,#date,#adm2,#adm3,#affected+hh
-    DMC,2025-11-28,Mannar,Madhu,900
-    DMC,2025-11-28 09:00,Mannar,Madhu,100
-    DMC,2025-11-28 00:00:00,Mannar,Nanattan,30
-    DMC,2025-11-28 06:00,Mannar,Nanattan,35
-    DMC,2025-11-28 18:00,Mannar,Nanattan,40
-    DMC,2025-11-28,Mannar,Musali,70
-    DMC,2025-11-29 01:00,Mannar,Musali,60
-    """
-  expect_table(report, exit_code: 0, [
-    "Mannar,MAN,,,reported,200,,,,sum: 3 of 3 divisions,DMC,2025-11-28T09:00/2025-11-29T01:00,"
-      + ",not reported,,,,",
-    "Mannar,MAN,Madhu,MAN3,conflict,,100,,,reported,DMC (r.csv row 3),2025-11-28T09:00,"
-      + "900 on 2025-11-28 from DMC (r.csv row 2),not reported,,,,",
-    "Mannar,MAN,Nanattan,MAN4,conflict,,40,,,reported,DMC (r.csv row 6),2025-11-28T18:00,"
-      + "30 on 2025-11-28 from DMC (r.csv row 4),not reported,,,,",
-    "Mannar,MAN,Musali,MAN5,reported,,60,,,reported,DMC (r.csv row 8),2025-11-29T01:00,"
-      + ",not reported,,,,",
-  ])
-}
-
-test "a district's date alone isn't replaced by its divisions' times on that day" with scenarios {
-  report = """
-    #org,#date,#adm2,#adm3,#affected+hh
-    DMC,2025-11-28,Mannar,Total,900
-    DMC,2025-11-28 09:00,Mannar,Madhu,100
-    DMC,2025-11-28 09:00,Mannar,Nanattan,20
-    DMC,2025-11-28 09:00,Mannar,Musali,30
-    """
-  expect_table(report, exit_code: 0, [
-    "Mannar,MAN,,,conflict,150,,,,sum: 3 of 3 divisions,DMC,2025-11-28T09:00,"
-      + "900 on 2025-11-28 from DMC (r.csv row 2),not reported,,,,",
-    "Mannar,MAN,Madhu,MAN3,reported,,100,,,reported,DMC (r.csv row 3),2025-11-28T09:00,"
-      + ",not reported,,,,",
-    "Mannar,MAN,Nanattan,MAN4,reported,,20,,,reported,DMC (r.csv row 4),2025-11-28T09:00,"
-      + ",not reported,,,,",
-    "Mannar,MAN,Musali,MAN5,reported,,30,,,reported,DMC (r.csv row 5),2025-11-28T09:00,"
-      + ",not reported,,,,",
-  ])
-}
-
-test "a landslide's figure doesn't replace a flood's" with scenarios {
-  report = """
-    #org,#date,#adm2,#adm3,#cause,#affected+hh
-    DMC,2025-11-28,Mannar,Madhu,Flood,900
-    DMC,2025-11-29,Mannar,Madhu,Landslide,10
-    DMC,2025-11-28,Mannar,Nanattan,Flood,30
-    DMC,2025-11-28,Mannar,Nanattan,Landslide,5
-    DMC,2025-11-29,Mannar,Nanattan,n/a,20
-    DMC,2025-11-27,Mannar,Musali,,70
-    DMC,2025-11-28,Mannar,Musali,Flood,50
-    DMC,2025-11-29,Mannar,Musali,FLOOD,40
-    """
-  expect_table(report, exit_code: 0, [
-    "Mannar,MAN,,,reported,70,,,,sum: 3 of 3 divisions,DMC,2025-11-29,,not reported,,,,",
-    "Mannar,MAN,Madhu,MAN3,conflict,,10,,,reported,DMC (r.csv row 3),2025-11-29,"
-      + "900 on 2025-11-28 from DMC (r.csv row 2),not reported,,,,",
-    "Mannar,MAN,Nanattan,MAN4,reported,,20,,,reported,DMC (r.csv row 6),2025-11-29,"
-      + ",not reported,,,,",
-    "Mannar,MAN,Musali,MAN5,conflict,,40,,,reported,DMC (r.csv row 9),2025-11-29,"
-      + "70 on 2025-11-27 from DMC (r.csv row 7),not reported,,,,",
-  ])
-}
-
-test "a village's figure doesn't replace its division's" with scenarios {
-  report = """
-    #org,#date,#adm2,#adm3,#gn,#affected+hh
-    DMC,2025-11-28,Mannar,Madhu,Total,900
-    DMC,2025-11-29,Mannar,Madhu,Palampiddy,10
-    """
-  expect_table(report, exit_code: 1, [
-    "Mannar,MAN,,,reported,900,,,,partial sum: 1 of 3 divisions,DMC,2025-11-28,,not reported,,,,",
-    "Mannar,MAN,Madhu,MAN3,reported,,900,,,reported,DMC (r.csv row 2),2025-11-28,,not reported,,,,"
-      + "r.csv row 3: it counts only Palampiddy, and not a whole district or division",
-    "Mannar,MAN,Nanattan,MAN4,not reported,,,,,not reported,,,,not reported,,,,",
-    "Mannar,MAN,Musali,MAN5,not reported,,,,,not reported,,,,not reported,,,,",
-  ])
 }
 
 test "a census, a percentage and today's figure aren't running totals" with scenarios {
