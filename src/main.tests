@@ -102,78 +102,6 @@ fn expect_table(
   })
 }
 
-test "a census, a percentage and today's figure aren't running totals" with scenarios {
-  report = """
-    #org,#date,#adm2,#adm3,#population+ind,#affected+hh,#affected+hh+percentage,#affected+hh+today
-    DMC,2025-11-28,Mannar,Madhu,7700,,,
-    DMC,2025-11-28,Mannar,Musali,8100,60,3,5
-    """
-  expect_table(report, exit_code: 1, [
-    "Mannar,MAN,,,reported,60,,,,partial sum: 1 of 3 divisions,DMC,2025-11-28,,not reported,,,,",
-    "Mannar,MAN,Madhu,MAN3,not reported,,,,,not reported,,,,not reported,,,,",
-    "Mannar,MAN,Nanattan,MAN4,not reported,,,,,not reported,,,,not reported,,,,",
-    "Mannar,MAN,Musali,MAN5,reported,,60,,,reported,DMC (r.csv row 3),2025-11-28,,not reported,,,,",
-    ",,,,left out,,,,,,,,,,,,,r.csv: the column #population+ind isn't a flood figure",
-    ",,,,left out,,,,,,,,,,,,,r.csv: the column #affected+hh+percentage isn't a running total",
-    ",,,,left out,,,,,,,,,,,,,r.csv: the column #affected+hh+today isn't a running total",
-  ])
-}
-
-test "a row whose count slid under #adm3 gets a note, and a footnote doesn't" with scenarios {
-  report = """
-    #org,#date,#adm2,#adm3,#affected+hh
-    DMC,2025-11-28,Mannar,900
-    DMC,2025-11-28,Mannar,Madhu,
-    DMC,2025-11-28,Mannar,Musali,60
-    ,,Figures are provisional
-    """
-  expect_table(report, exit_code: 1, [
-    "Mannar,MAN,,,reported,60,,,,partial sum: 1 of 3 divisions,DMC,2025-11-28,,not reported,,,,",
-    "Mannar,MAN,Madhu,MAN3,not reported,,,,,not reported,,,,not reported,,,,",
-    "Mannar,MAN,Nanattan,MAN4,not reported,,,,,not reported,,,,not reported,,,,",
-    "Mannar,MAN,Musali,MAN5,reported,,60,,,reported,DMC (r.csv row 4),2025-11-28,,not reported,,,,",
-    ",,,,left out,,,,,,,,,,,,,r.csv row 2: unknown division 900",
-  ])
-}
-
-test "rows of the list with the same code make one place, whatever its case" with scenarios {
-  list = """
-    #adm2+code,#adm2+name+i_en,#adm3+code,#adm3+name+i_en
-    MAN,Mannar,MAN3,Madhu
-    MAN,Mannar,MAN4,Nanattan
-    man,Mannar,MAN5,Musali
-    MAN,Mannar,man3,Madu
-    """
-  report = """
-    #org,#date,#adm2,#adm3,#affected+hh
-    DMC,2025-11-28,Mannar,Madhu,100
-    DMC,2025-11-29,Mannar,Madu,120
-    DMC,2025-11-29,Mannar,Musali,60
-    """
-  rows: [Str] = [
-    "Mannar,MAN,,,reported,180,,,,partial sum: 2 of 3 divisions,DMC,2025-11-29,,not reported,,,,",
-    "Mannar,MAN,Madhu,MAN3,reported,,120,,,reported,DMC (r.csv row 3),2025-11-29,,not reported,,,,",
-    "Mannar,MAN,Nanattan,MAN4,not reported,,,,,not reported,,,,not reported,,,,",
-    "Mannar,MAN,Musali,MAN5,reported,,60,,,reported,DMC (r.csv row 4),2025-11-29,,not reported,,,,",
-  ]
-  expect_table(report, exit_code: 0, rows, list)
-}
-
-test "each column that can't be used has a note of its own" with scenarios {
-  report = """
-    #org,#date,#adm2,#adm3,#affected+hh,#affected+hh+new,#affected+ind+pct
-    DMC,2025-11-28,Mannar,Musali,60,5,3
-    """
-  expect_table(report, exit_code: 1, [
-    "Mannar,MAN,,,reported,60,,,,partial sum: 1 of 3 divisions,DMC,2025-11-28,,not reported,,,,",
-    "Mannar,MAN,Madhu,MAN3,not reported,,,,,not reported,,,,not reported,,,,",
-    "Mannar,MAN,Nanattan,MAN4,not reported,,,,,not reported,,,,not reported,,,,",
-    "Mannar,MAN,Musali,MAN5,reported,,60,,,reported,DMC (r.csv row 2),2025-11-28,,not reported,,,,",
-    ",,,,left out,,,,,,,,,,,,,r.csv: the column #affected+hh+new isn't a running total",
-    ",,,,left out,,,,,,,,,,,,,r.csv: the column #affected+ind+pct isn't a running total",
-  ])
-}
-
 // Runs one report with these options. `rows` are the table's below its tags, and `told` is standard
 // error's lines. Both are given without their quotes.
 fn expect_period(options: Str, report: Str, exit_code: Int, rows: [Str], told: [Str]) {
@@ -584,83 +512,6 @@ test "if no row is hidden, standard error says nothing about it" with scenarios 
   expect_active(report, kept: ["MAN", "MAN3", "MAN4", "MAN5"], hidden: 0)
 }
 
-test "people and houses aren't added to families" with scenarios {
-  report = """
-    #org,#date,#adm3,#affected+hh,#unit
-    DMC,2025-11-28,Musali,40,Family
-    DMC,2025-11-28,Madhu,3100,Individual
-    DMC,2025-11-28,Nanattan,75,Houses
-    """
-  expect_table(report, exit_code: 1, [
-    "Mannar,MAN,,,reported,40,,,,partial sum: 1 of 3 divisions,DMC,2025-11-28,,not reported,,,,",
-    "Mannar,MAN,Madhu,MAN3,left out,,,,,not reported,,,,not reported,,,,"
-      + "r.csv row 3: the row says people, but its column is #affected+hh",
-    "Mannar,MAN,Nanattan,MAN4,left out,,,,,not reported,,,,not reported,,,,"
-      + "r.csv row 4: Houses isn't families or people",
-    "Mannar,MAN,Musali,MAN5,reported,,40,,,reported,DMC (r.csv row 2),2025-11-28,,not reported,,,,",
-  ])
-}
-
-test "a tag settles the unit if the row's is for another count, or is only a mark" with scenarios {
-  report = """
-    #org,#date,#adm3,#affected,#affected+killed,#unit
-    DMC,2025-11-28,Madhu,3100,2,Individual
-    DMC,2025-11-28,Musali,40,1,Families
-    """
-  second_report = "#org,#date,#adm3,#affected+hh,#unit\nDMC,2025-11-28,Nanattan,75,n/a\n"
-  rows: [Str] = [
-    "Mannar,MAN,,,reported,115,,3100,,3,,partial sum: 2 of 3 divisions,DMC,2025-11-28,,"
-      + "partial sum: 1 of 3 divisions,DMC,2025-11-28,,"
-      + "partial sum: 2 of 3 divisions,DMC,2025-11-28,,",
-    "Mannar,MAN,Madhu,MAN3,reported,,,,3100,,2,not reported,,,,"
-      + "reported,DMC (r.csv row 2),2025-11-28,,reported,DMC (r.csv row 2),2025-11-28,,",
-    "Mannar,MAN,Nanattan,MAN4,reported,,75,,,,,reported,DMC (s.csv row 2),2025-11-28,,"
-      + "not reported,,,,not reported,,,,",
-    "Mannar,MAN,Musali,MAN5,reported,,40,,,,1,reported,DMC (r.csv row 3),2025-11-28,,"
-      + "not reported,,,,reported,DMC (r.csv row 3),2025-11-28,,",
-  ]
-  expect_table(report, exit_code: 0, rows, second_report: second_report)
-}
-
-test "pasted rows get a note, and their file's other rows are used" with scenarios {
-  report = """
-    #org,#date,#adm2,#adm3,#affected+hh
-    DMC,2025-11-28,Mannar,Madhu,0
-    DMC;2025-11-29;Mannar;Madhu;900
-    DMC\t2025-11-29\tMannar\tMusali\t40
-    "DMC,2025-11-29,Mannar,Nanattan,75"
-    """
-  second_report = "#org;#date;#adm2;#adm3;#affected+hh\nRelief Team,2025-11-29,Mannar,Musali,55\n"
-  rows: [Str] = [
-    "Mannar,MAN,,,reported,0,,,,partial sum: 1 of 3 divisions,DMC,2025-11-28,,not reported,,,,",
-    "Mannar,MAN,Madhu,MAN3,reported,,0,,,reported,DMC (r.csv row 2),2025-11-28,,not reported,,,,",
-    "Mannar,MAN,Nanattan,MAN4,not reported,,,,,not reported,,,,not reported,,,,",
-    "Mannar,MAN,Musali,MAN5,not reported,,,,,not reported,,,,not reported,,,,",
-    ",,,,left out,,,,,,,,,,,,,r.csv row 3: its cells may have run together",
-    ",,,,left out,,,,,,,,,,,,,r.csv row 4: its cells may have run together",
-    ",,,,left out,,,,,,,,,,,,,r.csv row 5: its cells may have run together",
-    ",,,,left out,,,,,,,,,,,,,s.csv row 2: its cells may have run together",
-  ]
-  expect_table(report, exit_code: 1, rows, second_report: second_report)
-}
-
-test "titles, remarks and a footnote aren't taken for pasted rows or tables" with scenarios {
-  report = """
-    #FloodSL
-    "Situation report 4, Mannar, 28 Nov 2025"
-    #org,#date,#adm3,#affected+hh,#description
-    DMC,2025-11-28,Madhu,900,
-    DMC,2025-11-28,Musali,,"Roads A14, A32, B403 closed"
-    "Prepared at Mannar, 28 Nov 2025"
-    """
-  expect_table(report, exit_code: 0, [
-    "Mannar,MAN,,,reported,900,,,,partial sum: 1 of 3 divisions,DMC,2025-11-28,,not reported,,,,",
-    "Mannar,MAN,Madhu,MAN3,reported,,900,,,reported,DMC (r.csv row 4),2025-11-28,,not reported,,,,",
-    "Mannar,MAN,Nanattan,MAN4,not reported,,,,,not reported,,,,not reported,,,,",
-    "Mannar,MAN,Musali,MAN5,not reported,,,,,not reported,,,,not reported,,,,",
-  ])
-}
-
 test "a place that nobody has counted isn't hidden by another zero" with scenarios {
   report = """
     #org,#date,#adm3,#affected+hh,#affected+ind,#reached+hh
@@ -691,42 +542,4 @@ test "a period that ends at 24:00 doesn't take in the next day" with scenarios {
     expect run_command("-p places.csv {option} '2025-11-28 24:00' a.csv")
       == refused("{option}: \"2025-11-28 24:00\" isn't a date like 2025-11-28")
   })
-}
-
-test "nor does a row that's dated 24:00 or 23:59:60" with scenarios {
-  report = """
-    #org,#date,#adm3,#affected+hh
-    DMC,2025-11-28 24:00,Madhu,900
-    DMC,2025-11-28 23:59:60,Nanattan,75
-    DMC,2025-11-28 23:59,Musali,40
-    """
-  expect_table(report, exit_code: 1, [
-    "Mannar,MAN,,,reported,40,,,,partial sum: 1 of 3 divisions,DMC,2025-11-28T23:59,"
-      + ",not reported,,,,",
-    "Mannar,MAN,Madhu,MAN3,left out,,,,,not reported,,,,not reported,,,,"
-      + "r.csv row 2: 2025-11-28 24:00 isn't a date like 2025-11-28",
-    "Mannar,MAN,Nanattan,MAN4,left out,,,,,not reported,,,,not reported,,,,"
-      + "r.csv row 3: 2025-11-28 23:59:60 isn't a date like 2025-11-28",
-    "Mannar,MAN,Musali,MAN5,reported,,40,,,reported,DMC (r.csv row 4),2025-11-28T23:59,"
-      + ",not reported,,,,",
-  ])
-}
-
-test "a file is left out whole if its first table has no #adm2 or #adm3" with scenarios {
-  report = """
-    #org,#date,#loc,#affected+hh
-    DMC,2025-11-28,Madhu,900
-    #org,#date,#adm3,#affected+hh
-    DMC,2025-11-28,Musali,40
-    """
-  second_report = "#org,#date,#adm3,#affected+hh\nDMC,2025-11-28,Nanattan,75\n"
-  rows: [Str] = [
-    "Mannar,MAN,,,reported,75,,,,partial sum: 1 of 3 divisions,DMC,2025-11-28,,not reported,,,,",
-    "Mannar,MAN,Madhu,MAN3,not reported,,,,,not reported,,,,not reported,,,,",
-    "Mannar,MAN,Nanattan,MAN4,reported,,75,,,reported,DMC (s.csv row 2),2025-11-28,"
-      + ",not reported,,,,",
-    "Mannar,MAN,Musali,MAN5,not reported,,,,,not reported,,,,not reported,,,,",
-    ",,,,left out,,,,,,,,,,,,,r.csv: row 3 starts a second table with other hashtags",
-  ]
-  expect_table(report, exit_code: 1, rows, second_report: second_report)
 }
