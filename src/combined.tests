@@ -1,4 +1,4 @@
-import ./samples { ambiguous_places, findings_in, places_in }
+import ./samples { ambiguous_places, findings_in, moment, places_in }
 import ./sheet
 
 // Combines `report`, and returns the cells under these tags for each row of the table.
@@ -58,4 +58,37 @@ test "what was left out is beside its place, or else at the end" {
 
 test "names are in the language asked for" {
   expect shown(["#adm2+name+i_ta", "#adm3+name+i_ta"], :ta)[2] == "மன்னார்|மடு"
+}
+
+// Each column's heading and tag, in a table of no reports.
+fn columns_with(period: Period) -> List<Text> {
+  rows = csv.rows(to_csv(Findings {}, places_in(ambiguous_places), :en, period).text, ',')
+  List.filled_by(rows[0].size, at => "{rows[0][at]} {rows[1][at]}")
+}
+
+test "the counts come before their details, and only a period's start adds last known figures" {
+  columns = columns_with(Period { from: moment("2017-05-01") })
+  expect columns == [
+    "District #adm2+name+i_en",
+    "District code #adm2+code",
+    "Division #adm3+name+i_en",
+    "Division code #adm3+code",
+    "Status #status",
+    "District's affected families #affected+hh+district",
+    "Division's affected families #affected+hh+division",
+    "District's affected people #affected+ind+district",
+    "Division's affected people #affected+ind+division",
+    "Basis for affected families #status+affected+hh",
+    "Source for affected families #meta+source+affected+hh",
+    "Date for affected families #date+affected+hh",
+    "Conflicts for affected families #meta+conflicts+affected+hh",
+    "Last known affected families #meta+last_known+affected+hh",
+    "Basis for affected people #status+affected+ind",
+    "Source for affected people #meta+source+affected+ind",
+    "Date for affected people #date+affected+ind",
+    "Conflicts for affected people #meta+conflicts+affected+ind",
+    "Last known affected people #meta+last_known+affected+ind",
+    "Left out #meta+left_out",
+  ]
+  expect columns_with(Period {}) == columns.filter(column => not column.starts_with("Last known"))
 }
