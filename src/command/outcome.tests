@@ -42,7 +42,7 @@ pub fn outcome_of(reports: [Str], options: Str = "", list: Str = plain_places) -
 
 const standing_kinds: [Text] = ["affected+hh", "affected+ind"]
 
-fn describe_table(written: Str, has_last_known: Bool) -> List<Text> {
+pub fn describe_table(written: Str, has_last_known: Bool = false) -> List<Text> {
   if written.is_empty() { return [] }
   rows = csv.rows(written, ',')
   tags = rows[1]
