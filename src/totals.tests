@@ -34,7 +34,7 @@ test "a district's figure stands if it agrees with its divisions, or covers more
   expect district_total(Choice { chosen: whole(), conflicts: [] }, [], 0) == own_total()
 }
 
-test "a district's figure stands until all its divisions overtake it, with their sum as a conflict" {
+test "a district's figure stands until all divisions overtake it, with their sum as a conflict" {
   expect total_with(parts_of([(1, 500)])) == own_total(conflicting_sum: 500)
   expect total_with(parts_of([(2, 30), (2, 40)])) == own_total(conflicting_sum: 70)
   expect total_with(parts_of([(1, 30), (3, 40)])) == own_total(conflicting_sum: 70)

@@ -190,3 +190,34 @@ test "a zero hides its place only if it's for all the affected families or peopl
   kept: List<Text> = if hides { [] } else { ["MAN", "MAN3", "MAN4", "MAN5"] }
   expect_active("#org,#date,#adm2,#adm3,{tag}\n{rows}", kept, hidden: 4 - kept.size)
 }
+
+test "a last known figure keeps its row, and so does a narrower count's zero" with scenarios {
+  report = """
+    #org,#date,#adm3,#reached+ind,#affected+hh+displaced,#affected+ind
+    DMC,2025-11-28,Madhu,12,,
+    DMC,2025-11-29,Madhu,,,0
+    DMC,2025-11-29,Nanattan,0,0,0
+    DMC,2025-11-29,Musali,,0,
+    DMC,2025-11-29,Nowhere,,,9
+    """
+  outcome = outcome_of([report], "--from 2025-11-29 --active-only")
+  expect outcome.whole_table() == """
+    Mannar MAN: reported
+      affected+ind: 0 (partial sum: 2 of 3 divisions) from DMC on 2025-11-29
+      affected+displaced+hh: 0 (partial sum: 2 of 3 divisions) from DMC on 2025-11-29
+      reached+ind: 0 (partial sum: 1 of 3 divisions) from DMC on 2025-11-29
+        last known: 12 on 2025-11-28/2025-11-29 from DMC (partial sum: 2 of 3 divisions)
+    Mannar MAN, Madhu MAN3: reported
+      affected+ind: 0 (reported) from DMC (r.csv row 3) on 2025-11-29
+      affected+displaced+hh: (not reported)
+      reached+ind: (overdue)
+        last known: 12 on 2025-11-28 from DMC (r.csv row 2)
+    Mannar MAN, Musali MAN5: reported
+      affected+displaced+hh: 0 (reported) from DMC (r.csv row 5) on 2025-11-29
+      reached+ind: (not reported)
+    No place: left out
+      note: r.csv row 6: unknown division "Nowhere"
+    """
+  expect outcome.told == [`left out r.csv row 6: unknown division "Nowhere"`, "rows hidden: 1"]
+  expect outcome.exit_code == 1
+}

@@ -96,3 +96,32 @@ test "a tag settles the unit if the row's is for another count, or is only a mar
     """
   expect outcome.exit_code == 0
 }
+
+test "a tagged count passes over more marks for its unit than an untagged one" with scenarios {
+  report = """
+    #org,#date,#adm3,#affected,#unit,#unit
+    DMC,2025-11-28,Madhu,5,families,n/a
+    DMC,2025-11-28,Nanattan,6,පවුල්,-
+    DMC,2025-11-28,Musali,7,Families (%),
+    """
+  second_report = """
+    #org,#date,#adm3,#affected+ind,#unit
+    DMC,2025-11-28,Madhu,20,?
+    DMC,2025-11-28,Nanattan,30,%
+    """
+  outcome = outcome_of([report, second_report])
+  expect outcome.whole_table() == """
+    Mannar MAN: reported
+      affected+hh: 6 (partial sum: 1 of 3 divisions) from DMC on 2025-11-28
+      affected+ind: 20 (partial sum: 1 of 3 divisions) from DMC on 2025-11-28
+    Mannar MAN, Madhu MAN3: reported
+      affected+ind: 20 (reported) from DMC (s.csv row 2) on 2025-11-28
+      note: r.csv row 2: "families / n/a" don't all mean families, or all mean people
+    Mannar MAN, Nanattan MAN4: reported
+      affected+hh: 6 (reported) from DMC (r.csv row 3) on 2025-11-28
+      note: s.csv row 3: "%" isn't families or people
+    Mannar MAN, Musali MAN5: left out
+      note: r.csv row 4: "Families (%)" isn't families or people
+    """
+  expect outcome.exit_code == 1
+}

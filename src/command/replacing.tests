@@ -141,3 +141,27 @@ test "one agency's figure never hides another's, however their names are given" 
   ])
   expect unnamed.rows[0].contains("conflict: 900 on 2017-05-28 from r.csv (r.csv row 2)")
 }
+
+test "a source or a cause is in the first of its columns that's filled in" with scenarios {
+  report = """
+    #org,#meta+source,#date,#adm3,#cause+type,#cause,#affected+hh
+    DMC,n/a,2025-11-28,Madhu,-,Flood,900
+    Red Cross,D.M.C.,2025-11-29,Madhu,FLOOD,Landslide,100
+    ,,2025-11-29,Nanattan,,,5
+    DMC,,2025-11-28,Musali,Flood,,70
+    DMC,,2025-11-29,Musali,unknown,Landslide,10
+    """
+  outcome = outcome_of([report])
+  expect outcome.whole_table() == """
+    Mannar MAN: reported
+      affected+hh: 115 (sum: 3 of 3 divisions) from D.M.C.; r.csv on 2025-11-29
+    Mannar MAN, Madhu MAN3: reported
+      affected+hh: 100 (reported) from D.M.C. (r.csv row 3) on 2025-11-29
+    Mannar MAN, Nanattan MAN4: reported
+      affected+hh: 5 (reported) from r.csv (r.csv row 4) on 2025-11-29
+    Mannar MAN, Musali MAN5: conflict
+      affected+hh: 10 (reported) from DMC (r.csv row 6) on 2025-11-29
+        conflict: 70 on 2025-11-28 from DMC (r.csv row 5)
+    """
+  expect outcome.exit_code == 0
+}
