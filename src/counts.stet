@@ -1,10 +1,8 @@
 // Reads and writes the cells that hold a number of families or people.
 import ./figures { Count }
+import ./marks
 
 pub type Reading = count(Count) | blank | unreadable
-
-// Ways of writing "no figure". "Nil" isn't among them, since some mean zero by it.
-const blank_marks: [Str] = ["", "-", "--", "–", "—", "n/a", "na", "unknown", "pending"]
 
 // Commas have to group thousands (1,234,567) or lakhs (12,34,567), so that 1,5 isn't read as 15.
 fn is_well_grouped(number: Str) -> Bool {
@@ -49,7 +47,7 @@ pub fn read(cell: Str) -> Reading {
   // No number, not even zero, comes from a cell without a digit.
   claim if result is :count(_) { cell.bytes.any(byte => byte.is_digit()) }
 
-  if cell.is_empty() or blank_marks.has(cell.lower_ascii()) { return :blank }
+  if marks.says_nothing(cell, :count) { return :blank }
   number = without_zero_decimals(cell)
   prove if cell.parse_digits(10) is not none { number == cell and not number.bytes.has(',') }
   if not is_well_grouped(number) { return :unreadable }

@@ -1,7 +1,7 @@
 // Works out from a report's hashtags which column says what.
 import ./counts
 import ./figures { Unit }
-import ./names { name_key }
+import ./names { unit_key }
 import ./sheet { Column, Sheet, Unusable }
 
 // `unit` is none if each row gives its own, in the columns `units`.
@@ -42,10 +42,7 @@ const describing_hashtags: [Str] = [
 
 // Reads an attribute, or a cell in a column of units.
 pub fn unit_named(word: Str) -> Unit? {
-  // "Families (%)" is a share, but its key has no "%".
-  if word.has('%') { return none }
-
-  match name_key(word)[..] {
+  match unit_key(word)[..] {
     "hh" | "household" | "households" | "family" | "families" => :families
     "පවුල්" | "குடும்பங்கள்" => :families
     "ind" | "individual" | "individuals" | "people" | "person" | "persons" => :people

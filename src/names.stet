@@ -21,7 +21,7 @@ pub fn name_key(name: Str) -> Text {
   unicode.name_key(kept)
 }
 
-const placeholder_keys: [Str] = ["", "na", "unknown", "pending"]
-
-// The cell is empty, or has a mark such as "-" or "n/a" in place of a name.
-pub fn is_placeholder(cell: Str) -> Bool { placeholder_keys.has(name_key(cell)) }
+// The same for a unit, except that "%" counts, so that a share isn't taken for families or a mark.
+pub fn unit_key(word: Str) -> Text {
+  if word.has('%') { name_key(word) + "%" } else { name_key(word) }
+}

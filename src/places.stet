@@ -1,7 +1,8 @@
 // The supplied list of districts and divisions, and finding the one that a report means.
 import unicode
 import ./figures { Area }
-import ./names { is_placeholder, name_key }
+import ./marks { says_nothing }
+import ./names { name_key }
 import ./sheet { Column, Row, Sheet, Unusable }
 
 pub type Language = en | si | ta
@@ -60,17 +61,17 @@ pub fn Place.name(self, language: Language) -> Str {
 fn Place.has_code(self, code: Str) -> Bool { unicode.equals_no_case(@code, code) }
 
 // The name or code in a cell of the list, which is empty if the cell only says that there's none.
-fn name_in(row: Row, column: Column) -> Str {
+fn listed_name(row: Row, column: Column) -> Str {
   // The claims below read the list through this, so they wouldn't notice a slip here.
-  claim result == if is_placeholder(row.cell(column)) { "" } else { row.cell(column) }
+  claim result == if says_nothing(row.cell(column), :listed_name) { "" } else { row.cell(column) }
 
   cell = row.cell(column)
-  if is_placeholder(cell) { "" } else { cell }
+  if says_nothing(cell, :listed_name) { "" } else { cell }
 }
 
 fn Place.add_spellings(edit self, columns: [Column], row: Row) {
   for column in columns {
-    text = name_in(row, column)
+    text = listed_name(row, column)
     if text.is_empty() or column.has_any(["code"]) { continue }
     language = Language.all.first_where(each => column.has_any(["i_{each.name}"]))
     @spellings.push_unique(Spelling { language, text })
@@ -82,12 +83,12 @@ spec fn is_under(by_key: Map<Text, List<Area>>, key: Text, area: Area) -> Bool {
 }
 
 spec fn gives_name(row: Row, columns: [Column], key: Text) -> Bool {
-  not key.is_empty() and any column in columns { name_key(name_in(row, column)) == key }
+  not key.is_empty() and any column in columns { name_key(listed_name(row, column)) == key }
 }
 
 spec fn gives_code(row: Row, columns: [Column], place: Place) -> Bool {
   any column in columns {
-    column.has_any(["code"]) and unicode.equals_no_case(place.code, name_in(row, column))
+    column.has_any(["code"]) and unicode.equals_no_case(place.code, listed_name(row, column))
   }
 }
 
@@ -113,14 +114,14 @@ fn add_keys(edit by_key: Map<Text, List<Area>>, columns: [Column], row: Row, are
   }
 
   for column in columns {
-    key = name_key(name_in(row, column))
+    key = name_key(listed_name(row, column))
     if not key.is_empty() { by_key.get_or_insert(key, []).push_unique(area) }
   }
 }
 
 fn code_in(row: Row, columns: [Column], hashtag: Str) -> Text {
   if columns.first_where(each => each.has_any(["code"])) is some(column) {
-    if not name_in(row, column).is_empty() { return name_in(row, column) }
+    if not listed_name(row, column).is_empty() { return listed_name(row, column) }
   }
 
   fail Unusable { reason: "row {row.number} has no #{hashtag}+code" }
@@ -241,7 +242,7 @@ pub fn read(list: Sheet) -> Places {
     }
 
     district = places.add_district(district_columns, row)
-    if division_columns.any(column => not name_in(row, column).is_empty()) {
+    if division_columns.any(column => not listed_name(row, column).is_empty()) {
       _division = places.add_division(district, division_columns, row)
       spec area = Area { district, division: _division }
       prove every key: Text {

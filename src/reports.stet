@@ -3,7 +3,8 @@ import ./counts
 import ./dates
 import ./figures { Area, Figure, Measure, Origin, Unit }
 import ./layout { CountColumn, Layout, unit_named }
-import ./names { is_placeholder, name_key }
+import ./marks { first_given_in, given_in, is_filled, says_nothing }
+import ./names { name_key }
 import ./periods { Period }
 import ./places { Places, is_listed }
 import ./sheet { Column, Row, Sheet }
@@ -36,18 +37,6 @@ fn is_total(name: Str) -> Bool {
   may_be_grand_total(name) or subtotal_words.has(name_key(name))
 }
 
-spec fn is_filled(cell: Str) -> Bool { cell != "" and cell != "-" }
-
-fn names_in(row: Row, columns: [Column]) -> List<Text> {
-  claim every name in result {
-    is_filled(name) and any column in columns { row.cell(column) == name }
-  }
-
-  claim every column in columns { result.has(row.cell(column)) == is_filled(row.cell(column)) }
-
-  columns.map(column => copy row.cell(column)).filter(name => not name.is_empty() and name != "-")
-}
-
 // "Total" in a division's column names no division.
 fn division_names(row: Row, columns: Layout) -> List<Text> {
   claim every name in result {
@@ -60,7 +49,7 @@ fn division_names(row: Row, columns: Layout) -> List<Text> {
     result.has(row.cell(column)) or not names_a_place(row.cell(column))
   }
 
-  names_in(row, columns.division).filter(name => not is_total(name))
+  given_in(row, columns.division, :place).filter(name => not is_total(name))
 }
 
 spec fn names_a_place(cell: Str) -> Bool { is_filled(cell) and not is_total(cell) }
@@ -76,7 +65,10 @@ spec fn is_grand_total(row: Row, columns: Layout) -> Bool {
 
 spec fn is_area_of(area: Area, row: Row, columns: Layout, known: Places) -> Bool {
   not is_grand_total(row, columns)
-    and known.resolve(names_in(row, columns.district), division_names(row, columns)) returns found
+    and known.resolve(
+      given_in(row, columns.district, :place),
+      division_names(row, columns),
+    ) returns found
     and found == area
 }
 
@@ -89,8 +81,8 @@ fn area_of(row: Row, columns: Layout, known: Places) -> Area? {
 
   claim if succeeds and result is some(area) { is_listed(area, known.districts) }
 
-  district = names_in(row, columns.district)
-  labels = district + names_in(row, columns.division)
+  district = given_in(row, columns.district, :place)
+  labels = district + given_in(row, columns.division, :place)
   if not district.is_empty() and labels.all(name => may_be_grand_total(name)) { return none }
 
   known.resolve(district, division_names(row, columns)) catch e {
@@ -136,7 +128,7 @@ fn is_after(period: Period, report: Sheet, row: Row, columns: Layout, now: Momen
 
 // The file's name counts only if the row names no source, so a source is the same in every file.
 spec fn is_source_of(source: Str, row: Row, columns: Layout, file: Str) -> Bool {
-  at = columns.sources.find_where(column => not is_placeholder(row.cell(column)))
+  at = columns.sources.find_where(column => not says_nothing(row.cell(column), :source))
     else return source == file
   source == row.cell(columns.sources[at])
 }
@@ -144,15 +136,11 @@ spec fn is_source_of(source: Str, row: Row, columns: Layout, file: Str) -> Bool 
 fn source_of(row: Row, columns: Layout, file: Str) -> Text {
   claim is_source_of(result, row, columns, file)
 
-  for column in columns.sources {
-    if not is_placeholder(row.cell(column)) { return row.cell(column) }
-  }
-
-  file
+  first_given_in(row, columns.sources, :source) else file
 }
 
 spec fn is_cause_of(cause_key: Text?, row: Row, columns: Layout) -> Bool {
-  at = columns.causes.find_where(column => not is_placeholder(row.cell(column)))
+  at = columns.causes.find_where(column => not says_nothing(row.cell(column), :cause))
     else return cause_key is none
   cause_key == name_key(row.cell(columns.causes[at]))
 }
@@ -160,11 +148,7 @@ spec fn is_cause_of(cause_key: Text?, row: Row, columns: Layout) -> Bool {
 fn cause_key_of(row: Row, columns: Layout) -> Text? {
   claim is_cause_of(result, row, columns)
 
-  for column in columns.causes {
-    if not is_placeholder(row.cell(column)) { return name_key(row.cell(column)) }
-  }
-
-  none
+  first_given_in(row, columns.causes, :cause).map(cause => name_key(cause))
 }
 
 // If several columns of units are about one count, they have to agree.
@@ -192,8 +176,8 @@ spec fn says_unit(row: Row, counted: CountColumn, unit: Unit) -> Bool {
   }
 }
 
-// Any word gives a unit, known or not, and so does "%". A blank or a mark such as "n/a" doesn't.
-fn gives_unit(cell: Str) -> Bool { not is_placeholder(cell) or cell.has('%') }
+// Any word gives a unit beside a count's tag, whether it's known or not.
+spec fn gives_unit(cell: Str) -> Bool { not says_nothing(cell, :tagged_unit) }
 
 // A count has its column's unit, or else its row's. If the row gives units, one of them has to be
 // the column's, unless there's another column for them to be about.
@@ -220,11 +204,11 @@ fn unit_of(row: Row, columns: Layout, counted: CountColumn) -> Unit {
   }
 
   tagged = counted.unit else {
-    words = names_in(row, counted.units)
+    words = given_in(row, counted.units, :untagged_unit)
     return agreed_unit(words) else fail Rejected { reason: why_no_unit(words) }
   }
 
-  given = counted.units.map(column => copy row.cell(column)).filter(word => gives_unit(word))
+  given = given_in(row, counted.units, :tagged_unit)
   if given.is_empty() or given.any(word => unit_named(word) == tagged) { return tagged }
 
   // Unless another column needs the row's unit, it can only be about this one.
@@ -431,7 +415,8 @@ fn Findings.add_row(
 
     found = area_of(row, columns, known) else return
     area = found
-    if names_in(row, columns.smaller_place).first_where(name => not is_total(name)) is some(name) {
+    if given_in(row, columns.smaller_place, :place).first_where(name => not is_total(name))
+        is some(name) {
       fail Rejected { reason: "it counts only \"{name}\", and not a whole district or division" }
     }
 
