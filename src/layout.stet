@@ -1,11 +1,9 @@
 // Works out from a report's hashtags which column says what.
 import ./counts
-import ./figures { Unit }
-import ./names { unit_key }
-import ./sheet { Column, Sheet, Unusable }
-
-// `unit` is none if each row gives its own, in the columns `units`.
-pub data CountColumn { column: Column, topic: Text, unit: Unit?, units: List<Column> }
+import ./sheet { Column, Rejected, Sheet, Unusable, filler_attributes }
+import ./units {
+  CountColumn, has_tagged_unit, is_unit_column, unit_columns_for, unit_in_tag, unit_named,
+}
 
 pub data Layout {
   district: List<Column>,
@@ -20,15 +18,9 @@ pub data Layout {
 
 const count_hashtags: [Str] = ["affected", "inneed", "targeted", "reached"]
 const smaller_place_hashtags: [Str] = ["adm4", "adm5", "loc", "gn", "gnd", "village"]
-const filler_attributes: [Str] = ["total", "num", "count", "cumulative", "all"]
 
 const non_total_attributes: [Str] = [
   "new", "daily", "today", "change", "pct", "percent", "percentage", "rate", "avg",
-]
-
-const people_only_attributes: [Str] = [
-  "killed", "dead", "deaths", "injured", "missing",
-  "f", "m", "infants", "children", "adolescents", "adults", "elderly",
 ]
 
 // HXL's other hashtags for things that aren't numbers of families or people.
@@ -39,42 +31,6 @@ const describing_hashtags: [Str] = [
   "cause", "crisis", "event", "group", "operations", "severity",
   "currency", "date", "description", "meta", "status", "value",
 ]
-
-// Reads an attribute, or a cell in a column of units.
-pub fn unit_named(word: Str) -> Unit? {
-  match unit_key(word)[..] {
-    "hh" | "household" | "households" | "family" | "families" => :families
-    "පවුල්" | "குடும்பங்கள்" => :families
-    "ind" | "individual" | "individuals" | "people" | "person" | "persons" => :people
-    "පුද්ගලයින්" | "පුද්ගලයන්" | "நபர்கள்" => :people
-    else => none
-  }
-}
-
-fn is_census(column: Column) -> Bool { column.hashtag == "population" }
-
-fn is_unit_column(column: Column) -> Bool {
-  not is_census(column) and (column.hashtag == "unit" or column.has_any(["unit"]))
-}
-
-const unit_tag_words: [Str] = ["unit", "meta", "indicator", "name", "type", "label", "code"]
-
-// What a column of units is about, such as "reached" for #reached+unit. A plain #unit has no words.
-fn subject_of(units: Column) -> List<Text> {
-  units.words().filter(word => {
-    not (unit_tag_words.has(word) or filler_attributes.has(word) or word.starts_with("i_"))
-  })
-}
-
-// The columns of units that are about these counts, and of those the ones that say so most exactly.
-fn units_for(counted: Column, report: Sheet) -> List<Column> {
-  fitting = report.columns.filter(column => {
-    is_unit_column(column) and subject_of(column).all(word => counted.words().has(word))
-  })
-
-  most = fitting.map(column => subject_of(column).size).max()
-  fitting.filter(column => subject_of(column).size == most)
-}
 
 // Naming a unit is enough, so that a misspelled hashtag shows up in the table and isn't lost.
 fn is_count_column(column: Column) -> Bool {
@@ -89,7 +45,7 @@ fn is_count_column(column: Column) -> Bool {
 // Its tag doesn't say what its numbers are, so they may be figures, as under a bare #displaced.
 fn has_unexplained_numbers(column: Column, report: Sheet) -> Bool {
   not is_count_column(column)
-    and not is_census(column)
+    and not column.is_census()
     and not smaller_place_hashtags.has(column.hashtag)
     and not describing_hashtags.has(column.hashtag)
     and report.rows.any(row => counts.read(row.cell(column)) is :count(_))
@@ -106,38 +62,16 @@ fn topic_of(column: Column) -> Text {
   ([column.hashtag] + words).join("+")
 }
 
-data Uncountable { reason: Text }
-
 const needs_unit = "needs +hh for families or +ind for people"
 
-// A column has the unit that its tag names. If it names none, it counts people only if its tag says
-// something that only people can be.
-spec fn has_tagged_unit(counted: CountColumn) -> Bool {
-  attributes = counted.column.attributes
-  if any attribute in attributes { unit_named(attribute) is not none } {
-    every attribute in attributes {
-      if unit_named(attribute) is some(unit) { counted.unit == unit }
-    }
-  } else if counted.column.has_any(people_only_attributes) {
-    counted.unit == Unit.people
-  } else {
-    counted.unit is none
-  }
-}
-
-fn count_column(column: Column, units: [Column]) -> CountColumn {
+fn count_column(column: Column, report: Sheet) -> CountColumn {
   claim if succeeds { result.column == column and has_tagged_unit(result) }
 
-  if is_census(column) { fail Uncountable { reason: "isn't a flood figure" } }
-  if column.has_any(non_total_attributes) { fail Uncountable { reason: "isn't a running total" } }
-  tagged = column.attributes.filter_map(attribute => unit_named(attribute))
-  if tagged.has(:families) and tagged.has(:people) {
-    fail Uncountable { reason: "says both families and people" }
-  }
-
-  var unit = tagged.first()
-  if unit is none and column.has_any(people_only_attributes) { unit = :people }
-  if unit is none and units.is_empty() { fail Uncountable { reason: needs_unit } }
+  if column.is_census() { fail Rejected { reason: "isn't a flood figure" } }
+  if column.has_any(non_total_attributes) { fail Rejected { reason: "isn't a running total" } }
+  unit = unit_in_tag(column)
+  units = unit_columns_for(column, report)
+  if unit is none and units.is_empty() { fail Rejected { reason: needs_unit } }
 
   CountColumn { column, topic: topic_of(column), unit, units }
 }
@@ -195,7 +129,7 @@ pub fn read(report: Sheet) -> Layout {
   // No column that may hold figures is dropped without a note that names it.
   claim if succeeds {
     every column in report.columns {
-      if is_count_column(column) or is_census(column) or has_unexplained_numbers(column, report) {
+      if is_count_column(column) or column.is_census() or has_unexplained_numbers(column, report) {
         is_noted(column, result.left_out)
           or any counted in result.counts { counted.column == column }
       }
@@ -214,13 +148,13 @@ pub fn read(report: Sheet) -> Layout {
   }
 
   var counts = List<CountColumn>(), left_out = List<Text>()
-  candidates = report.columns.filter(each => is_count_column(each) or is_census(each))
+  candidates = report.columns.filter(each => is_count_column(each) or each.is_census())
   for at, column in candidates {
     invariant every done in candidates[..at] {
       is_noted(done, left_out) or any counted in counts { counted.column == done }
     }
 
-    counts.push(count_column(column, units_for(column, report)) catch e {
+    counts.push(count_column(column, report) catch e {
       left_out.push(note_on(column, e.reason))
       continue
     })

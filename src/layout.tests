@@ -1,3 +1,5 @@
+import ./figures { Unit }
+
 fn layout_of(tags: Str) -> Layout { read(sheet.read("#adm2,{tags}")) }
 
 fn counted_by(tags: Str) -> List<(Text, Unit?)> {
@@ -17,8 +19,6 @@ test "households headed by women are still families" {
 test "a column of units lets each row give its own" {
   expect counted_by("#affected,#affected+killed,{each("#unit", "#meta+unit", "#affected+unit")}")
     == [("affected", none), ("affected+killed", :people)]
-  expect unit_named(each("Families", "පවුල්", "குடும்பங்கள்")) == :families
-  expect unit_named(each("Persons", "පුද්ගලයින්", "පුද්ගලයන්", "நபர்கள்")) == :people
 }
 
 test "a misspelled hashtag isn't dropped" {

@@ -1,13 +1,14 @@
 // Turns reports into figures, and keeps a note of all that it can't use.
 import ./counts
 import ./dates
-import ./figures { Area, Figure, Measure, Origin, Unit }
-import ./layout { CountColumn, Layout, unit_named }
+import ./figures { Area, Figure, Measure, Origin }
+import ./layout { Layout }
 import ./marks { first_given_in, given_in, is_filled, says_nothing }
 import ./names { name_key }
 import ./periods { Period }
 import ./places { Places, is_listed }
-import ./sheet { Column, Row, Sheet }
+import ./sheet { Column, Rejected, Row, Sheet }
+import ./units { CountColumn, is_unit_of, unit_of }
 
 // Something that was left out: a cell, a row, a column or a whole file.
 pub data Problem { file: Text, row: Int? = none, area: Area? = none, reason: Text }
@@ -21,8 +22,6 @@ pub data Findings {
   problems: List<Problem> = [],
   rows_after_period: Int = 0,
 }
-
-data Rejected { reason: Text }
 
 // A mistyped year would be the newest figure for ever. A day's grace allows for a report that's
 // sent ahead of its hour.
@@ -151,71 +150,6 @@ fn cause_key_of(row: Row, columns: Layout) -> Text? {
   first_given_in(row, columns.causes, :cause).map(cause => name_key(cause))
 }
 
-// If several columns of units are about one count, they have to agree.
-fn agreed_unit(words: [Text]) -> Unit? {
-  unit = try unit_named(try words.first())
-  if words[1..].all(word => unit_named(word) == unit) { unit } else { none }
-}
-
-fn why_no_unit(words: [Text]) -> Text {
-  said = "\"{words.join(" / ")}\""
-  if words.size > 1 { return "{said} don't all mean families, or all mean people" }
-  "{said} isn't families or people"
-}
-
-fn why_not_tagged_unit(words: [Text], column: Column) -> Text {
-  word = words.first_where(each => unit_named(each) is none) else words[0]
-  unit = unit_named(word) else return why_no_unit([word])
-  "the row says {unit.name}, but its column is {column.tag()}"
-}
-
-// The row gives a unit, and no other word in this count's columns of units.
-spec fn says_unit(row: Row, counted: CountColumn, unit: Unit) -> Bool {
-  (any column in counted.units { is_filled(row.cell(column)) }) and every column in counted.units {
-    if is_filled(row.cell(column)) { unit_named(row.cell(column)) == unit }
-  }
-}
-
-// Any word gives a unit beside a count's tag, whether it's known or not.
-spec fn gives_unit(cell: Str) -> Bool { not says_nothing(cell, :tagged_unit) }
-
-// A count has its column's unit, or else its row's. If the row gives units, one of them has to be
-// the column's, unless there's another column for them to be about.
-spec fn is_unit_of(unit: Unit, row: Row, columns: Layout, counted: CountColumn) -> Bool {
-  tagged = counted.unit else return says_unit(row, counted, unit)
-  unit == tagged
-    and ((any other in columns.counts { other.unit is none and other.units == counted.units })
-      or (every column in counted.units { not gives_unit(row.cell(column)) })
-      or any column in counted.units {
-        gives_unit(row.cell(column)) and unit_named(row.cell(column)) == unit
-      })
-}
-
-fn unit_of(row: Row, columns: Layout, counted: CountColumn) -> Unit {
-  claim every unit: Unit {
-    is_unit_of(unit, row, columns, counted) == (succeeds and result == unit)
-  }
-
-  // A count never goes against its row's only unit, unless another count needs that unit.
-  claim if succeeds and counted.units is [only] and gives_unit(row.cell(only)) {
-    unit_named(row.cell(only)) == result or any other in columns.counts {
-      other != counted and other.unit is none and other.units.has(only)
-    }
-  }
-
-  tagged = counted.unit else {
-    words = given_in(row, counted.units, :untagged_unit)
-    return agreed_unit(words) else fail Rejected { reason: why_no_unit(words) }
-  }
-
-  given = given_in(row, counted.units, :tagged_unit)
-  if given.is_empty() or given.any(word => unit_named(word) == tagged) { return tagged }
-
-  // Unless another column needs the row's unit, it can only be about this one.
-  if columns.counts.any(each => each.unit is none and each.units == counted.units) { return tagged }
-  fail Rejected { reason: why_not_tagged_unit(given, counted.column) }
-}
-
 // Returns none for a blank cell.
 fn count_in(row: Row, column: Column) -> figures.Count? {
   match counts.read(row.cell(column)) {
@@ -242,7 +176,7 @@ spec fn is_in_cell(
 ) -> Bool {
   counts.read(row.cell(counted.column)) == :count(figure.count)
     and figure.measure.topic == counted.topic
-    and is_unit_of(figure.measure.unit, row, columns, counted)
+    and is_unit_of(figure.measure.unit, row, counted, columns.counts)
     and is_source_of(figure.origin.source, row, columns, file)
     and figure.source_key == name_key(figure.origin.source)
     and is_cause_of(figure.cause_key, row, columns)
@@ -339,7 +273,7 @@ fn Findings.add_counts(edit self, file: Str, row: Row, columns: Layout, area: Ar
 
     {
       count = count_in(row, counted.column) else continue
-      measure = Measure { topic: counted.topic, unit: unit_of(row, columns, counted) }
+      measure = Measure { topic: counted.topic, unit: unit_of(row, counted, columns.counts) }
       @figures.push(Figure { area, measure, source_key, cause_key, as_of, count, origin })
     } catch e {
       @problems.push(Problem { file, row: row.number, area, reason: e.reason })

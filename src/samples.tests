@@ -51,3 +51,12 @@ pub fn findings_in(files: [(Str, [u8])], known: Places, period: Period = Period 
   for (name, bytes) in files { findings.add_report(name, bytes, known, now, period) }
   findings
 }
+
+// Returns a line for each figure in the report, and then one for each problem.
+pub fn lines_from(report: Str, list: Str = ambiguous_places) -> List<Text> {
+  known = places_in(list)
+  findings = findings_in([("r.csv", report)], known)
+  findings.figures.map(each => {
+    "{known.place(each.area).code} {each.count} {each.measure.unit.name} {each.origin.source}"
+  }) + findings.problems.map(problem => problem.describe())
+}

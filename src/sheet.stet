@@ -14,12 +14,20 @@ pub data Sheet { columns: List<Column>, width: Size, rows: List<Row> }
 // The whole file is of no use.
 pub data Unusable { reason: Text }
 
+// One column, row or cell is of no use.
+pub data Rejected { reason: Text }
+
 pub const district_hashtag = "adm2"
 pub const division_hashtag = "adm3"
+
+// These attributes add nothing to a tag's meaning.
+pub const filler_attributes: [Str] = ["total", "num", "count", "cumulative", "all"]
 
 pub fn Column.words(self) -> List<Text> { [@hashtag] + @attributes }
 
 pub fn Column.tag(self) -> Text { "#" + @words().join("+") }
+
+pub fn Column.is_census(self) -> Bool { @hashtag == "population" }
 
 pub fn Column.has_any(self, attributes: [Str]) -> Bool {
   claim result == any own in @attributes {
