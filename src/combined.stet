@@ -3,10 +3,10 @@ import csv
 import ./counts
 import ./entries { Entry }
 import ./figures { Area, Figure, Measure }
+import ./findings { Findings, Problem }
 import ./history { History }
 import ./periods { Period }
 import ./places { Language, Places, is_listed }
-import ./reports { Findings, Problem }
 
 // One row of the table. `area` is none for a problem that belongs to no place.
 data Line { area: Area?, entries: List<Entry>, problems: List<Problem> }

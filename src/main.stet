@@ -5,9 +5,9 @@ import cli
 import io
 import system
 import ./combined
+import ./findings { Findings }
 import ./periods { Period }
 import ./places { Language, Places }
-import ./reports { Findings }
 import ./sheet
 import ./silence
 

@@ -1,9 +1,9 @@
 // The figures, places and clock that several modules' tests use.
 import ./dates
 import ./figures { Area, Count, Figure, Measure, Origin }
+import ./findings { Findings }
 import ./periods { Period }
 import ./places { Places }
-import ./reports { Findings }
 import ./sheet
 
 pub fn affected_families() -> Measure { Measure { topic: "affected", unit: :families } }
