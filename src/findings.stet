@@ -1,16 +1,11 @@
 // Collects the reports' figures, and keeps a note of all that can't be used.
 import ./counts
 import ./figures { Area, Figure, Measure, Origin }
-import ./layout { Layout }
-import ./marks { given_in }
 import ./names { name_key }
 import ./periods { Period }
 import ./places { Places, is_listed }
-import ./reports {
-  area_of, cause_key_of, count_in, has_no_counts, has_number, has_place, has_stray_number, is_after,
-  is_grand_total, is_in_cell, is_in_row, is_total, may_be_pasted, source_of, time_of,
-}
-import ./sheet { Rejected, Row, Sheet }
+import ./reports { Report, count_in, has_number, names_apart_from_totals }
+import ./sheet { Rejected, Row }
 import ./units { CountColumn, unit_of }
 
 // Something that was left out: a cell, a row, a column or a whole file.
@@ -42,11 +37,11 @@ spec fn Findings.covers_cell(self, file: Str, row: Row, counted: CountColumn) ->
 }
 
 // Only a grand total's counts may be passed over in silence.
-spec fn Findings.covers_row(self, file: Str, row: Row, columns: Layout, known: Places) -> Bool {
-  (is_grand_total(row, columns)
-      or ((every counted in columns.counts { @covers_cell(file, row, counted) })
-        and (not has_stray_number(row, columns, known) or @has_note(file, row.number))))
-    and (not may_be_pasted(row, columns, known) or @has_note(file, row.number))
+spec fn Findings.covers_row(self, report: Report, row: Row) -> Bool {
+  (report.is_grand_total(row)
+      or ((every counted in report.layout.counts { @covers_cell(report.file, row, counted) })
+        and (not report.has_stray_number(row) or @has_note(report.file, row.number))))
+    and (not report.may_be_pasted(row) or @has_note(report.file, row.number))
 }
 
 // Nothing that was in `earlier` has been dropped.
@@ -63,166 +58,143 @@ pub spec fn Findings.fits_list(self, known: Places) -> Bool {
     }
 }
 
-fn Findings.add_counts(edit self, file: Str, row: Row, columns: Layout, area: Area, as_of: Moment) {
+fn Findings.add_counts(edit self, report: Report, row: Row, area: Area, as_of: Moment) {
   claim every figure: Figure {
     @figures.has(figure)
       == ((old @figures).has(figure)
         or (figure.area == area
           and figure.as_of == as_of
-          and any counted in columns.counts { is_in_cell(figure, file, row, columns, counted) }))
+          and any counted in report.layout.counts { report.is_in_cell(figure, row, counted) }))
   }
 
-  claim every counted in columns.counts { @covers_cell(file, row, counted) }
+  claim every counted in report.layout.counts { @covers_cell(report.file, row, counted) }
   claim @keeps(old self)
   claim every problem in @problems {
     (old @problems).has(problem) or (problem.area == area and problem.row == row.number)
   }
 
-  origin = Origin { source: source_of(row, columns, file), file, row: row.number }
+  origin = Origin { source: report.source_of(row), file: report.file, row: row.number }
   source_key = name_key(origin.source)
-  cause_key = cause_key_of(row, columns)
-  for at, counted in columns.counts {
+  cause_key = report.cause_key_of(row)
+  for at, counted in report.layout.counts {
     invariant every figure: Figure {
       @figures.has(figure)
         == ((old @figures).has(figure)
           or (figure.area == area
             and figure.as_of == as_of
-            and any done in columns.counts[..at] { is_in_cell(figure, file, row, columns, done) }))
+            and any done in report.layout.counts[..at] { report.is_in_cell(figure, row, done) }))
     }
 
     {
       count = count_in(row, counted.column) else continue
-      measure = Measure { topic: counted.topic, unit: unit_of(row, counted, columns.counts) }
+      measure = Measure { topic: counted.topic, unit: unit_of(row, counted, report.layout.counts) }
       @figures.push(Figure { area, measure, source_key, cause_key, as_of, count, origin })
     } catch e {
-      @problems.push(Problem { file, row: row.number, area, reason: e.reason })
+      @problems.push(Problem { file: report.file, row: row.number, area, reason: e.reason })
     }
   }
 }
 
-fn Findings.add_row(
-  edit self,
-  file: Str,
-  report: Sheet,
-  row: Row,
-  columns: Layout,
-  known: Places,
-  now: Moment,
-) {
+fn Findings.add_row(edit self, report: Report, row: Row) {
   claim every figure: Figure {
-    @figures.has(figure)
-      == ((old @figures).has(figure) or is_in_row(figure, file, report, row, columns, known, now))
+    @figures.has(figure) == ((old @figures).has(figure) or report.is_in_row(figure, row))
   }
 
   // A row with no counts never makes its place look as if it had reported. It has a note only if
   // its cells may have shifted or run together.
-  claim if has_no_counts(row, columns) {
+  claim if report.has_no_counts(row) {
     @figures == old @figures
       and (every problem in @problems { (old @problems).has(problem) or problem.area is none })
       and (@problems == old @problems
-        or row.cells.size > report.width
-        or has_stray_number(row, columns, known)
-        or may_be_pasted(row, columns, known))
+        or row.cells.size > report.sheet.width
+        or report.has_stray_number(row)
+        or report.may_be_pasted(row))
   }
 
-  claim @covers_row(file, row, columns, known)
+  claim @covers_row(report, row)
   claim every problem in @problems { (old @problems).has(problem) or problem.row == row.number }
   claim @keeps(old self)
-  claim if (old self).fits_list(known) { @fits_list(known) }
+  claim if (old self).fits_list(report.known) { @fits_list(report.known) }
 
   var area: Area? = none
   {
-    if report.is_too_wide(row) {
+    if report.sheet.is_too_wide(row) {
       fail Rejected { reason: "it has more cells than there are columns" }
     }
 
-    if columns.counts.all(each => counts.read(row.cell(each.column)) is :blank) {
+    if report.layout.counts.all(each => counts.read(row.cell(each.column)) is :blank) {
       // A missing cell can put the count under a place's tag, so it has to be a code that's known.
-      if has_number(row, columns.district) or has_number(row, columns.division) {
-        _ = area_of(row, columns, known)
+      if has_number(row, report.layout.district) or has_number(row, report.layout.division) {
+        _ = report.area_of(row)
       }
 
-      if row.has_cells_run_together() and not has_place(row, columns, known) {
+      if row.has_cells_run_together() and not report.has_place(row) {
         fail Rejected { reason: "its cells may have run together" }
       }
 
       return
     }
 
-    found = area_of(row, columns, known) else return
+    found = report.area_of(row) else return
     area = found
-    if given_in(row, columns.smaller_place, :place).first_where(name => not is_total(name))
-        is some(name) {
+    if names_apart_from_totals(row, report.layout.smaller_place).first() is some(name) {
       fail Rejected { reason: "it counts only \"{name}\", and not a whole district or division" }
     }
 
-    @add_counts(file, row, columns, found, time_of(row, columns, now))
+    @add_counts(report, row, found, report.time_of(row))
   } catch e {
-    @problems.push(Problem { file, row: row.number, area, reason: e.reason })
+    @problems.push(Problem { file: report.file, row: row.number, area, reason: e.reason })
   }
 }
 
-fn Findings.add_rows(
-  edit self,
-  file: Str,
-  report: Sheet,
-  columns: Layout,
-  known: Places,
-  now: Moment,
-  period: Period,
-) {
+fn Findings.add_rows(edit self, report: Report, period: Period) {
   claim every figure: Figure {
     @figures.has(figure)
       == ((old @figures).has(figure)
         or (not period.ends_before(figure.as_of)
-          and any row in report.rows { is_in_row(figure, file, report, row, columns, known, now) }))
+          and any row in report.sheet.rows { report.is_in_row(figure, row) }))
   }
 
-  claim every row in report.rows {
-    is_after(period, report, row, columns, now) or @covers_row(file, row, columns, known)
-  }
+  claim every row in report.sheet.rows { report.is_after(period, row) or @covers_row(report, row) }
 
   // A row after the period gets no note, and is counted instead.
   claim every problem in @problems {
-    (old @problems).has(problem) or any row in report.rows {
-      problem.row == row.number and not is_after(period, report, row, columns, now)
+    (old @problems).has(problem) or any row in report.sheet.rows {
+      problem.row == row.number and not report.is_after(period, row)
     }
   }
 
   claim @rows_after_period
-    == old @rows_after_period
-      + report.rows.count(row => is_after(period, report, row, columns, now))
+    == old @rows_after_period + report.sheet.rows.count(row => report.is_after(period, row))
 
   claim @keeps(old self)
-  claim if (old self).fits_list(known) { @fits_list(known) }
+  claim if (old self).fits_list(report.known) { @fits_list(report.known) }
 
-  for at, row in report.rows {
+  for at, row in report.sheet.rows {
     invariant every figure: Figure {
       @figures.has(figure)
         == ((old @figures).has(figure)
-          or (not period.ends_before(figure.as_of) and any done in report.rows[..at] {
-            is_in_row(figure, file, report, done, columns, known, now)
-          }))
+          or (not period.ends_before(figure.as_of)
+            and any done in report.sheet.rows[..at] { report.is_in_row(figure, done) }))
     }
 
-    invariant every done in report.rows[..at] {
-      is_after(period, report, done, columns, now) or @covers_row(file, done, columns, known)
+    invariant every done in report.sheet.rows[..at] {
+      report.is_after(period, done) or @covers_row(report, done)
     }
 
-    if is_after(period, report, row, columns, now) {
-      @rows_after_period += 1
-    } else {
-      @add_row(file, report, row, columns, known, now)
-    }
+    if report.is_after(period, row) { @rows_after_period += 1 } else { @add_row(report, row) }
   }
 }
 
-fn Findings.add_column_notes(edit self, file: Str, columns: Layout) {
-  claim every reason in columns.left_out { @problems.has(Problem { file, reason }) }
+fn Findings.add_column_notes(edit self, report: Report) {
+  claim every reason in report.layout.left_out {
+    @problems.has(Problem { file: report.file, reason })
+  }
+
   claim @keeps(old self)
   claim every problem in @problems { (old @problems).has(problem) or problem.area is none }
 
-  for reason in columns.left_out { @problems.push(Problem { file, reason }) }
+  for reason in report.layout.left_out { @problems.push(Problem { file: report.file, reason }) }
 }
 
 pub fn Findings.add_report(
@@ -231,26 +203,24 @@ pub fn Findings.add_report(
   bytes: [u8],
   known: Places,
   now: Moment,
-  period: Period = Period {},
+  period: Period,
 ) {
   // It adds every figure that the report gives up to the period's end, and no other.
-  claim if sheet.read(bytes) returns report and layout.read(report) returns columns {
+  claim if reports.read(file, bytes, known, now) returns report {
     every figure: Figure {
       @figures.has(figure)
         == ((old @figures).has(figure)
-          or (not period.ends_before(figure.as_of) and any row in report.rows {
-            is_in_row(figure, file, report, row, columns, known, now)
-          }))
+          or (not period.ends_before(figure.as_of)
+            and any row in report.sheet.rows { report.is_in_row(figure, row) }))
     }
   } else {
     @figures == old @figures
   }
 
   // No count is lost in silence, and nor is a column of counts or a whole file.
-  claim if sheet.read(bytes) returns report and layout.read(report) returns columns {
-    (every row in report.rows {
-      is_after(period, report, row, columns, now) or @covers_row(file, row, columns, known)
-    }) and every reason in columns.left_out { @problems.has(Problem { file, reason }) }
+  claim if reports.read(file, bytes, known, now) returns report {
+    (every row in report.sheet.rows { report.is_after(period, row) or @covers_row(report, row) })
+      and every reason in report.layout.left_out { @problems.has(Problem { file, reason }) }
   } else {
     @has_note(file, none)
   }
@@ -258,12 +228,11 @@ pub fn Findings.add_report(
   claim @keeps(old self)
   claim if (old self).fits_list(known) { @fits_list(known) }
 
-  {
-    report = sheet.read(bytes)
-    columns = layout.read(report)
-    @add_column_notes(file, columns)
-    @add_rows(file, report, columns, known, now, period)
-  } catch e {
+  report = reports.read(file, bytes, known, now) catch e {
     @problems.push(Problem { file, reason: e.reason })
+    return
   }
+
+  @add_column_notes(report)
+  @add_rows(report, period)
 }
