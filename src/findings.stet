@@ -4,8 +4,8 @@ import ./figures { Area, Figure, Measure, Origin }
 import ./names { name_key }
 import ./periods { Period }
 import ./places { Places, is_listed }
-import ./reports { Report, count_in, has_number, names_apart_from_totals }
-import ./sheet { Rejected, Row }
+import ./reports { Report, count_in }
+import ./sheet { Row }
 import ./units { CountColumn, unit_of }
 
 // Something that was left out: a cell, a row, a column or a whole file.
@@ -116,34 +116,11 @@ fn Findings.add_row(edit self, report: Report, row: Row) {
   claim @keeps(old self)
   claim if (old self).fits_list(report.known) { @fits_list(report.known) }
 
-  var area: Area? = none
-  {
-    if report.sheet.is_too_wide(row) {
-      fail Rejected { reason: "it has more cells than there are columns" }
-    }
-
-    if report.layout.counts.all(each => counts.read(row.cell(each.column)) is :blank) {
-      // A missing cell can put the count under a place's tag, so it has to be a code that's known.
-      if has_number(row, report.layout.district) or has_number(row, report.layout.division) {
-        _ = report.area_of(row)
-      }
-
-      if row.has_cells_run_together() and not report.has_place(row) {
-        fail Rejected { reason: "its cells may have run together" }
-      }
-
-      return
-    }
-
-    found = report.area_of(row) else return
-    area = found
-    if names_apart_from_totals(row, report.layout.smaller_place).first() is some(name) {
-      fail Rejected { reason: "it counts only \"{name}\", and not a whole district or division" }
-    }
-
-    @add_counts(report, row, found, report.time_of(row))
-  } catch e {
-    @problems.push(Problem { file: report.file, row: row.number, area, reason: e.reason })
+  match report.verdict_on(row) {
+    :usable(area, as_of) => @add_counts(report, row, area, as_of)
+    :left_out(area, reason) =>
+      @problems.push(Problem { file: report.file, row: row.number, area, reason })
+    :skipped => {}
   }
 }
 

@@ -39,7 +39,7 @@ spec fn names_a_place(cell: Str) -> Bool { is_filled(cell) and not is_total(cell
 spec fn names_a_part(cell: Str) -> Bool { is_filled(cell) and not may_be_grand_total(cell) }
 
 // "Total" in the column of a division, or of a smaller place, names none.
-pub fn names_apart_from_totals(row: Row, columns: [Column]) -> List<Text> {
+fn names_apart_from_totals(row: Row, columns: [Column]) -> List<Text> {
   claim every name in result {
     names_a_place(name) and any column in columns { row.cell(column) == name }
   }
@@ -65,26 +65,22 @@ spec fn Report.is_area_of(self, area: Area, row: Row) -> Bool {
     and found == area
 }
 
-// Returns none for a grand total, which only repeats the other rows.
-pub fn Report.area_of(self, row: Row) -> Area? {
-  claim (succeeds and result is none) == @is_grand_total(row)
-  claim every area: Area { @is_area_of(area, row) == (succeeds and result == area) }
-  claim if succeeds and result is some(area) { is_listed(area, @known.districts) }
+// A grand total only repeats the other rows. `unknown` has the reason that no place was found.
+type Location = at(Area) | grand_total | unknown(Text)
+
+fn Report.locate(self, row: Row) -> Location {
+  claim (result is :grand_total) == @is_grand_total(row)
+  claim every area: Area { @is_area_of(area, row) == (result == :at(area)) }
+  claim if result is :at(area) { is_listed(area, @known.districts) }
 
   district = given_in(row, @layout.district, :place)
   labels = district + given_in(row, @layout.division, :place)
-  if not district.is_empty() and labels.all(name => may_be_grand_total(name)) { return none }
-
-  @known.resolve(district, names_apart_from_totals(row, @layout.division)) catch e {
-    fail Rejected { reason: e.reason }
+  if not district.is_empty() and labels.all(name => may_be_grand_total(name)) {
+    return :grand_total
   }
-}
 
-pub fn Report.has_place(self, row: Row) -> Bool {
-  claim result == any area: Area { @is_area_of(area, row) }
-
-  area = @area_of(row) catch _ { return false }
-  area is not none
+  division = names_apart_from_totals(row, @layout.division)
+  :at(@known.resolve(district, division) catch e { return :unknown(e.reason) })
 }
 
 // A mistyped year would be the newest figure for ever. A day's grace allows for a report that's
@@ -95,7 +91,7 @@ spec fn Report.is_time_of(self, as_of: Moment, row: Row) -> Bool {
   dates.read(row.cell(@layout.date)) == as_of and as_of <= @now + 24h
 }
 
-pub fn Report.time_of(self, row: Row) -> Moment {
+fn Report.time_of(self, row: Row) -> Moment {
   claim every as_of: Moment { @is_time_of(as_of, row) == (succeeds and result == as_of) }
 
   cell = row.cell(@layout.date)
@@ -167,12 +163,17 @@ pub spec fn Report.is_in_cell(self, figure: Figure, row: Row, counted: CountColu
     and figure.origin.row == row.number
 }
 
-// Everything about `figure` is what `row` says, and the row is one that can be trusted.
-pub spec fn Report.is_in_row(self, figure: Figure, row: Row) -> Bool {
+// The row can be trusted, and is about this whole area at this time.
+spec fn Report.is_sound(self, row: Row, area: Area, as_of: Moment) -> Bool {
   row.cells.size <= @sheet.width
     and (every column in @layout.smaller_place { not names_a_place(row.cell(column)) })
-    and @is_area_of(figure.area, row)
-    and @is_time_of(figure.as_of, row)
+    and @is_area_of(area, row)
+    and @is_time_of(as_of, row)
+}
+
+// Everything about `figure` is what a sound row says.
+pub spec fn Report.is_in_row(self, figure: Figure, row: Row) -> Bool {
+  @is_sound(row, figure.area, figure.as_of)
     and any counted in @layout.counts { @is_in_cell(figure, row, counted) }
 }
 
@@ -199,6 +200,52 @@ pub spec fn Report.may_be_pasted(self, row: Row) -> Bool {
     }
 }
 
-pub fn has_number(row: Row, columns: [Column]) -> Bool {
+fn has_number(row: Row, columns: [Column]) -> Bool {
   columns.any(column => counts.read(row.cell(column)) is :count(_))
+}
+
+// A row with no counts is usually a remark, or a place that hasn't reported. But if it has no place
+// either, its counts may be in the wrong cells.
+fn Report.verdict_without_counts(self, row: Row) -> Verdict {
+  // A missing cell can put the count under a place's tag.
+  has_number_for_place = has_number(row, @layout.district) or has_number(row, @layout.division)
+  looks_pasted = row.has_cells_run_together()
+  if not has_number_for_place and not looks_pasted { return :skipped }
+
+  match @locate(row) {
+    :at(_) => :skipped
+    :unknown(reason) if has_number_for_place => :left_out(none, reason)
+    _ if looks_pasted => :left_out(none, "its cells may have run together")
+    else => :skipped
+  }
+}
+
+// What becomes of a row as a whole. A usable one may still have a cell that's left out.
+pub type Verdict = usable(area: Area, as_of: Moment) | left_out(area: Area?, reason: Text) | skipped
+
+pub fn Report.verdict_on(self, row: Row) -> Verdict {
+  claim every area: Area, as_of: Moment {
+    (result == :usable(area, as_of)) == (@is_sound(row, area, as_of) and not @has_no_counts(row))
+  }
+
+  if @sheet.is_too_wide(row) {
+    return :left_out(none, "it has more cells than there are columns")
+  }
+
+  if @layout.counts.all(each => counts.read(row.cell(each.column)) is :blank) {
+    return @verdict_without_counts(row)
+  }
+
+  area = match @locate(row) {
+    :at(found) => found
+    :grand_total => return :skipped
+    :unknown(reason) => return :left_out(none, reason)
+  }
+
+  if names_apart_from_totals(row, @layout.smaller_place).first() is some(name) {
+    return :left_out(area, "it counts only \"{name}\", and not a whole district or division")
+  }
+
+  as_of = @time_of(row) catch e { return :left_out(area, e.reason) }
+  :usable(area, as_of)
 }
