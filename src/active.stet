@@ -1,31 +1,26 @@
 // Decides which lines --active-only keeps.
-import ./figures { Area, Measure }
+import ./figures { Area }
 import ./lines { Line }
 
 // Nobody is affected, and all else that it has to say is zero. A place that nobody has counted or
 // that has gone quiet may still need help, and so may one with a conflict or a note.
-fn is_clear(line: Line, measures: [Measure]) -> Bool {
-  proved require line.entries.size == measures.size
-  claim result == not needs_attention(line, measures)
+fn is_clear(line: Line) -> Bool {
+  claim result == not needs_attention(line)
 
   line.problems.is_empty()
-    and (any at, measure in measures {
-      measure.topic == "affected" and line.entries[at].count == 0
-    })
-    and line.entries.all(entry => {
+    and line.entries.any(((measure, entry)) => measure.is_all_affected() and entry.count == 0)
+    and line.entries.all(((_, entry)) => {
       entry.count is none | some(0) and entry.conflicts.is_empty() and entry.last_known is none
     })
 }
 
 // Its affected families or its affected people are 0. A narrower count has a longer topic.
-spec fn has_nobody_affected(line: Line, measures: [Measure]) -> Bool {
-  any at, entry in line.entries {
-    at < measures.size and measures[at].topic == "affected" and entry.count is some(0)
-  }
+spec fn has_nobody_affected(line: Line) -> Bool {
+  any (measure, entry) in line.entries { measure.topic == "affected" and entry.count is some(0) }
 }
 
-spec fn needs_attention(line: Line, measures: [Measure]) -> Bool {
-  line.problems.size > 0 or not has_nobody_affected(line, measures) or any entry in line.entries {
+spec fn needs_attention(line: Line) -> Bool {
+  line.problems.size > 0 or not has_nobody_affected(line) or any (_, entry) in line.entries {
     (entry.count else 0) != 0 or entry.conflicts.size > 0 or entry.last_known is not none
   }
 }
@@ -35,29 +30,24 @@ spec fn is_in(line: Line, district: Area?) -> Bool {
   line.area is some(area) and district == Area { district: area.district }
 }
 
-spec fn stays_among(line: Line, lines: [Line], measures: [Measure]) -> Bool {
-  needs_attention(line, measures)
-    or any other in lines { is_in(other, line.area) and needs_attention(other, measures) }
+spec fn stays_among(line: Line, lines: [Line]) -> Bool {
+  needs_attention(line) or any other in lines { is_in(other, line.area) and needs_attention(other) }
 }
 
-// What the line adds to the districts' or the divisions' column for the measure at `at`.
+// What the line adds to the districts' or the divisions' column for its entry at `at`.
 spec fn adds_to(line: Line, at: Int, of_divisions: Bool) -> Int {
   is_division = line.area is some(area) and area.division is not none
-  if is_division == of_divisions and 0 <= at < line.entries.size {
-    line.entries[at].count else 0
-  } else {
-    0
-  }
+  (_, entry) = line.entries.get(at) else return 0
+  if is_division == of_divisions { entry.count else 0 } else { 0 }
 }
 
 // The lines that aren't clear, and those of their districts.
-pub fn active_lines(lines: [Line], measures: [Measure]) -> List<Line> {
-  proved require every line in lines { line.entries.size == measures.size }
-  claim result == lines.filter(line => stays_among(line, lines, measures))
+pub fn active_lines(lines: [Line]) -> List<Line> {
+  claim result == lines.filter(line => stays_among(line, lines))
 
   // Nobody who needs help drops out of the table, or out of a column's sum.
   claim every line in lines {
-    if any entry in line.entries { (entry.count else 0) > 0 } { result.has(line) }
+    if any (_, entry) in line.entries { (entry.count else 0) > 0 } { result.has(line) }
   }
 
   claim every at: Int, of_divisions: Bool {
@@ -72,25 +62,22 @@ pub fn active_lines(lines: [Line], measures: [Measure]) -> List<Line> {
 
   // Nor is a place where nobody has counted the affected, whatever else is zero.
   claim every line in lines {
-    result.has(line) or any at, measure in measures {
-      measure.topic == "affected" and line.entries[at].count is not none
+    result.has(line) or any (measure, entry) in line.entries {
+      measure.topic == "affected" and entry.count is not none
     }
   }
 
   var districts = Set<Area>()
   for done, line in lines {
     invariant every district: Area {
-      districts.has(district) == any other in lines[..done] {
-        is_in(other, district) and needs_attention(other, measures)
-      }
+      districts.has(district)
+        == any other in lines[..done] { is_in(other, district) and needs_attention(other) }
     }
 
-    if line.area is some(area) and not is_clear(line, measures) {
+    if line.area is some(area) and not is_clear(line) {
       districts.add(Area { district: area.district })
     }
   }
 
-  lines.filter(
-    line => not is_clear(line, measures) or (line.area is some(area) and districts.has(area))
-  )
+  lines.filter(line => not is_clear(line) or (line.area is some(area) and districts.has(area)))
 }

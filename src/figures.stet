@@ -10,6 +10,11 @@ pub table Unit | attribute: Str {
 // What a figure counts. The topic is a hashtag with its attributes, such as "affected+displaced".
 pub data Measure { topic: Text, unit: Unit }
 
+// The topic of all who are affected. A narrower count, such as of the displaced, has a longer one.
+pub const affected = "affected"
+
+pub fn Measure.is_all_affected(self) -> Bool { @topic == affected }
+
 // A whole district or one of its divisions, by position in the list of places.
 pub data Area { district: Size, division: Size? = none }
 

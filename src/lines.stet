@@ -1,23 +1,23 @@
 // Works out what the table says: a line for each district, followed by one for each of its
 // divisions.
 import ./entries { Entry }
-import ./figures { Area, Figure, Measure }
+import ./figures { Area, Figure, Measure, affected }
 import ./findings { Problem }
 import ./history { History }
 import ./places { Places, is_listed }
 
-// One row of the table. `area` is none for a problem that belongs to no place.
-pub data Line { area: Area?, entries: List<Entry>, problems: List<Problem> }
+// One row of the table. A problem that belongs to no place has a line with no area or entries.
+pub data Line { area: Area?, entries: List<(read Measure, Entry)>, problems: List<Problem> }
 
 // Affected families and people always come first, even if nobody has reported them.
 pub fn measures_in(figures: [Figure]) -> List<Measure> {
   claim every figure in figures { result.has(figure.measure) }
 
   var measures = Set<Measure>()
-  measures.add(Measure { topic: "affected", unit: :families })
-  measures.add(Measure { topic: "affected", unit: :people })
+  measures.add(Measure { topic: affected, unit: :families })
+  measures.add(Measure { topic: affected, unit: :people })
   for figure in figures { measures.add(figure.measure) }
-  measures.keys().sorted_by(each => (each.topic != "affected", each.topic[..], Int(each.unit)))
+  measures.keys().sorted_by(each => (not each.is_all_affected(), each.topic[..], Int(each.unit)))
 }
 
 // The entry has the period's count for its area and the last known one, where there are any.
@@ -40,11 +40,12 @@ spec fn has_counts_for(
 }
 
 spec fn Line.shows(self, all: History, known: Places, measures: [Measure]) -> Bool {
-  if @entries.size != measures.size { return false }
-  area = @area
-    else return every entry in @entries { entry.count is none and entry.last_known is none }
+  area = @area else return @entries.is_empty()
   is_listed(area, known.districts)
-    and every at, measure in measures { has_counts_for(@entries[at], area, all, known, measure) }
+    and @entries.size == measures.size
+    and every at, (measure, entry) in @entries {
+      measure == measures[at] and has_counts_for(entry, area, all, known, measure)
+    }
 }
 
 // The figure is for this area, or for one of its listed divisions.
@@ -125,6 +126,8 @@ pub fn lines_of(
   known: Places,
   measures: [Measure],
 ) -> List<Line> {
+  from measures  // So the history can be freed before the table is written.
+
   claim every line in result { line.shows(all, known, measures) }
 
   // Each place has one line, so adding up a column counts it once.
@@ -149,38 +152,36 @@ pub fn lines_of(
   by_area = problems.group_by(problem => problem.area)
   placed = areas_in(known).map(area => Line {
     area,
-    entries: measures.map(measure => entry_for(area, all, known, measure)),
+    entries: measures.map(measure => (measure, entry_for(area, all, known, measure))),
     problems: by_area.get(area) else [],
   })
 
-  unplaced = problems.filter(each => each.area is none).map(problem => Line {
-    area: none,
-    entries: measures.map(_ => Entry { basis: "" }),
-    problems: [problem],
-  })
+  unplaced = problems
+    .filter(each => each.area is none)
+    .map(problem => Line { area: none, entries: [], problems: [problem] })
 
   placed + unplaced
 }
 
 pub fn Line.status(self) -> Str {
-  claim (result == "conflict") == any entry in @entries { entry.conflicts.size > 0 }
+  claim (result == "conflict") == any (_, entry) in @entries { entry.conflicts.size > 0 }
 
   // A place is never shown as having reported if it hasn't, or as silent if anything came for it.
   claim if result == "reported" {
-    any entry in @entries { entry.count is not none }
+    any (_, entry) in @entries { entry.count is not none }
   }
 
   claim (result == "not reported")
-    == (@problems.size == 0 and every entry in @entries {
+    == (@problems.size == 0 and every (_, entry) in @entries {
       entry.count is none and entry.conflicts.size == 0 and entry.last_known is none
     })
 
   claim (result == "overdue")
-    == ((any entry in @entries { entry.last_known is not none })
-      and every entry in @entries { entry.count is none and entry.conflicts.size == 0 })
+    == ((any (_, entry) in @entries { entry.last_known is not none })
+      and every (_, entry) in @entries { entry.count is none and entry.conflicts.size == 0 })
 
-  if @entries.any(entry => not entry.conflicts.is_empty()) { return "conflict" }
-  if @entries.any(entry => entry.count is not none) { return "reported" }
-  if @entries.any(entry => entry.last_known is not none) { return "overdue" }
+  if @entries.any(((_, entry)) => not entry.conflicts.is_empty()) { return "conflict" }
+  if @entries.any(((_, entry)) => entry.count is not none) { return "reported" }
+  if @entries.any(((_, entry)) => entry.last_known is not none) { return "overdue" }
   if @problems.is_empty() { "not reported" } else { "left out" }
 }
