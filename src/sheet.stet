@@ -66,15 +66,7 @@ fn parse_tag(position: Size, cell: Str) -> Column? {
   Column { position, hashtag: words[0], attributes: words[1..] }
 }
 
-fn is_hashtag_row(cells: [Text]) -> Bool {
-  cells.any(cell => {
-    parse_tag(0, cell) is some(column)
-      and (column.hashtag == district_hashtag or column.hashtag == division_hashtag)
-  })
-}
-
 const separators: [csv.Separator] = [',', ';', '\t']
-const quotes_and_spaces = ascii_set("\" ")
 
 // A row that was pasted in with another separator, or in one pair of quotes, is read as one cell.
 pub fn Row.has_cells_run_together(self) -> Bool {
@@ -84,40 +76,57 @@ pub fn Row.has_cells_run_together(self) -> Bool {
   })
 }
 
-fn cells_in(line: Str, separator: csv.Separator) -> List<Text> {
-  line.split(separator).map(cell => copy cell.trim_chars(quotes_and_spaces))
+// There are two signs of a row of hashtags. This is the sure one, and the table that's read has it.
+fn has_place_hashtag(cells: [Text]) -> Bool {
+  cells.any(cell => {
+    parse_tag(0, cell) is some(column)
+      and (column.hashtag == district_hashtag or column.hashtag == division_hashtag)
+  })
 }
 
-// The separator that splits `line` into a row of hashtags, if any does.
-fn hashtag_separator(line: Str) -> csv.Separator? {
-  if not line.has('#') { return none }
-  separators.first_where(separator => is_hashtag_row(cells_in(line, separator)))
-}
-
-fn count_filled(cells: [Text]) -> Int { cells.count(cell => not unicode.trim(cell).is_empty()) }
-
-// Another table needn't name districts or divisions, but a remark such as #urgent isn't one.
+// This is the other, for a table that names no districts or divisions. One hashtag isn't enough,
+// since it may be a remark such as #urgent.
 fn is_mostly_hashtags(cells: [Text]) -> Bool {
   tags = cells.count(cell => parse_tag(0, cell) is not none)
   tags >= 2 and tags > count_filled(cells) - tags
 }
 
-fn starts_table(cells: [Text]) -> Bool {
-  // If it has another separator, its hashtags are all in one cell.
-  cells.any(cell => hashtag_separator(cell) is not none) or is_mostly_hashtags(cells)
+fn count_filled(cells: [Text]) -> Int { cells.count(cell => not unicode.trim(cell).is_empty()) }
+
+const quotes_and_spaces = ascii_set("\" ")
+
+fn cells_in(line: Str, separator: csv.Separator) -> List<Text> {
+  line.split(separator).map(cell => copy cell.trim_chars(quotes_and_spaces))
+}
+
+fn separator_beside_place_hashtag(line: Str) -> csv.Separator? {
+  if not line.has('#') { return none }
+  separators.first_where(separator => has_place_hashtag(cells_in(line, separator)))
 }
 
 const padding = ascii_set(",;\t ")
 
-// The row was split at the file's `own` separator, but may have another, or be in one pair of
-// quotes.
-fn starts_earlier_table(cells: [Text], own: csv.Separator) -> Bool {
+// Rows above the hashtags are dropped as titles, so a table that's missed there is lost in silence.
+// That's why every separator is tried. None of these rows has a place's hashtag, or it would be the
+// table that's read.
+fn starts_table_above(cells: [Text], own: csv.Separator) -> Bool {
+  if is_mostly_hashtags(cells) { return true }
+
+  // A line with another separator may have the file's own too, in a heading or as padding, so it's
+  // put back together before it's split. A line in one pair of quotes was never split at all.
   line = cells.join("{Char(own)}")
-  is_one_cell = count_filled(cells) == 1
-  is_mostly_hashtags(cells) or separators.any(separator => {
-    (separator != own or is_one_cell)
+  may_be_quoted = count_filled(cells) == 1
+  separators.any(separator => {
+    (separator != own or may_be_quoted)
       and is_mostly_hashtags(cells_in(line.trim_chars(padding), separator))
   })
+}
+
+// Below the hashtags, a missed table with another separator isn't lost, since its rows get the note
+// for pasted rows. So inside one cell only the sure sign counts, and a remark such as
+// "#flood, #urgent" doesn't cost a report all of its figures.
+fn starts_table_below(cells: [Text]) -> Bool {
+  is_mostly_hashtags(cells) or cells.any(cell => separator_beside_place_hashtag(cell) is not none)
 }
 
 fn second_table_at(row: Row) -> Unusable {
@@ -141,7 +150,7 @@ const line_ends = ascii_set("\r\n")
 // Goes by the hashtag row, since titles and figures have commas of their own.
 fn separator_of(text: Str) -> csv.Separator {
   for line in text.trim_prefix("\u{feff}").split_in(line_ends) {
-    if hashtag_separator(line) is some(separator) { return separator }
+    if separator_beside_place_hashtag(line) is some(separator) { return separator }
   }
 
   ','
@@ -158,25 +167,30 @@ fn parse_rows(text: Str, separator: csv.Separator) -> List<Row> {
   rows
 }
 
+// Returns the rows above the first with a place's hashtag, that row, and those below it.
+fn split_at_hashtags(take rows: List<Row>) -> (List<Row>, Row, List<Row>) {
+  at = rows.find_where(row => has_place_hashtag(row.cells))
+    else fail Unusable { reason: "it has no row of hashtags with #adm2 or #adm3" }
+  below = rows.split_off(at + 1)
+  hashtags = rows.remove(at)
+  (rows, hashtags, below)
+}
+
 pub fn read(bytes: [u8]) -> Sheet {
   text = bytes.utf8() else fail Unusable { reason: "it isn't UTF-8, so save it as CSV UTF-8" }
   separator = separator_of(text)
-  var above = parse_rows(text, separator) catch e { fail Unusable { reason: "{e}" } }
-  at = above.find_where(row => is_hashtag_row(row.cells))
-    else fail Unusable { reason: "it has no row of hashtags with #adm2 or #adm3" }
-  if above[..at].any(row => starts_earlier_table(row.cells, separator)) {
-    fail second_table_at(above[at])
-  }
+  all_rows = parse_rows(text, separator) catch e { fail Unusable { reason: "{e}" } }
+  (above, hashtags, below) = split_at_hashtags(all_rows)
+  if above.any(row => starts_table_above(row.cells, separator)) { fail second_table_at(hashtags) }
 
-  below = above.split_off(at + 1)
-  columns = parse_columns(above[at])
+  columns = parse_columns(hashtags)
 
   // The hashtags may stop short of the headings, if the last columns have none.
-  width = max(above[at].cells.size, if at > 0 { above[at - 1].cells.size } else { 0 })
+  width = max(hashtags.cells.size, above.last()?.cells.size else 0)
 
   var rows = List<Row>()
   for row in take below {
-    if starts_table(row.cells) {
+    if starts_table_below(row.cells) {
       if parse_columns(row) == columns { continue }
       fail second_table_at(row)
     }

@@ -28,6 +28,12 @@ test "a remark that looks like a hashtag doesn't start a second table" {
   expect read("#adm2,#affected+hh,#meta,#meta\n{rows}").rows.map(row => row.number) == [2, 3]
 }
 
+test "several hashtags in one cell start a table above the hashtags, but not below them" {
+  remark = each(`"#flood, #urgent"`, "#flood;#urgent")
+  expect read("#adm2,#affected+hh\n{remark}\nMannar,5").rows.map(row => row.number) == [2, 3]
+  expect refusal("{remark}\n#adm2,#affected+hh\nMannar,5") == second_table(2)
+}
+
 fn refusal(bytes: [u8]) -> Text {
   _ = read(bytes) catch e { return e.reason }
   "accepted"
