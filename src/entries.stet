@@ -36,7 +36,7 @@ fn reported(figure: Figure, conflicts: [Figure]) -> Entry {
 }
 
 // The time of the oldest figure, and after a slash that of the newest, as in ISO 8601.
-fn period(parts: [Figure]) -> Text {
+fn time_span(parts: [Figure]) -> Text {
   times = parts.map(part => part.as_of)
   (some(first), some(last)) = (times.min(), times.max()) else panic("a sum has parts")
   if first == last { dates.write(first) } else { "{dates.write(first)}/{dates.write(last)}" }
@@ -49,7 +49,7 @@ fn summed(total: Total, division_count: Size) -> Entry {
     count: total.count,
     basis: "{kind}: {total.counted.size} of {division_count} divisions",
     source: by_source.map((_, parts) => copy parts[0].origin.source).join("; "),
-    as_of: period(total.counted),
+    as_of: time_span(total.counted),
     conflicts: total.conflicts.map(other => describe_conflict(other)),
   }
 }

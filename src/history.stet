@@ -6,34 +6,34 @@ import ./totals { Total }
 
 pub type History {
   pub readonly period: Period,
-  pub readonly current: Ledger,  // All counts, totals and conflicts come from here.
-  pub readonly whole: Ledger?,   // This has the stale figures too, if the period has a start.
+  pub readonly in_period: Ledger,    // All counts, totals and conflicts come from here.
+  pub readonly with_stale: Ledger?,  // It's only kept if the period has a start.
 }
-  claim (@whole is none) == (@period.from is none)
-  claim every figure in @current.figures { not @period.is_stale(figure) }
-  claim if @whole is some(all) {
-    @current.figures == all.figures.filter(figure => not @period.is_stale(figure))
+  claim (@with_stale is none) == (@period.from is none)
+  claim every figure in @in_period.figures { not @period.is_stale(figure) }
+  claim if @with_stale is some(all) {
+    @in_period.figures == all.figures.filter(figure => not @period.is_stale(figure))
   }
 
 // All of its figures, whether they're stale or not.
 pub spec fn History.figures(self) -> [Figure] {
-  if @whole is some(all) { all.figures } else { @current.figures }
+  if @with_stale is some(all) { all.figures } else { @in_period.figures }
 }
 
 pub fn History.new(figures: [Figure], period: Period) -> History {
   claim result.period == period and result.figures() == figures
 
   if period.from is none {
-    return History { period, current: Ledger(figures), whole: none }
+    return History { period, in_period: Ledger(figures), with_stale: none }
   }
 
-  current = Ledger(figures.filter(figure => not period.is_stale(figure)))
-  History { period, current, whole: Ledger(figures) }
+  in_period = Ledger(figures.filter(figure => not period.is_stale(figure)))
+  History { period, in_period, with_stale: Ledger(figures) }
 }
 
 // The figure that a division would show if the period had no start, if that's stale.
 pub fn History.last_known_figure(self, area: Area, measure: Measure) -> Figure? {
-  claim if @whole is some(all)
+  claim if @with_stale is some(all)
       and all.choice(area, measure) is some(choice)
       and @period.is_stale(choice.chosen) {
     result == choice.chosen
@@ -44,10 +44,10 @@ pub fn History.last_known_figure(self, area: Area, measure: Measure) -> Figure? 
   // A division that has reported has a last known figure, or else one in the period.
   claim if result is none
       and any figure in @figures() { figure.area == area and figure.measure == measure } {
-    any figure in @current.figures { figure.area == area and figure.measure == measure }
+    any figure in @in_period.figures { figure.area == area and figure.measure == measure }
   }
 
-  choice = try (try @whole).choice(area, measure)
+  choice = try (try @with_stale).choice(area, measure)
   if @period.is_stale(choice.chosen) { choice.chosen } else { none }
 }
 
@@ -58,7 +58,7 @@ pub fn History.last_known_total(
   division_count: Size,
   measure: Measure,
 ) -> Total? {
-  claim if @whole is some(all)
+  claim if @with_stale is some(all)
       and all.total(district, division_count, measure) is some(total)
       and any figure in total.counted { @period.is_stale(figure) } {
     result == total
@@ -70,11 +70,11 @@ pub fn History.last_known_total(
   claim if result is none and any figure in @figures() {
     is_in_district(figure, district, division_count) and figure.measure == measure
   } {
-    any figure in @current.figures {
+    any figure in @in_period.figures {
       is_in_district(figure, district, division_count) and figure.measure == measure
     }
   }
 
-  total = try (try @whole).total(district, division_count, measure)
+  total = try (try @with_stale).total(district, division_count, measure)
   if total.counted.any(figure => @period.is_stale(figure)) { total } else { none }
 }

@@ -24,27 +24,27 @@ pub fn measures_in(figures: [Figure]) -> List<Measure> {
 spec fn has_counts_for(
   entry: Entry,
   area: Area,
-  all: History,
+  history: History,
   known: Places,
   measure: Measure,
 ) -> Bool {
   if area.division is none {
     size = known.districts[area.district].divisions.size
-    return entry.count == all.current.total(area.district, size, measure)?.count
-      and entry.last_known?.count == all.last_known_total(area.district, size, measure)?.count
+    return entry.count == history.in_period.total(area.district, size, measure)?.count
+      and entry.last_known?.count == history.last_known_total(area.district, size, measure)?.count
   }
 
-  entry.count == all.current.choice(area, measure).map(choice => i128(choice.chosen.count))
+  entry.count == history.in_period.choice(area, measure).map(choice => i128(choice.chosen.count))
     and entry.last_known?.count
-      == all.last_known_figure(area, measure).map(last => i128(last.count))
+      == history.last_known_figure(area, measure).map(last => i128(last.count))
 }
 
-spec fn Line.shows(self, all: History, known: Places, measures: [Measure]) -> Bool {
+spec fn Line.shows(self, history: History, known: Places, measures: [Measure]) -> Bool {
   area = @area else return @entries.is_empty()
   is_listed(area, known.districts)
     and @entries.size == measures.size
     and every at, (measure, entry) in @entries {
-      measure == measures[at] and has_counts_for(entry, area, all, known, measure)
+      measure == measures[at] and has_counts_for(entry, area, history, known, measure)
     }
 }
 
@@ -54,20 +54,20 @@ spec fn is_within(figure: Figure, area: Area, known: Places) -> Bool {
     and (figure.area == area or (area.division is none and figure.area.district == area.district))
 }
 
-fn entry_for(area: Area, all: History, known: Places, measure: Measure) -> Entry {
-  claim has_counts_for(result, area, all, known, measure)
+fn entry_for(area: Area, history: History, known: Places, measure: Measure) -> Entry {
+  claim has_counts_for(result, area, history, known, measure)
 
   // Its conflicts are those among the period's figures, so none is with a stale one.
   claim if area.division is none {
     size = known.districts[area.district].divisions.size
     result.conflicts
-      == entries.for_district(all.current.total(area.district, size, measure), size).conflicts
+      == entries.for_district(history.in_period.total(area.district, size, measure), size).conflicts
   } else {
-    result.conflicts == entries.for_division(all.current.choice(area, measure)).conflicts
+    result.conflicts == entries.for_division(history.in_period.choice(area, measure)).conflicts
   }
 
   // A place that has gone quiet is never forgotten.
-  claim every figure in all.figures() {
+  claim every figure in history.figures() {
     if figure.measure == measure and is_within(figure, area, known) {
       result.count is not none or (result.last_known is not none and result.basis == "overdue")
     }
@@ -75,22 +75,24 @@ fn entry_for(area: Area, all: History, known: Places, measure: Measure) -> Entry
 
   // Nor is it shown with a count, not even zero.
   claim if result.count is not none and is_listed(area, known.districts) {
-    any figure in all.figures() {
+    any figure in history.figures() {
       figure.measure == measure
         and is_within(figure, area, known)
-        and not all.period.is_stale(figure)
+        and not history.period.is_stale(figure)
     }
   }
 
   if area.division is not none {
-    last = all.last_known_figure(area, measure).map(each => entries.last_known_for_division(each))
-    return entries.for_division(all.current.choice(area, measure)).with_last_known(last)
+    last =
+      history.last_known_figure(area, measure).map(each => entries.last_known_for_division(each))
+    return entries.for_division(history.in_period.choice(area, measure)).with_last_known(last)
   }
 
   size = known.districts[area.district].divisions.size
-  last = all.last_known_total(area.district, size, measure)
+  last = history.last_known_total(area.district, size, measure)
     .map(each => entries.last_known_for_district(each, size))
-  entries.for_district(all.current.total(area.district, size, measure), size).with_last_known(last)
+  entries.for_district(history.in_period.total(area.district, size, measure), size)
+    .with_last_known(last)
 }
 
 // Each district, followed by its divisions.
@@ -121,14 +123,14 @@ fn areas_in(known: Places) -> List<Area> {
 }
 
 pub fn lines_of(
-  all: History,
+  history: History,
   problems: [Problem],
   known: Places,
   measures: [Measure],
 ) -> List<Line> {
   from measures  // So the history can be freed before the table is written.
 
-  claim every line in result { line.shows(all, known, measures) }
+  claim every line in result { line.shows(history, known, measures) }
 
   // Each place has one line, so adding up a column counts it once.
   claim every area: Area {
@@ -152,7 +154,7 @@ pub fn lines_of(
   by_area = problems.group_by(problem => problem.area)
   placed = areas_in(known).map(area => Line {
     area,
-    entries: measures.map(measure => (measure, entry_for(area, all, known, measure))),
+    entries: measures.map(measure => (measure, entry_for(area, history, known, measure))),
     problems: by_area.get(area) else [],
   })
 

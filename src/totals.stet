@@ -20,9 +20,9 @@ fn add_up(figures: [Figure]) -> i128 {
 
 // A district's own figure covers the divisions that haven't reported, so it stands until its
 // divisions show that it's too low, or until all of them have overtaken it.
-fn divisions_win(own: Figure, current: [Figure], division_count: Size) -> Bool {
-  is_too_low = add_up(current) > own.count
-  is_outdated = current.size == division_count and current.any(part => part.as_of > own.as_of)
+fn divisions_win(own: Figure, fresh: [Figure], division_count: Size) -> Bool {
+  is_too_low = add_up(fresh) > own.count
+  is_outdated = fresh.size == division_count and fresh.any(part => part.as_of > own.as_of)
   is_too_low or is_outdated
 }
 
@@ -83,11 +83,11 @@ pub fn district_total(own: Choice?, parts: [Figure], division_count: Size) -> To
 
   // A sum has just the divisions that are at least as new as the district's own figure, if any.
   claim if result is some(total) and own is none { total.counted == parts }
-  claim if result is some(total) and own is some(whole) {
-    if takes_over(parts, whole.chosen, division_count) {
-      total.counted == parts.filter(part => part.as_of >= whole.chosen.as_of)
+  claim if result is some(total) and own is some(choice) {
+    if takes_over(parts, choice.chosen, division_count) {
+      total.counted == parts.filter(part => part.as_of >= choice.chosen.as_of)
     } else {
-      total.counted == [whole.chosen]
+      total.counted == [choice.chosen]
     }
   }
 
@@ -106,32 +106,32 @@ pub fn district_total(own: Choice?, parts: [Figure], division_count: Size) -> To
   }
 
   // Divisions that haven't reported can't make a district's total shrink.
-  claim if result is some(total) and own is some(whole) and parts.size < division_count {
-    total.count >= whole.chosen.count
+  claim if result is some(total) and own is some(choice) and parts.size < division_count {
+    total.count >= choice.chosen.count
   }
 
   // An old figure for the district can't hide what its divisions have reported since.
-  claim if result is some(total) and own is some(whole) {
-    total.count >= sum_of(parts.filter(part => part.as_of >= whole.chosen.as_of))
+  claim if result is some(total) and own is some(choice) {
+    total.count >= sum_of(parts.filter(part => part.as_of >= choice.chosen.as_of))
   }
 
   // Nor can old figures for the divisions hide a newer one for the district.
-  claim if result is some(total) and own is some(whole) {
-    if parts.all(part => part.as_of < whole.chosen.as_of) { total.count == whole.chosen.count }
+  claim if result is some(total) and own is some(choice) {
+    if parts.all(part => part.as_of < choice.chosen.as_of) { total.count == choice.chosen.count }
   }
 
   // Once every division has reported since, the district's own figure no longer counts.
-  claim if result is some(total) and own is some(whole) and parts.size == division_count {
-    if not parts.is_empty() and parts.all(part => part.as_of > whole.chosen.as_of) {
+  claim if result is some(total) and own is some(choice) and parts.size == division_count {
+    if not parts.is_empty() and parts.all(part => part.as_of > choice.chosen.as_of) {
       total.counted == parts
     }
   }
 
   // Each count for the district that differs is listed, unless the total's figures have replaced
   // it.
-  claim if result is some(total) and own is some(whole) {
-    if whole.agreeing.all(other => other.count == whole.chosen.count) {
-      every other in [whole.chosen] + whole.agreeing + whole.conflicts {
+  claim if result is some(total) and own is some(choice) {
+    if choice.agreeing.all(other => other.count == choice.chosen.count) {
+      every other in [choice.chosen] + choice.agreeing + choice.conflicts {
         other.count == total.count
           or total.conflicts.any(listed => listed.count == other.count)
           or is_replaced_by(total.counted, other)
@@ -141,22 +141,22 @@ pub fn district_total(own: Choice?, parts: [Figure], division_count: Size) -> To
 
   // No conflict is made up.
   claim if result is some(total) and own is none { total.conflicts.is_empty() }
-  claim if result is some(total) and own is some(whole) {
-    if whole.conflicts.all(other => other.count != whole.chosen.count) {
+  claim if result is some(total) and own is some(choice) {
+    if choice.conflicts.all(other => other.count != choice.chosen.count) {
       every other in total.conflicts {
         other.count != total.count
-          and ([whole.chosen] + whole.agreeing + whole.conflicts).has(other)
+          and ([choice.chosen] + choice.agreeing + choice.conflicts).has(other)
       }
     }
   }
 
-  whole = own else return if parts.is_empty() { none } else { from_divisions(parts, parts, []) }
+  choice = own else return if parts.is_empty() { none } else { from_divisions(parts, parts, []) }
 
   // The district's own figure has overtaken the older ones, whose divisions may have emptied since.
-  current = parts.filter(part => part.as_of >= whole.chosen.as_of)
-  if divisions_win(whole.chosen, current, division_count) {
-    from_divisions(current, parts, overruled_by(current, whole))
+  fresh = parts.filter(part => part.as_of >= choice.chosen.as_of)
+  if divisions_win(choice.chosen, fresh, division_count) {
+    from_divisions(fresh, parts, overruled_by(fresh, choice))
   } else {
-    from_own_figure(whole, parts, division_count)
+    from_own_figure(choice, parts, division_count)
   }
 }
