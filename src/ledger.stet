@@ -1,7 +1,7 @@
 // Holds the figures from all the reports, and answers for one area and one measure at a time.
 import ./choice { Choice, choose, is_best, is_replaced, replaces }
 import ./figures { Area, Figure, Measure }
-import ./totals { Total, district_total, sum_of, takes_over }
+import ./totals { Total, district_total, has_right_conflicting_sum, sum_of, takes_over }
 
 pub type Ledger {
   pub readonly figures: ProofOnly<List<Figure>>,
@@ -69,9 +69,8 @@ pub spec fn is_in_district(figure: Figure, district: Size, division_count: Size)
 }
 
 pub fn Ledger.total(self, district: Size, division_count: Size, measure: Measure) -> Total? {
-  claim if result is some(total) { total.count == sum_of(total.counted) }
-
-  // Exactly which figures are counted, which says when a sum takes over.
+  // README.md's steps 3 and 4: exactly which figures are counted. The numbered rules below are
+  // those of NOTES.md. Each has a claim of its own, so that a change to these steps can't break it.
   claim if result is some(total) {
     parts = @parts(district, division_count, measure)
     if @choice(Area { district }, measure) is some(own) {
@@ -85,64 +84,42 @@ pub fn Ledger.total(self, district: Size, division_count: Size, measure: Measure
     }
   }
 
-  // Nobody is counted twice.
+  // Rule 1: nobody is counted twice.
   claim if result is some(total) {
-    every later in 0..total.counted.size {
+    total.count == sum_of(total.counted) and every later in 0..total.counted.size {
       every earlier in 0..later {
         not overlap(total.counted[earlier].area, total.counted[later].area)
       }
     }
   }
 
-  // Families are never added to people, nor is anything counted that was replaced or is elsewhere.
+  // Rules 2 and 3: nothing is counted that was replaced, has another unit or is from elsewhere.
   claim if result is some(total) {
     every figure in total.counted {
-      figure.measure == measure
-        and figure.area.district == district
-        and is_best(figure, @about(figure.area, measure))
+      is_best(figure, @about(figure.area, measure))
+        and figure.measure == measure
+        and @figures.has(figure)
+        and is_in_district(figure, district, division_count)
     }
   }
 
-  // No total, not even a zero, is made out of nothing.
+  // Rule 4: no total, not even a zero, is made out of nothing. Nor are divisions that haven't
+  // reported taken for zeros, to bring the total below the district's own figure.
   claim if result is some(total) { not total.counted.is_empty() }
-  claim if result is some(total) {
-    every figure in total.counted {
-      @figures.has(figure) and is_in_district(figure, district, division_count)
-    }
-  }
-
-  // And there is one if the district or any of its divisions has a figure.
-  claim every figure in @figures {
-    if is_in_district(figure, district, division_count) and figure.measure == measure {
-      result is not none
-    }
-  }
-
-  // Nothing is counted that's older than a figure for the whole district, whoever sent either.
-  claim if result is some(total) {
-    every figure in total.counted { not @is_overtaken(figure, district, measure) }
-  }
-
-  // A total is the district's own figure, or else it leaves out no other division that has
-  // reported.
-  claim if result is none { @about(Area { district }, measure).is_empty() }
-  claim every division in 0..division_count {
-    every reported in @about(Area { district, division }, measure) {
-      @is_overtaken(reported, district, measure)
-        or (result is some(total) and any figure in total.counted {
-          figure.area.division is none or figure.area.division == division
-        })
-    }
-  }
-
-  // Divisions that haven't reported can't take the total below the district's own figure.
   claim if result is some(total) and @choice(Area { district }, measure) is some(own) {
     every division in 0..division_count {
       not @about(Area { district, division }, measure).is_empty() or total.count >= own.chosen.count
     }
   }
 
-  // No count for the whole district is hidden, unless its own source has replaced it.
+  // Rule 6: no figure is lost in silence. There's a total if the district or a division has any.
+  claim every figure in @figures {
+    if is_in_district(figure, district, division_count) and figure.measure == measure {
+      result is not none
+    }
+  }
+
+  // A count for the whole district that differs is a conflict, unless its source has replaced it.
   claim if result is some(total) {
     every whole in @about(Area { district }, measure) {
       whole.count == total.count
@@ -152,7 +129,7 @@ pub fn Ledger.total(self, district: Size, division_count: Size, measure: Measure
     }
   }
 
-  // Nor is a conflict made up, or held against a source that has replaced it for the district.
+  // No conflict is made up, or held against a source that has replaced it for the district.
   claim if result is some(total) {
     every other in total.conflicts {
       @about(Area { district }, measure).has(other)
@@ -161,14 +138,23 @@ pub fn Ledger.total(self, district: Size, division_count: Size, measure: Measure
     }
   }
 
-  // The sum of all the divisions is given just when it's higher, or is complete and lower.
+  // And the sum of all the divisions is a conflict if it's at odds with the total.
   claim if result is some(total) {
-    parts = @parts(district, division_count, measure)
-    is_complete = not parts.is_empty() and parts.size == division_count
-    if sum_of(parts) > total.count or (is_complete and sum_of(parts) < total.count) {
-      total.conflicting_sum is some(sum) and sum == sum_of(parts)
-    } else {
-      total.conflicting_sum is none
+    has_right_conflicting_sum(total, @parts(district, division_count, measure), division_count)
+  }
+
+  // Rule 7: nothing is counted that's older than a figure for the whole district, whoever sent
+  // either, and a sum leaves out no other division that has reported.
+  claim if result is some(total) {
+    every figure in total.counted { not @is_overtaken(figure, district, measure) }
+  }
+
+  claim every division in 0..division_count {
+    every reported in @about(Area { district, division }, measure) {
+      @is_overtaken(reported, district, measure)
+        or (result is some(total) and any figure in total.counted {
+          figure.area.division is none or figure.area.division == division
+        })
     }
   }
 

@@ -75,13 +75,23 @@ pub spec fn takes_over(parts: [Figure], own: Figure, division_count: Int) -> Boo
     or (fresh.size == division_count and any part in fresh { part.as_of > own.as_of })
 }
 
+// The sum of all the divisions is given just when it's higher than the total, or is complete and
+// lower.
+pub spec fn has_right_conflicting_sum(total: Total, parts: [Figure], division_count: Int) -> Bool {
+  is_complete = not parts.is_empty() and parts.size == division_count
+  if sum_of(parts) > total.count or (is_complete and sum_of(parts) < total.count) {
+    total.conflicting_sum is some(sum) and sum == sum_of(parts)
+  } else {
+    total.conflicting_sum is none
+  }
+}
+
 // `parts` has the chosen figure of each division that has one, out of `division_count`.
 pub fn district_total(own: Choice?, parts: [Figure], division_count: Size) -> Total? {
+  // Which figures are counted. Ledger.total claims what follows from this for the rules in
+  // NOTES.md.
   claim (result is none) == (own is none and parts.is_empty())
   claim if result is some(total) { total.count == sum_of(total.counted) }
-  claim if result is some(total) { not total.counted.is_empty() }
-
-  // A sum has just the divisions that are at least as new as the district's own figure, if any.
   claim if result is some(total) and own is none { total.counted == parts }
   claim if result is some(total) and own is some(choice) {
     if takes_over(parts, choice.chosen, division_count) {
@@ -91,44 +101,8 @@ pub fn district_total(own: Choice?, parts: [Figure], division_count: Size) -> To
     }
   }
 
-  // Whenever all the divisions, old and new, add up to more than the total, it says so.
-  claim if result is some(total) and sum_of(parts) > total.count {
-    total.conflicting_sum is some(sum) and sum == sum_of(parts)
-  }
-
-  // Otherwise it gives their sum only if all have reported, and they add up to less.
-  claim if result is some(total) and sum_of(parts) <= total.count {
-    if not parts.is_empty() and parts.size == division_count and sum_of(parts) < total.count {
-      total.conflicting_sum is some(sum) and sum == sum_of(parts)
-    } else {
-      total.conflicting_sum is none
-    }
-  }
-
-  // Divisions that haven't reported can't make a district's total shrink.
-  claim if result is some(total) and own is some(choice) and parts.size < division_count {
-    total.count >= choice.chosen.count
-  }
-
-  // An old figure for the district can't hide what its divisions have reported since.
-  claim if result is some(total) and own is some(choice) {
-    total.count >= sum_of(parts.filter(part => part.as_of >= choice.chosen.as_of))
-  }
-
-  // Nor can old figures for the divisions hide a newer one for the district.
-  claim if result is some(total) and own is some(choice) {
-    if parts.all(part => part.as_of < choice.chosen.as_of) { total.count == choice.chosen.count }
-  }
-
-  // Once every division has reported since, the district's own figure no longer counts.
-  claim if result is some(total) and own is some(choice) and parts.size == division_count {
-    if not parts.is_empty() and parts.all(part => part.as_of > choice.chosen.as_of) {
-      total.counted == parts
-    }
-  }
-
-  // Each count for the district that differs is listed, unless the total's figures have replaced
-  // it.
+  // Which figures are conflicts. Each count for the district that differs is one, unless the
+  // total's figures have replaced it, and none is made up.
   claim if result is some(total) and own is some(choice) {
     if choice.agreeing.all(other => other.count == choice.chosen.count) {
       every other in [choice.chosen] + choice.agreeing + choice.conflicts {
@@ -139,7 +113,6 @@ pub fn district_total(own: Choice?, parts: [Figure], division_count: Size) -> To
     }
   }
 
-  // No conflict is made up.
   claim if result is some(total) and own is none { total.conflicts.is_empty() }
   claim if result is some(total) and own is some(choice) {
     if choice.conflicts.all(other => other.count != choice.chosen.count) {
@@ -149,6 +122,9 @@ pub fn district_total(own: Choice?, parts: [Figure], division_count: Size) -> To
       }
     }
   }
+
+  // When the sum of all the divisions, old and new, is a conflict.
+  claim if result is some(total) { has_right_conflicting_sum(total, parts, division_count) }
 
   choice = own else return if parts.is_empty() { none } else { from_divisions(parts, parts, []) }
 
