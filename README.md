@@ -66,7 +66,8 @@ Here that's Nanattan, and the last line on standard error counts it:
   still counts in its district's basis, as in `sum: 3 of 3 divisions`.
 
 **A hidden place may still need help.** It isn't kept by a note that has no place, such as one on a
-misspelled district, a pasted row or a whole file.
+misspelled district, a pasted row or a whole file. So if the exit code is 1, read the notes at the end
+of the table.
 
 ## The list of places
 It has a row for each division, as in [example/places.csv](example/places.csv). `#adm2+code` and
@@ -128,44 +129,98 @@ unusable. It's `overdue` if the place has a last known figure and no count of an
 something was left out. The last column gives the file, row and reason for whatever was left out.
 
 ## Limits
-A report can't settle these, so each can give a wrong or missing figure with no warning.
-- **An unquoted `1,200`** is read as 1 if its row has room for the extra cell, as it has when its
-  last cells are left off, or the headings are wider than the hashtags.
-- **Stray quotes,** such as two ditto marks, make the rows between them into one cell.
-- **A plain "Total" in the district's column** is skipped as a grand total, even if it's under one
-  district's divisions.
-- **A separate `#time` column** isn't read as a time, so put the time in the `#date` cell.
-- **Other columns that tell rows apart,** such as `#sector`, are ignored. A source's newer row for a
-  place replaces its older one, whatever they say.
-- **Names that differ only in punctuation** are the same name. The code `11-1` finds `1-11` if
-  only that is listed, and `team1-11.csv` and `team11-1.csv` are one source if they name none.
-- **Two agencies that give the same `#meta+source`,** such as "survey", are one source, whatever
-  their `#org`. So one's figure can replace the other's.
-- **A unit that's only punctuation or symbols,** such as "?" or "$", is a mark, so the count's tag
-  settles it. "%" is the exception.
-- **A unit that another count needs** says nothing of a tagged count, even in a row where that other
-  count is blank.
-- **A pasted row is still skipped** if no cell has a digit and two of one separator, as when spaces
-  or `|` separate it, or if its place can be found in a cell of its own.
-- **An earlier table is still taken for titles** if it has only one hashtag, or if half or more of
-  that row's filled cells aren't hashtags.
 
-These get a note, and exit code 1, though the report may be sound.
+### These destroy a file or count people twice, with no warning
+- **`--out` replaces a report that isn't named as an input.** If you forget the table's name, as in
+  `--out dmc.csv relief.csv` or `--out *.csv`, the first report is overwritten. Keep copies of the
+  reports, and put `--out` last, with a file in another folder.
+- **A total with a district or a code filled down beside it** is taken for that place's figure.
+  `Mannar,Grand total,940` gives Mannar the whole country's count, and a "Total" with the code `MAN5`
+  goes to Musali and is added to the other divisions. Clear those cells, or delete the row.
+
+### These can give a wrong or missing figure, with no warning
+Rows and cells can be misread.
+- **An unquoted `1,200`** is read as 1 if its row has room for the extra cell, as it has when its
+  last cells are left off, or the headings are wider than the hashtags. So is a file that's cut short
+  after the 1. Write counts without commas, and check a file's last row.
+- **A missing cell in a row that has a place's code** shifts the counts unnoticed, so people can be
+  read as families, or the row skipped. Keep the commas of empty cells.
+- **Stray quotes,** such as two ditto marks, make the rows between them into one cell. Write the
+  words out instead.
+- **A pasted row is skipped** if no cell has a digit and two of one separator, as when spaces or `|`
+  separate it, or if its place can be found in a cell of its own. Split it into cells.
+- **A report with no rows under its hashtags** gives nothing. Sorting a sheet can put the hashtags
+  last, so sort only the rows below them.
+- **An earlier table is taken for titles** if it has only one hashtag, or if half or more of that
+  row's filled cells aren't hashtags. Give each table its own file.
+- **Tables side by side are read as one** if their places' tags differ, so a district's count can go
+  to the division beside it. Give those their own files too.
+
+Places can be mistaken.
+- **A plain "Total" in the district's column** is skipped as a grand total, even if it's under one
+  district's divisions. Put the district's name there, and "Total" in the division's column.
+- **Two places with one code in the list** become one place with two names, so one's figure can
+  replace the other's. Check that the table has a row for every place.
+- **Names that differ only in punctuation** are the same name. The code `11-1` finds `1-11` if
+  only that is listed, and `team1-11.csv` and `team11-1.csv` are one source if they name none. Make
+  such names differ in a letter or a digit.
+
+Sources and causes can be confused, so that the wrong figure is replaced.
+- **A blank `#org` under merged cells** makes the file a second source, which doesn't replace the
+  agency's older figures and may conflict with them. Fill in the agency on every row.
+- **Two agencies that give the same `#meta+source`,** such as "survey", are one source, whatever
+  their `#org`. Take that column's hashtag off.
+- **The first `#org` or `#cause` that's filled in wins,** even if it's only an `#org+code` of 1 or a
+  `#cause+type` of "Natural". Put the most exact column first.
+- **A row has one source for all of its counts,** even if `#meta+source+reached` names another. Give
+  each source its own row.
+- **Other columns that tell rows apart,** such as `#sector`, are ignored. A source's newer row for a
+  place replaces its older one, whatever they say. Add such rows up first.
+- **A second cause doesn't always show.** Equal counts for a flood and a landslide give one count and
+  no conflict. Unequal ones are a conflict in the division's row, but not in its district's. With
+  `--from`, a newer figure for another cause, or from another source, leaves the stale one out of
+  the "Last known" column. Give each place one total for all causes, and look at a run without
+  `--from` too.
+
+Times can be wrong.
+- **A separate `#time` column** isn't read as a time, so put the time in the `#date` cell.
+- **`#date+reported` wins over a plain `#date`,** so an old figure that's sent late replaces a newer
+  one. Tag only the date when the figure was true.
+- **A span of hours with seconds,** such as `08:00:00-17:00`, is read as a time with an offset, and
+  can land on the next day. Write one time.
+
+Columns and units can be mistaken.
+- **Some columns are ignored:** one with no hashtag, numbers under a tag such as `#value+affected` or
+  `#need+shelter`, and a bare `#displaced` that holds only text such as "about 200". If the
+  divisions' column has no hashtag, their figures become the district's. Tag every place's column,
+  and give each count `+hh` or `+ind`.
+- **Any tag with a unit is taken for a flood figure,** so `#capacity+ind` or `#meta+population+ind`
+  makes a silent place `reported`. Take such hashtags off.
+- **A count whose tag gives no unit takes its row's,** so `#affected+women` can be shown as families.
+  Add `+ind`.
+- **A tagged count ignores its row's unit** if another count needs that column of units, even in a
+  row where the other is blank. It also ignores one that's only punctuation or symbols, such as "?"
+  or "$", apart from "%". Write units in words, and give each count its own, as in `#reached+unit`.
+
+### These get a note and exit code 1, though the report may be sound
+- **A `#time` column of digits,** such as `0900`, gets the note that it "needs +hh for families or
+  +ind for people". Don't add either. Put the time in the `#date` cell, and take the hashtag off.
 - **A `#unit` that's meant for supplies,** such as "kg", leaves out its row's tagged counts. Tag it
-  `#item+unit` instead. A wording that isn't known, such as "No. of families", does the same.
+  `#item+unit` instead. A wording that isn't known, such as "No. of families", does the same, so
+  write "Families" or "People".
 - **A footnote that looks like a pasted row,** such as "Roads A14, A32, B403 closed" in one cell of a
   row with no place, gets that note. Nothing else is left out for it.
 - **A title that's mostly hashtags,** such as `#FloodSL, #Mannar`, leaves out its whole file. Put
   spaces alone between them.
 - **Pasted rows or tables that start with a quoted cell,** such as `"DMC";"Madhu";900` under commas,
-  have broken quotes, so their whole file is left out with that note.
+  have broken quotes, so their whole file is left out with that note. Give them their own file.
 
 ## What's proved, and what's tested
 The proofs cover each stage below, in every run that doesn't crash or run out of memory. None of the
 rules depends on a check at run time.
 
 **Reading a file is only tested,** so a report that's misread can give a wrong or missing figure in
-spite of them. [Limits](#limits) and [REVIEWS.md](REVIEWS.md) have the known cases. Reading covers:
+spite of them. [Limits](#limits) has the known cases. Reading covers:
 - splitting the CSV, finding its row of hashtags, and noticing another table above or below it
 - which columns hold counts and of what kind, and which give the date, source, village or unit
 - what a date means, in a report or in `--from` and `--to`
