@@ -39,7 +39,11 @@ With `--from` or `--to`, rules 1 to 7 are about the period's figures alone.
 
 ### Places
 - If a row gives a place several names or codes, those that the list knows have to agree, and the
-  others are passed over. A name that fits several places is left out.
+  others are passed over. At least one has to be known for each level that the row names, so a
+  misspelled district with no code leaves a row out, even if its division is right. A name that fits
+  several places is left out.
+- Rows of the list with the same code make one place, whatever the code's case. A list that puts a
+  division in two districts is refused.
 - A grand total is skipped: a row that names no division, and whose district is "Total", "Grand
   total" or "All", or "total" in Sinhala or Tamil. With a division, such a row gets a note. So does
   a "Subtotal" or "District total" that names no district.
@@ -59,8 +63,11 @@ With `--from` or `--to`, rules 1 to 7 are about the period's figures alone.
 ### Counts and units
 - A column holds counts if its tag names a unit, or is `#affected`, `#inneed`, `#targeted` or
   `#reached`. Any other that holds a number, such as a bare `#displaced`, gets a note, unless its
-  hashtag is for something else, as `#meta`, `#geo`, `#gn` and `#item` are. `#contact` is never read.
+  hashtag is for something else, as `#meta`, `#geo`, `#gn` and `#item` are. `#contact` is never
+  read.
 - A `#population` column gets its note even if it's empty.
+- A count is a whole number up to 2^63 - 1. Its commas may group thousands or lakhs, and it may end
+  in ".0" or ".00".
 - `+killed`, `+injured`, `+missing`, and the attributes for sex and age mean people unless the tag
   says `+hh`. A column such as `+new`, `+daily`, `+today`, `+pct` or `+percentage` isn't a running
   total, so it's left out.
@@ -97,8 +104,8 @@ With `--from` or `--to`, rules 1 to 7 are about the period's figures alone.
   have reported.
 
 ### Periods
-- `--from` and `--to` may be in the future. A time with minutes is that instant, so 09:00:30 is after
-  `--to` 09:00.
+- `--from` and `--to` may be in the future, but a period that ends before it starts is refused. A
+  time with minutes is that instant, so 09:00:30 is after `--to` 09:00.
 - "Rows after the period" counts grand totals and rows with no counts too. It doesn't count a row
   with too many cells, one whose date is unreadable or in the future, or any in a file that's left
   out. A column gets its note even if all of its numbers are in rows after the period.
@@ -111,5 +118,6 @@ With `--from` or `--to`, rules 1 to 7 are about the period's figures alone.
 - With `--active-only`, a blank for another kind of count doesn't keep a row. Any last known figure
   does, even if it's zero or has a count beside it. A division that hasn't reported stays even if
   its district's own figure is zero.
-- The table starts with a byte-order mark, for Excel, and a cell that could run as a formula gets a '.
+- The table starts with a byte-order mark, for Excel, and a cell that could run as a formula gets a
+  '.
 - `--out` refuses to name an input. The order of the reports on the command line doesn't matter.

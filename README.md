@@ -1,29 +1,79 @@
 # floodtable
 
-Combines agencies' flood reports from Sri Lanka into one table. The reports are CSV files whose
-headings differ, but which have a row of [HXL](https://hxlstandard.org) hashtags. The table has the
-best current figure for each district and division, with its source, any conflicts, and the places
-that haven't reported.
+During a flood in Sri Lanka, several agencies send spreadsheets of how many families or people are
+affected. Some count whole districts and others count their divisions, and they spell the places in
+Sinhala, Tamil or English. floodtable is a command that combines those reports into one table,
+without counting a district and its divisions twice. The table has the best current figure for each
+place and its source. It also shows where the agencies disagree, and which places haven't reported.
+
+The main rules for choosing and adding up figures are proved, but reading the files is only tested.
+[Limits](#limits) says what can go wrong, and [the last section](#whats-proved-and-whats-tested)
+has the details.
+
+## An example
+A report is a CSV file. Its headings can be anything, since a row of
+[HXL](https://hxlstandard.org) hashtags says what each column means. The figures and codes here are
+made up. In [example/dmc.csv](example/dmc.csv), the Disaster Management Centre counts the districts
+of Mannar and Kilinochchi:
+
+    Flood situation report (made-up figures),,,,
+    Agency,As of,දිස්ත්‍රික්කය,Families,People
+    #org,#date,#adm2+name,#affected+hh,#affected+ind
+    DMC,2025-11-28 09:00,මන්නාරම,900,"3,100"
+    DMC,2025-11-29 09:00,මන්නාරම,"1,200","4,300"
+    DMC,2025-11-29 09:00,කිලිනොච්චිය,300,
+
+In [example/relief.csv](example/relief.csv), a relief team counts some of their divisions, which are
+Madhu, Nanattan, Musali, Karachchi and Poonakary:
+
+    DS division,Households,Visited,Team
+    #adm3+name,#affected+hh,#date,#org
+    மடு,150,2025-11-29,Relief Team
+    Nanaddan,0,2025-11-29,Relief Team
+    முசலி,,2025-11-29,Relief Team
+    கரைச்சி,280,2025-11-30,Relief Team
+    Pooneryn,95,2025-11-30,Relief Team
+
+From the top of this project, build the command, and give it the list of places and the reports:
 
     stet build
     cd example
     ../tmp/main --places places.csv dmc.csv relief.csv --out combined.csv
 
-The example's figures and codes are made up. Without `--out`, the table is printed. `--language si`
-or `--language ta` gives the place names in Sinhala or Tamil.
+That writes [example/combined.csv](example/combined.csv). Here's what some of its rows say about
+affected families:
+
+| District | Division | Status | District's count | Division's count | Basis | Source |
+|-|-|-|-|-|-|-|
+| Kilinochchi | | conflict | 375 | | partial sum: 2 of 4 divisions | Relief Team |
+| Kilinochchi | Karachchi | reported | | 280 | reported | Relief Team (relief.csv row 6) |
+| Kilinochchi | Poonakary | reported | | 95 | reported | Relief Team (relief.csv row 7) |
+| Mannar | | reported | 1200 | | reported | DMC (dmc.csv row 5) |
+| Mannar | Madhu | reported | | 150 | reported | Relief Team (relief.csv row 3) |
+| Mannar | Nanattan | reported | | 0 | reported | Relief Team (relief.csv row 4) |
+| Mannar | Musali | not reported | | | not reported | |
+
+- Mannar has 1,200 families. DMC's newer total replaces its 900, and Madhu's 150 isn't added to it.
+- Kilinochchi has 375, since two of its divisions have newer figures that add up to more than DMC's
+  300. The 300 is in the row's column of conflicts.
+- Nanattan reported zero. Musali's cell was blank, so it hasn't reported.
+
+Without `--out`, the table is printed. `--language si` or `--language ta` gives the place names in
+Sinhala or Tamil.
 
 The exit code is 0 if everything was used, and 1 if the table was written but something was left
 out. It's 2 for a wrong option or period, a file that can't be opened or a bad list of places, and 3
 if the table couldn't be written.
 
 ## A daily run
-Give it all the reports so far, and the day that the table is for. Yesterday's table is remade the
-same way.
+Give the command all the reports so far, and the day that the table is for. You can remake
+yesterday's table in the same way.
 
     ../tmp/main --places places.csv --from 2025-11-30 --to 2025-11-30 dmc.csv relief.csv \
       --out daily.csv
 
-In [example/daily.csv](example/daily.csv) Mannar is `overdue`, and standard error says whom to chase:
+In [example/daily.csv](example/daily.csv) Mannar is `overdue`, and standard error says whom to
+chase:
 
     floodtable: nothing from DMC since 2025-11-29T09:00
 
@@ -32,12 +82,12 @@ In [example/daily.csv](example/daily.csv) Mannar is `overdue`, and standard erro
 whose status is `reported`.
 
 - `--from` and `--to` work alone or together. Each is written as a report's date is, and both ends
-  are included. With no time, or 00:00 in Sri Lanka, `--from` is the start of that day and `--to` its
-  end. A figure with no time is in the period if any of its day is.
+  are included. With no time, or 00:00 in Sri Lanka, `--from` is the start of that day and `--to`
+  its end. A figure with no time is in the period if any of its day is.
 - Counts, totals and conflicts come from the period's figures alone.
-- A row dated after the period is skipped, and standard error says how many were. A row with too many
-  cells, or whose date is unreadable or in the future, keeps its note. So do files, columns and bad
-  rows from before the period.
+- A row dated after the period is skipped, and standard error says how many were. A row with too
+  many cells, or whose date is unreadable or in the future, keeps its note. So do files, columns and
+  bad rows from before the period.
 - A figure from before the period is *stale*. With `--from`, each kind of count has a "Last known"
   column. It gives the count that the place would show without `--from`, if that's a stale figure or
   a sum with one in it. If there's no count beside it, the basis is `overdue`.
@@ -66,12 +116,12 @@ Here that's Nanattan, and the last line on standard error counts it:
   still counts in its district's basis, as in `sum: 3 of 3 divisions`.
 
 **A hidden place may still need help.** It isn't kept by a note that has no place, such as one on a
-misspelled district, a pasted row or a whole file. So if the exit code is 1, read the notes at the end
-of the table.
+misspelled district, a pasted row or a whole file. So if the exit code is 1, read the notes at the
+end of the table.
 
 ## The list of places
-It has a row for each division, as in [example/places.csv](example/places.csv). `#adm2+code` and
-`#adm3+code` identify the district and the division. Every other `#adm2` or `#adm3` column is a
+The list has a row for each division, as in [example/places.csv](example/places.csv). `#adm2+code`
+and `#adm3+code` identify the district and the division. Every other `#adm2` or `#adm3` column is a
 spelling, and `+i_en`, `+i_si` or `+i_ta` gives its language. To teach it a new spelling, add a
 column, or a row with the same codes. List all of a district's divisions, since that's how the
 program knows whether all have reported.
@@ -79,26 +129,28 @@ program knows whether all have reported.
 ## A report
 Files are UTF-8, with commas, semicolons or tabs. The hashtags are in the first row with `#adm2` or
 `#adm3`, and titles above it are ignored. But a row above it that's mostly hashtags and has at least
-two, whatever its separator, starts another table. A file with two different tables is left out whole.
+two, whatever its separator, starts another table. A file with two different tables is left out
+whole.
 
 | Tag | Meaning |
 |-|-|
-| `#adm2`, `#adm3` | The district and the division, by name or code. Either may be enough. A row whose division is blank or "Total" counts the whole district. |
-| `#affected+hh`, `#affected+ind` | A running total of families, or of people. A plain `#affected` needs a `#unit` column that says which. |
-| `#affected+displaced+ind`, `#inneed+hh`, … | Other counts, each of which gets its own columns in the table. |
-| `#population` | Left out with a note, since it isn't a flood figure. |
-| `#date` | When the figure was true, as in `2025-11-28`, `28 Nov 2025` or `2025-11-28 18:00`. Required. An hour of 24 or a second of 60 is unreadable, so write `23:59`. |
-| `#org` or `#meta+source` | Who says so. Without it, the file's name is the source. |
-| `#cause` | Optional. What the count is for, such as a flood or a landslide. One place's causes are never added up, but a district's sum may mix them. |
+| `#adm2`, `#adm3` | These give the district and the division, by name or code. Either may be enough. A row whose division is blank or "Total" counts the whole district. |
+| `#affected+hh`, `#affected+ind` | These are running totals of families and of people. A plain `#affected` needs a `#unit` column that says which. |
+| `#affected+displaced+ind`, `#inneed+hh`, … | Each other kind of count gets its own columns in the table. |
+| `#population` | This is left out with a note, since it isn't a flood figure. |
+| `#date` | This is required, and says when the figure was true, as in `2025-11-28`, `28 Nov 2025` or `2025-11-28 18:00`. An hour of 24 or a second of 60 is unreadable, so write `23:59`. |
+| `#org` or `#meta+source` | This names the figure's source. Without it, the file's name is the source. |
+| `#cause` | This is optional, and says what the count is for, such as a flood or a landslide. One place's causes are never added up, but a district's sum may mix them. |
 
 A count whose tag gives its unit is left out if its row gives units for it and none is that one. So
 under `#affected+hh`, a `#unit` of "Individual" or "Houses" gets a note. A blank, or a mark such as
 "n/a", gives no unit. The tag settles it if another count, such as a plain `#reached`, needs that
 column of units.
 
-A row that was pasted in with another separator, or in one pair of quotes, isn't guessed at. If a row
-has no counts and no place that can be found, and one cell has a digit and at least two commas, two
-semicolons or two tabs, it gets the note `its cells may have run together`, unless it has another.
+A row that was pasted in with another separator, or in one pair of quotes, isn't guessed at. If a
+row has no counts and no place that can be found, and one cell has a digit and at least two commas,
+two semicolons or two tabs, it gets the note `its cells may have run together`, unless it has
+another.
 
 ## How a figure is chosen
 Each kind of count is chosen separately, and families are never converted to people.
@@ -127,6 +179,7 @@ basis, source and date describe only the divisions in it, as in `partial sum: 1 
 "Status" is `reported`, `conflict`, `not reported`, or `left out` if all that came for the place was
 unusable. It's `overdue` if the place has a last known figure and no count of any kind, even if
 something was left out. The last column gives the file, row and reason for whatever was left out.
+Each such note is in its place's row, or in an extra row at the end if it has no place.
 
 ## Limits
 
@@ -135,14 +188,14 @@ something was left out. The last column gives the file, row and reason for whate
   `--out dmc.csv relief.csv` or `--out *.csv`, the first report is overwritten. Keep copies of the
   reports, and put `--out` last, with a file in another folder.
 - **A total with a district or a code filled down beside it** is taken for that place's figure.
-  `Mannar,Grand total,940` gives Mannar the whole country's count, and a "Total" with the code `MAN5`
-  goes to Musali and is added to the other divisions. Clear those cells, or delete the row.
+  `Mannar,Grand total,940` gives Mannar the whole country's count, and a "Total" with the code
+  `MAN5` goes to Musali and is added to the other divisions. Clear those cells, or delete the row.
 
 ### These can give a wrong or missing figure, with no warning
 Rows and cells can be misread.
 - **An unquoted `1,200`** is read as 1 if its row has room for the extra cell, as it has when its
-  last cells are left off, or the headings are wider than the hashtags. So is a file that's cut short
-  after the 1. Write counts without commas, and check a file's last row.
+  last cells are left off, or the headings are wider than the hashtags. So is a file that's cut
+  short after the 1. Write counts without commas, and check a file's last row.
 - **A missing cell in a row that has a place's code** shifts the counts unnoticed, so people can be
   read as families, or the row skipped. Keep the commas of empty cells.
 - **Stray quotes,** such as two ditto marks, make the rows between them into one cell. Write the
@@ -176,10 +229,10 @@ Sources and causes can be confused, so that the wrong figure is replaced.
   each source its own row.
 - **Other columns that tell rows apart,** such as `#sector`, are ignored. A source's newer row for a
   place replaces its older one, whatever they say. Add such rows up first.
-- **A second cause doesn't always show.** Equal counts for a flood and a landslide give one count and
-  no conflict. Unequal ones are a conflict in the division's row, but not in its district's. With
-  `--from`, a newer figure for another cause, or from another source, leaves the stale one out of
-  the "Last known" column. Give each place one total for all causes, and look at a run without
+- **A second cause doesn't always show.** Equal counts for a flood and a landslide give one count
+  and no conflict. Unequal ones are a conflict in the division's row, but not in its district's.
+  With `--from`, a newer figure for another cause, or from another source, leaves the stale one out
+  of the "Last known" column. Give each place one total for all causes, and look at a run without
   `--from` too.
 
 Times can be wrong.
@@ -190,14 +243,14 @@ Times can be wrong.
   can land on the next day. Write one time.
 
 Columns and units can be mistaken.
-- **Some columns are ignored:** one with no hashtag, numbers under a tag such as `#value+affected` or
-  `#need+shelter`, and a bare `#displaced` that holds only text such as "about 200". If the
+- **Some columns are ignored:** one with no hashtag, numbers under a tag such as `#value+affected`
+  or `#need+shelter`, and a bare `#displaced` that holds only text such as "about 200". If the
   divisions' column has no hashtag, their figures become the district's. Tag every place's column,
   and give each count `+hh` or `+ind`.
 - **Any tag with a unit is taken for a flood figure,** so `#capacity+ind` or `#meta+population+ind`
   makes a silent place `reported`. Take such hashtags off.
-- **A count whose tag gives no unit takes its row's,** so `#affected+women` can be shown as families.
-  Add `+ind`.
+- **A count whose tag gives no unit takes its row's,** so `#affected+women` can be shown as
+  families. Add `+ind`.
 - **A tagged count ignores its row's unit** if another count needs that column of units, even in a
   row where the other is blank. It also ignores one that's only punctuation or symbols, such as "?"
   or "$", apart from "%". Write units in words, and give each count its own, as in `#reached+unit`.
@@ -208,111 +261,63 @@ Columns and units can be mistaken.
 - **A `#unit` that's meant for supplies,** such as "kg", leaves out its row's tagged counts. Tag it
   `#item+unit` instead. A wording that isn't known, such as "No. of families", does the same, so
   write "Families" or "People".
-- **A footnote that looks like a pasted row,** such as "Roads A14, A32, B403 closed" in one cell of a
-  row with no place, gets that note. Nothing else is left out for it.
+- **A footnote that looks like a pasted row,** such as "Roads A14, A32, B403 closed" in one cell of
+  a row with no place, gets that note. Nothing else is left out for it.
 - **A title that's mostly hashtags,** such as `#FloodSL, #Mannar`, leaves out its whole file. Put
   spaces alone between them.
 - **Pasted rows or tables that start with a quoted cell,** such as `"DMC";"Madhu";900` under commas,
   have broken quotes, so their whole file is left out with that note. Give them their own file.
 
 ## What's proved, and what's tested
-The proofs cover each stage below, in every run that doesn't crash or run out of memory. None of the
-rules depends on a check at run time.
+**In short, what happens to a figure once it's been read is proved, and reading it is only tested.**
+It's proved that a district's figure is never added to its divisions', that families are never added
+to people, that a source's newer total replaces its older one, and that a blank never becomes zero.
+But a report that's misread can still give a wrong table, and [Limits](#limits) has the known cases.
 
-**Reading a file is only tested,** so a report that's misread can give a wrong or missing figure in
-spite of them. [Limits](#limits) has the known cases. Reading covers:
-- splitting the CSV, finding its row of hashtags, and noticing another table above or below it
-- which columns hold counts and of what kind, and which give the date, source, village or unit
-- what a date means, in a report or in `--from` and `--to`
-- when two spellings are the same name, and the words and marks for units, blanks and totals
-- where a number may have commas, except that three digits follow the last
+The proofs hold for every input, in any run that doesn't crash or run out of memory, and none relies
+on a check at run time. They cover the stages below one at a time. The code that passes the options
+and each stage's results to the next is only tested.
 
-**From rows to figures,** it's proved that:
-- A row is skipped as after the period just when its date is, unless that's in the future or the row
-  has too many cells. It gives no figure or note, and is counted as skipped. The points below are
-  about the other rows.
-- Every cell of counts that isn't blank becomes a figure, or its row gets a "left out" note. The one
-  exception is a grand total, whose district is a word such as "Total" and which names no division.
-- A file that can't be used gets a note, and so does each column of counts that can't be. That two
-  such columns with the same tag get two notes is only tested.
-- A row with no counts gives no figure, and no note beside a place. If its place can't be found, it
-  gets a note when a district's or division's cell holds a number, or when any cell has a digit and
-  two commas, two semicolons or two tabs. Otherwise it gets one only if it has too many cells. Which
-  note it gets is only tested.
-- A figure has the place, time, unit, source and cause that its row and column give, and cites that
-  file and row. A source that's named is the same source in every file.
-- If a row gives units for a count, the count goes under one of them or is left out, unless another
-  count needs those units and this one's tag gives its own.
-- No figure is made up, and none that a sound row gives is refused. None comes from `#population`.
-- A row goes to a place just when exactly one place fits its names and codes. A name that the list
-  doesn't know is passed over, but only if the row also has a known one for that same district or
-  division. So a misspelled district with no code leaves a row out, even if its division is right.
-- The names known for a place are those in the list's rows with its codes, apart from marks such as
-  "n/a".
-- No two districts have the same code, whatever its case, and nor do two divisions of one district.
-  Refusing a list that puts a division in two districts is only tested.
-- A count is the number in its cell, and plain digits are always read, up to 2^63 - 1. A cell with
-  no digit is never a count, and a cell with a digit is never a blank.
+**Reading a file is only tested.** That covers splitting the CSV, finding its hashtags and any other
+table, and deciding what each column holds. It also covers what a date means, when two spellings are
+the same name, and the words and marks for units, blanks and totals.
 
-**From figures to totals,** where the figures are the period's if there is one, it's proved that:
-- A district's total is the exact sum of figures for areas that don't overlap, so its own figure is
-  never added to its divisions'.
-- Those figures are all of that district, and of the same kind and unit, so families are never added
-  to people.
-- A total never includes a division's figure that's older than the district's own, and a sum leaves
-  out no other division that has a figure.
-- A sum takes over from a district's own figure just when [step 4](#how-a-figure-is-chosen) says. So
-  divisions that haven't reported can't take a total below that figure.
-- A figure is replaced just when [step 1](#how-a-figure-is-chosen) says. So it's never replaced by
-  one that may be no newer, or that counts only another cause.
-- Of the figures for one area, the newest is chosen, and in a tie the highest. A replaced figure is
-  never chosen or a conflict. Every other figure that differs is a conflict.
-- A count for a whole district that differs from its total is a conflict, unless its source has
-  replaced it, with a figure for the district or with every figure in the sum. That a count which
-  was replaced in the second way is left off is only tested.
-- No conflict is made up: each figure that's listed does differ, and hasn't been replaced by one for
-  the same area. That a count which several sources agreed on is listed once is only tested.
-- The sum of all the divisions is a conflict just when it's higher than the total, or when all have
-  reported and it's lower.
+**Turning rows into figures is proved.**
+- Every count that isn't blank becomes a figure or gets its row a note, unless the row is a grand
+  total or is after the period. A file or a column of counts that can't be used gets a note, and so
+  does a row that looks pasted. Which note it gets is only tested, and so is giving two notes to two
+  columns with the same tag.
+- A figure has the number, place, time, unit, source and cause that its row and column give. None is
+  made up or comes from `#population`, and none that a sound row gives is refused. Where a number
+  may have commas is only tested, except that three digits follow the last.
+- A row goes to a place just when exactly one place in the list fits its names and codes, and rows
+  of the list with the same codes make one place. Refusing a list that puts a division in two
+  districts is only tested.
 
-**For a period,** it's proved that:
-- A figure is stale just when it's from before the period's start. One with no time is stale only if
-  its whole day is.
-- Counts, totals and conflicts are worked out from all the figures in the period, and no others.
-- A last known count is the one that the place would have without `--from`. It's given just when
-  that's a stale figure or a sum with one in it. So once a division has a newer figure, its row
-  doesn't show the stale one, even if that's from another source or for another cause.
-- A place with only stale figures of a kind has a last known figure and the basis `overdue`, and no
-  count, not even zero. A district's figures include its divisions'.
-- A source is silent just when it has figures and all are stale, and its newest figure is given.
+**All five steps of [How a figure is chosen](#how-a-figure-is-chosen) are proved,** and so is that
+no conflict is made up. Two details of a district's conflicts are only tested: leaving off a figure
+that the divisions in its sum have replaced, and listing a count once if several sources agreed on
+it.
 
-It's only tested that a period is refused just when it's unreadable or backwards, and that the silent
-sources are listed once each and in order.
+**The rules of [A daily run](#a-daily-run) are proved** for which rows are skipped and counted,
+which figures are stale, the last known counts, and which sources are silent. It's only tested that
+a period is refused just when it's unreadable or backwards, and that the silent sources are listed
+once each and in order.
 
-**From totals to the table,** it's proved that:
-- In the full table, each place in the list has one row, with its own count of each kind. Each note
-  is given to its place's row, or to an extra row if it has no place.
-- A count is written as that number, under its own tag, in the districts' column or the divisions'
-  and never both. An area with no figures gets an empty cell.
-- A last known count is written as that number, at the start of its cell.
-- A row's status is `conflict` just when it has one, and `overdue` just when it has a last known
-  figure and no count or conflict. It's `not reported` just when it has no count, conflict, last
-  known figure or note. It's never `reported` without a count.
-- `--active-only` keeps just the rows that [A shorter table](#a-shorter-table) says, unchanged and
-  in the same order. No count above zero is hidden, and each column of counts adds up to the same.
-  A hidden row has the status `reported`, 0 affected families or people, and no note of its own.
+**The counts in [the table](#the-table) are proved.** Each place has one row, and each of its counts
+is written as that number, under its own tag, in the districts' column or the divisions' and never
+both. Each note is given to a row. A row's status follows from its counts, conflicts, last known
+figures and notes. `--active-only` keeps just the rows that [A shorter table](#a-shorter-table)
+says, unchanged, so each column of counts adds up to the same. It's only tested that the conflicts
+which were found reach their row, and that a note is about the right place. A row's status, and
+whether it's hidden, depend on both.
 
-It's only tested that the conflicts which were found reach their row, and that a note is about the
-right place. A row's status, and whether it's hidden, depend on both.
+**The rest is only tested.** That's the order of the rows and columns, the headings, and the other
+tags and cells, apart from the number at the start of a last known figure. It's also writing the
+CSV, saving it whole or not at all, the exit codes and the lines on standard error.
 
-**The rest is only tested:**
-- the code that passes the options, and each stage's results, to the next stage
-- the order of the rows, and the cells for names, codes, basis, source, date, conflicts and notes
-- a last known figure's date, source and basis, and its column's heading and tag
-- writing the CSV, and saving it whole or not at all
-- the exit codes, and the lines on standard error
-
-Eleven tests compare the table with a plain model's, with and without `--active-only`. Their reports
-have three files, four kinds of count, times, causes, periods and fourteen kinds of bad row. Another
-runs 225,000 figures in 300 files, which takes under a second and about 120 MB, or up to 180 MB with
-`--from`.
+`stet prove` checks the proofs, and `stet test --scripts` runs the tests. Each module's tests are
+beside it, and those of the whole command are in src/main.tests and src/command/. Eleven more
+compare the table with a plain model's, on reports with four kinds of count and fourteen kinds of
+bad row. A script runs 225,000 figures in 300 files, which takes under a second and about 120 MB, or
+up to 180 MB with `--from`.
