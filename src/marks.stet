@@ -47,7 +47,13 @@ pub fn given_in(row: Row, columns: [Column], kind: CellKind) -> List<Text> {
     result.has(row.cell(column)) == not says_nothing(row.cell(column), kind)
   }
 
-  columns.map(column => copy row.cell(column)).filter(cell => not says_nothing(cell, kind))
+  var given = List<Text>()
+  for column in columns {
+    cell = row.cell(column)
+    if not says_nothing(cell, kind) { given.push(cell) }
+  }
+
+  given
 }
 
 pub fn first_given_in(row: Row, columns: [Column], kind: CellKind) -> Text? {
